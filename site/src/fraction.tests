@@ -1,0 +1,24 @@
+type Small = Int where 1 <= it <= 100_000
+
+expect parse("29.53") == Fraction(2953, 100)
+expect parse(".5") == Fraction(1, 2)
+expect parse("1.5/6") == Fraction(1, 4)
+expect Fraction(1, 10).plus(Fraction(2, 10)) == Fraction(3, 10)
+expect power_of_ten(-3) == Fraction(1, 1000)
+expect power_of_ten(30).plus(whole(1)).written() == "1000000000000000000000000000001"
+expect Fraction(3, 4).to_float() == 0.75
+
+test "only a positive number is read" {
+  expect parse(each("", ".", "0", "0.0", "1/0", "-1", "1e3", "1/2/3", "1.2.3", "1/", " 1")) is none
+}
+
+test "a fraction is in lowest terms" (top: Small, bottom: Small) {
+  common = top.gcd(bottom)
+  expect Fraction(top, bottom).top.decimal() == "{top / common}"
+  expect Fraction(top, bottom).bottom.decimal() == "{bottom / common}"
+}
+
+test "what's written reads back" (top: Positive, bottom: Positive) {
+  squared = Fraction(top, bottom).times(Fraction(top, bottom))
+  expect parse(squared.written()) == squared
+}

@@ -1,0 +1,53 @@
+// What an ear makes of something that happens so many times a second.
+import ./fraction { Fraction, have_same_ratio, is_product, whole }
+
+pub type Band = too_slow | beats | tone | too_high
+
+// Each band starts at its own limit, in hertz, and stops just short of the next.
+pub fn slowest_beat() -> Fraction { Fraction(1, 10) }
+pub fn lowest_tone() -> Fraction { whole(20) }
+pub fn top_of_hearing() -> Fraction { whole(20_000) }
+
+pub fn band_of(hertz: Fraction) -> Band {
+  claim (result == :too_slow) == (10 * hertz.n() < hertz.d())
+  claim (result == :beats) == (hertz.d() <= 10 * hertz.n() and hertz.n() < 20 * hertz.d())
+  claim (result == :tone) == (20 * hertz.d() <= hertz.n() < 20_000 * hertz.d())
+  claim (result == :too_high) == (20_000 * hertz.d() <= hertz.n())
+
+  if hertz.is_below(slowest_beat()) { return :too_slow }
+  if hertz.is_below(lowest_tone()) { return :beats }
+  if hertz.is_below(top_of_hearing()) { :tone } else { :too_high }
+}
+
+pub fn Band.is_audible(self) -> Bool { self is :beats | :tone }
+
+// How many times a second something is heard, when time runs `speed` times as fast as usual.
+pub fn frequency(per_second: Fraction, speed: Fraction) -> Fraction {
+  claim is_product(result, per_second, speed)
+
+  per_second.times(speed)
+}
+
+// Whatever the speed, the frequencies `a` and `b` are in exactly the ratio of their rates.
+pub proof fn speed_keeps_ratios(
+  first: Fraction,
+  second: Fraction,
+  speed: Fraction,
+  a: Fraction,
+  b: Fraction,
+) {
+  require is_product(a, first, speed) and is_product(b, second, speed)
+  claim have_same_ratio(a, b, first, second)
+
+  // The two sides are equal once both are multiplied by the speed's denominator.
+  left = (a.n() * b.d()) * (first.d() * second.n())
+  right = (a.d() * b.n()) * (first.n() * second.d())
+  prove left * speed.d() == a.d() * b.d() * first.n() * second.n() * speed.n()
+  prove right * speed.d() == a.d() * b.d() * first.n() * second.n() * speed.n()
+  cancel(left, right, speed.d())
+}
+
+proof fn cancel(left: Int, right: Int, factor: Int) {
+  require factor > 0 and left * factor == right * factor
+  claim left == right
+}
