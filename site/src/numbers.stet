@@ -1,0 +1,99 @@
+// Reads numbers as people write them, such as "seventy-two", "2.5 million" or "33 1/3".
+import ./fraction { Fraction, whole }
+
+const up_to_nineteen: List<Text> = [
+  "one", "two", "three", "four", "five", "six", "seven", "eight", "nine", "ten", "eleven", "twelve",
+  "thirteen", "fourteen", "fifteen", "sixteen", "seventeen", "eighteen", "nineteen",
+]
+
+const tens: List<Text> = [
+  "twenty", "thirty", "forty", "fifty", "sixty", "seventy", "eighty", "ninety",
+]
+
+// The largest comes first, since a number is split at its largest scale.
+table Scale | size: Int {
+  trillion  | 1_000_000_000_000
+  billion   | 1_000_000_000
+  million   | 1_000_000
+  thousand  | 1000
+  hundred   | 100
+  dozen     | 12
+}
+
+// Returns the number that these lowercase words make, if all of them are part of it.
+pub fn parse(words: [Text]) -> Fraction? {
+  var parts = List<Text>()
+  for word in words {
+    for part in word.split('-') { parts.push(part) }
+  }
+
+  parse_parts(parts)
+}
+
+// Whether a word was meant as a number, even one that can't be read, such as "-3" or "1,5".
+pub fn looks_numeric(word: Str) -> Bool {
+  if word is "a" | "an" { return false }
+  if word is "zero" | "no" | "minus" | "negative" { return true }
+  has_letter = word.bytes.any(c => c is 'a'..='z')
+  starts_with_digit = word.bytes.first() is some('0'..='9')
+  starts_with_digit
+    or parse([word]) is not none
+    or (not has_letter and word.bytes.any(c => c.is_digit()))
+}
+
+fn parse_parts(parts: [Text]) -> Fraction? {
+  for scale in Scale.all {
+    if parts.find_where(part => part == scale.name) is some(at) {
+      return parse_scaled(parts[..at], whole(scale.size), parts[at + 1..])
+    }
+  }
+
+  parse_small(parts)
+}
+
+// Reads "two" "hundred" "and five".
+fn parse_scaled(leading: [Text], scale: Fraction, trailing: [Text]) -> Fraction? {
+  scaled = if leading.is_empty() { scale } else { (try parse_parts(leading)).times(scale) }
+  if trailing.is_empty() { return scaled }
+  rest = try parse_parts(if trailing[0] == "and" { trailing[1..] } else { trailing })
+
+  // "A million and a half" has two readings, so the rest has to be whole.
+  if rest.is_whole() and rest.is_below(scale) { scaled.plus(rest) } else { none }
+}
+
+fn parse_small(parts: [Text]) -> Fraction? {
+  match parts {
+    ["a" | "an" | "once"] => whole(1)
+    ["twice"] => whole(2)
+    ["thrice"] => whole(3)
+    ["half"] | ["a" | "one", "half"] | ["half", "a" | "an"] => Fraction(1, 2)
+    ["quarter"] | ["a" | "one", "quarter"] | ["quarter", "of", "a" | "an"] => Fraction(1, 4)
+    [_, .., "and", "a", "half"] => (try parse_small(parts[..parts.size - 3])).plus(Fraction(1, 2))
+    [word] => parse_word(word)
+    [first, second] => parse_two(first, second)
+    else => none
+  }
+}
+
+// Reads "seventy" "two", or "33" "1/3".
+fn parse_two(first: Text, second: Text) -> Fraction? {
+  (large, small) = (try parse_word(first), try parse_word(second))
+  is_spelled = tens.has(first) and up_to_nineteen[..9].has(second)
+  is_mixed = large.is_whole() and second.has('/') and small.is_below(whole(1))
+  if is_spelled or is_mixed { large.plus(small) } else { none }
+}
+
+fn parse_word(word: Text) -> Fraction? {
+  if up_to_nineteen.find(word) is some(at) { return whole(at + 1) }
+  if tens.find(word) is some(at) { return whole(20 + 10 * at) }
+  if word.has(',') and not is_grouped_in_thousands(word) { return none }
+  fraction.parse(word.replace(",", ""))
+}
+
+// A comma may be someone's decimal point, so "1,5" is refused and not read as 15.
+fn is_grouped_in_thousands(word: Str) -> Bool {
+  (digits, places) = word.cut('.')
+  if (places else "").has(',') or digits.starts_with("0") { return false }
+  groups = digits.split(',').list()
+  1 <= groups[0].size <= 3 and groups[1..].all(group => group.size == 3)
+}

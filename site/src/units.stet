@@ -1,0 +1,40 @@
+// The everyday units of time, and spans such as "29.53 days".
+import ./fraction { Fraction, whole }
+import ./numbers
+
+// A year is 365.25 days, as astronomers count it, and a month is a twelfth of that.
+pub table Unit | plural: Str    | short_forms: Str                 | top: Int       | bottom: Int {
+  nanosecond   | "nanoseconds"  | "ns"                             | 1              | 1_000_000_000
+  microsecond  | "microseconds" | "us µs"                          | 1              | 1_000_000
+  millisecond  | "milliseconds" | "ms"                             | 1              | 1000
+  second       | "seconds"      | "s sec secs"                     | 1              | 1
+  minute       | "minutes"      | "min mins"                       | 60             | 1
+  hour         | "hours"        | "h hr hrs"                       | 3600           | 1
+  day          | "days"         | "d night nights morning evening" | 86_400         | 1
+  week         | "weeks"        | "wk wks"                         | 604_800        | 1
+  fortnight    | "fortnights"   | ""                               | 1_209_600      | 1
+  month        | "months"       | "mo"                             | 2_629_800      | 1
+  year         | "years"        | "y yr yrs"                       | 31_557_600     | 1
+  decade       | "decades"      | ""                               | 315_576_000    | 1
+  century      | "centuries"    | ""                               | 3_155_760_000  | 1
+  millennium   | "millennia"    | ""                               | 31_557_600_000 | 1
+}
+
+pub fn Unit.seconds(self) -> Fraction { Fraction(@top, @bottom) }
+
+fn Unit.is_called(self, word: Str) -> Bool {
+  word == @name or word == @plural or @short_forms.words().list().has(word)
+}
+
+// Returns the seconds in a span such as "day" or "half an hour", which is given as lowercase words.
+pub fn parse_span(words: [Text]) -> Fraction? {
+  last = try words.last()
+  unit = try Unit.all.first_where(it => it.is_called(last))
+  count = match words[..words.size - 1] {
+    [] => whole(1)
+    ["other"] => whole(2)
+    else => try numbers.parse(words[..words.size - 1])
+  }
+
+  count.times(unit.seconds())
+}
