@@ -22,14 +22,15 @@ pub table Unit | plural: Str    | short_forms: Str                 | top: Int   
 
 pub fn Unit.seconds(self) -> Fraction { Fraction(@top, @bottom) }
 
-fn Unit.is_called(self, word: Str) -> Bool {
-  word == @name or word == @plural or @short_forms.words().list().has(word)
+pub fn unit_called(word: Str) -> Unit? {
+  Unit.all.first_where(
+    it => word == it.name or word == it.plural or it.short_forms.words().list().has(word)
+  )
 }
 
 // Returns the seconds in a span such as "day" or "half an hour", which is given as lowercase words.
 pub fn parse_span(words: [Text]) -> Fraction? {
-  last = try words.last()
-  unit = try Unit.all.first_where(it => it.is_called(last))
+  unit = try unit_called(try words.last())
   count = match words[..words.size - 1] {
     [] => whole(1)
     ["other"] => whole(2)

@@ -1,0 +1,134 @@
+// Turns a phrase such as "seventy heartbeats a minute" into a name and an exact rate.
+import ./fraction { Fraction, power_of_ten, whole }
+import ./numbers
+import ./units { Unit }
+
+pub const longest_phrase = 100
+
+pub data Rate { phrase: Text, name: Text, per_second: Fraction }
+
+pub table RateError | advice: Str {
+  too_long          | "That's too long. Keep it to 100 characters."
+  no_period         | "End with a span of time, as in “a minute” or “every 3 weeks”."
+  no_count          | "Say how many, as in “two meals a day”."
+  unclear_count     | "Give one count above zero. If the name has a number in it, write “5 km run: twice a week”."
+  out_of_range      | "That's off the dial, which goes from once in 3 trillion years to 10²⁰ times a second."
+}
+
+// A last word that gives the period by itself.
+table Ending | count: Int | unit: Unit   | needs_count: Bool {
+  hz         | 1          | :second      | true
+  hertz      | 1          | :second      | true
+  fps        | 1          | :second      | true
+  khz        | 1          | :millisecond | true
+  mhz        | 1          | :microsecond | true
+  ghz        | 1          | :nanosecond  | true
+  thz        | 1000       | :nanosecond  | true
+  bpm        | 1          | :minute      | true
+  rpm        | 1          | :minute      | true
+  hourly     | 1          | :hour        | false
+  daily      | 1          | :day         | false
+  weekly     | 1          | :week        | false
+  monthly    | 1          | :month       | false
+  yearly     | 1          | :year        | false
+  annually   | 1          | :year        | false
+}
+
+// The end of a phrase, from the word at `start`. "Every day" needs no count, but "a day" does.
+type Period { start: Int, seconds: Fraction, needs_count: Bool }
+
+// The words from `start` up to `end` make the number `value`.
+type Count { start: Int, end: Int, value: Fraction }
+
+pub fn parse(typed: Str) -> Rate {
+  phrase = typed.trim()
+  if phrase.char_count() > longest_phrase { fail RateError.too_long }
+  (label, body) = match phrase.cut_text(": ") {
+    (name, some(rest)) => (name, rest)
+    else => ("", phrase)
+  }
+
+  written = split_words(body)
+  words = written.map(word => word.lower_ascii())
+
+  // Without its capitals, a millihertz would be taken for a megahertz.
+  if written.has("mHz") { fail RateError.no_period }
+  period = find_period(words) else fail RateError.no_period
+  count = find_count(words[..period.start], period.needs_count)
+  per_second = count.value.over(period.seconds)
+  if per_second.is_below(power_of_ten(-20)) or power_of_ten(20).is_below(per_second) {
+    fail RateError.out_of_range
+  }
+
+  name = if label.is_blank() {
+    name_around(count, written[..period.start])
+  } else {
+    "{label.trim()}"
+  }
+
+  Rate { phrase, name: if name.is_empty() { phrase } else { name }, per_second }
+}
+
+// Returns the seconds in a span such as "3 weeks".
+pub fn parse_span(typed: Str) -> Fraction? {
+  if typed.char_count() > longest_phrase { return none }
+  units.parse_span(split_words(typed.trim().lower_ascii()))
+}
+
+// The unit may be joined to what comes before it, as in "70/min" and "440Hz".
+fn split_words(text: Str) -> List<Text> {
+  var words = (text.strip_suffix(".") else text).words().list().map(word => "{word}")
+  last = words.pop() else return words
+  (counted, unit) = last.cut_last('/')
+  first_letter = last.bytes.find_where(c => c is not '0'..='9' | '.' | ',' | '/') else 0
+  if unit is some(name) and units.unit_called(name.lower_ascii()) is not none {
+    words += ["{counted}", "per", "{name}"]
+  } else {
+    words += ["{last[..first_letter]}", "{last[first_letter..]}"]
+  }
+
+  words.filter(word => not word.is_empty())
+}
+
+// Takes the longest period, so that "every half an hour" isn't cut down to "an hour".
+fn find_period(words: [Text]) -> Period? {
+  if Ending.from_name(try words.last()) is some(ending) {
+    seconds = ending.unit.seconds().over(whole(ending.count))
+    return Period { start: words.size - 1, seconds, needs_count: ending.needs_count }
+  }
+
+  for start, word in words {
+    if word is not "a" | "an" | "per" | "/" | "in" | "each" | "every" { continue }
+    seconds = units.parse_span(words[start + 1..]) else continue
+    return Period { start, seconds, needs_count: word is not "each" | "every" }
+  }
+
+  none
+}
+
+fn find_count(words: [Text], is_needed: Bool) -> Count {
+  // These are what's left of "twice a day every week" and "two and a half hours".
+  if find_period(words) is not none or words is [.., "and"] { fail RateError.unclear_count }
+  first = words.find_where(word => numbers.looks_numeric(word)) else {
+    if words is ["a" | "an", ..] { return Count { start: 0, end: 1, value: whole(1) } }
+    if is_needed { fail RateError.no_count }
+    return Count { start: 0, end: 0, value: whole(1) }
+  }
+
+  end = (words.find_last_where(word => numbers.looks_numeric(word)) else first) + 1
+
+  // The number in "a 10 minute walk" is a length of time, and not a count.
+  if words.get(end) is some(next) and units.unit_called(next) is not none {
+    fail RateError.unclear_count
+  }
+
+  start = if words[..first] is [.., "a" | "an"] { first - 1 } else { first }
+  Count { start, end, value: numbers.parse(words[start..end]) else fail RateError.unclear_count }
+}
+
+fn name_around(count: Count, words: [Text]) -> Text {
+  rest = words[count.end..]
+  has_times = rest.first()?.lower_ascii() is some("time" | "times")
+  name = "{words[..count.start].join(" ")} {rest[if has_times { 1 } else { 0 }..].join(" ")}"
+  name.trim().strip_suffix(",") else name.trim()
+}

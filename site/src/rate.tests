@@ -1,0 +1,65 @@
+type Small = Int where 1 <= it <= 100_000
+
+fn reading(typed: Str) -> Text {
+  rate = parse(typed)
+  "{rate.name} = {rate.per_second.written()}"
+}
+
+expect reading("seventy heartbeats a minute") == "heartbeats = 7/6"
+expect reading("two meals a day") == "meals = 1/43200"
+expect reading(" One birthday a Year. ") == "birthday = 1/31557600"
+expect reading("a full moon every 29.53 days") == "full moon = 1/2551392"
+expect reading("Halley's comet every 76 years") == "Halley's comet = 1/2398377600"
+expect reading("laundry, twice a week") == "laundry = 1/302400"
+expect reading("tea 3 times per day") == "tea = 1/28800"
+expect reading("a dozen eggs in 2 weeks") == "eggs = 1/100800"
+expect reading("a bus every half an hour") == "bus = 1/1800"
+expect reading("5 km run: twice a week") == "5 km run = 1/302400"
+expect reading("record 33 1/3 rpm") == "record = 5/9"
+expect reading("70 beats/min") == "beats = 7/6"
+expect reading("2.4GHz") == "2.4GHz = 2400000000"
+expect reading("orbit every 90min") == "orbit = 1/5400"
+expect reading("café ☕ daily") == "café ☕ = 1/86400"
+
+expect parse("") fails RateError.no_period
+expect parse("seventy heartbeats") fails RateError.no_period
+expect parse("once every 0 days") fails RateError.no_period
+expect parse("3 mHz") fails RateError.no_period
+expect parse("sevnty heartbeats a minute") fails RateError.no_count
+expect parse("once in 4 trillion years") fails RateError.out_of_range
+expect parse("a trillion THz") fails RateError.out_of_range
+expect parse("{"o".repeat(95)} daily") fails RateError.too_long
+
+test "a count that could be misread is refused" {
+  typed = each(
+    "0 meals a day",
+    "no meals every day",
+    "-2 meals every day",
+    "2 or 3 meals a day",
+    "1,5 meals a day",
+    "10k steps every day",
+    "a 10 minute walk every day",
+    "a 5 km run every day",
+    "twice a day every week",
+    "two and a half hours",
+  )
+  expect parse(typed) fails RateError.unclear_count
+}
+
+test "any count in any span is read exactly" (count: Small, spans: Small, unit: Unit) {
+  rate = parse("{count} knocks every {spans} {unit.plural}")
+  expect rate.name == "knocks"
+  expect rate.per_second == Fraction(count * unit.bottom, spans * unit.top)
+}
+
+test "any jumble is refused or given a name" (picks: List<u8>, noise: Text) {
+  vocabulary = "a and half every 2 1/3 hundred day /min Hz times : é {noise}".split(' ').list()
+  typed = picks.map(pick => vocabulary[Int(pick) % vocabulary.size]).join(" ")
+  rate = parse(typed) catch _ { return }
+  expect not rate.name.is_blank()
+  expect parse(rate.phrase) == rate
+}
+
+expect parse_span("3 Weeks") == whole(1_814_400)
+expect parse_span("90min") == whole(5400)
+expect parse_span("soon") is none
