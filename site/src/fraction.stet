@@ -101,6 +101,27 @@ pub fn Fraction.at_least(self, limit: Fraction) -> Fraction {
 
 pub fn Fraction.is_whole(self) -> Bool { @bottom == Nat.from_u64(1) }
 
+// The power of ten of the first digit, which is 2 for 730 and -2 for 0.05.
+pub fn Fraction.magnitude(self) -> Int {
+  guess = @top.decimal().size - @bottom.decimal().size
+  if @is_below(power_of_ten(guess)) { guess - 1 } else { guess }
+}
+
+// The nearest whole number, where a half rounds up. It's none if that's zero.
+pub fn Fraction.nearest_whole(self) -> Fraction? { @plus(Fraction(1, 2)).split().0 }
+
+// The whole part and what's left over. Either is none if it's zero.
+pub fn Fraction.split(self) -> (Fraction?, Fraction?) {
+  division = @top.div_rem(@bottom) else panic("a denominator isn't zero")
+  (from_parts(division.quotient, Nat.from_u64(1)), from_parts(division.remainder, @bottom))
+}
+
+// Rounds to this many significant digits.
+pub fn Fraction.rounded(self, digits: Positive) -> Fraction {
+  last_place = power_of_ten(@magnitude() + 1 - digits)
+  (@over(last_place).nearest_whole() else panic("the first digit isn't zero")).times(last_place)
+}
+
 // The nearest float, for drawing and for sound.
 pub fn Fraction.to_float(self) -> F64 {
   @top.to_integer().divide_to_float(@bottom.to_integer()) else F64.infinity()

@@ -7,6 +7,10 @@ expect Fraction(1, 10).plus(Fraction(2, 10)) == Fraction(3, 10)
 expect power_of_ten(-3) == Fraction(1, 1000)
 expect power_of_ten(30).plus(whole(1)).written() == "1000000000000000000000000000001"
 expect Fraction(3, 4).to_float() == 0.75
+expect whole(999).magnitude() == 2 and whole(1000).magnitude() == 3
+expect Fraction(1, 20).magnitude() == -2
+expect Fraction(2, 3).rounded(2) == Fraction(67, 100)
+expect whole(9995).rounded(3) == whole(10_000)
 
 test "only a positive number is read" {
   expect parse(each("", ".", "0", "0.0", "1/0", "-1", "1e3", "1/2/3", "1.2.3", "1/", " 1")) is none
