@@ -1,18 +1,29 @@
 // What an ear makes of something that happens so many times a second.
 import ./fraction { Fraction, have_same_ratio, is_product, whole }
 
-pub type Band = too_slow | beats | tone | too_high
+pub table Band | label: Str {
+  too_slow     | "Too slow to hear"
+  beats        | "Beats"
+  tone         | "Tone"
+  too_high     | "Too high to hear"
+}
 
 // Each band starts at its own limit, in hertz, and stops just short of the next.
 pub fn slowest_beat() -> Fraction { Fraction(1, 10) }
 pub fn lowest_tone() -> Fraction { whole(20) }
 pub fn top_of_hearing() -> Fraction { whole(20_000) }
 
+pub spec fn is_in(hertz: Fraction, band: Band) -> Bool {
+  match band {
+    :too_slow => 10 * hertz.n() < hertz.d()
+    :beats => hertz.d() <= 10 * hertz.n() and hertz.n() < 20 * hertz.d()
+    :tone => 20 * hertz.d() <= hertz.n() < 20_000 * hertz.d()
+    :too_high => 20_000 * hertz.d() <= hertz.n()
+  }
+}
+
 pub fn band_of(hertz: Fraction) -> Band {
-  claim (result == :too_slow) == (10 * hertz.n() < hertz.d())
-  claim (result == :beats) == (hertz.d() <= 10 * hertz.n() and hertz.n() < 20 * hertz.d())
-  claim (result == :tone) == (20 * hertz.d() <= hertz.n() < 20_000 * hertz.d())
-  claim (result == :too_high) == (20_000 * hertz.d() <= hertz.n())
+  claim every band: Band { (result == band) == is_in(hertz, band) }
 
   if hertz.is_below(slowest_beat()) { return :too_slow }
   if hertz.is_below(lowest_tone()) { return :beats }

@@ -57,11 +57,18 @@ pub fn unit_for(seconds: Fraction) -> Unit {
   counting_units.last_where(unit => not seconds.is_below(unit.seconds())) else :nanosecond
 }
 
+// Writes "one every 12 hours" or "one every year".
+pub fn one_every(hertz: Fraction) -> Text {
+  gap = span(hertz.inverse())
+  unit = unit_for(hertz.inverse())
+  if gap == "1 {unit.name}" { "one every {unit.name}" } else { "one every {gap}" }
+}
+
 // Says how often something is heard, in the terms that suit its band.
 pub fn how_often(hertz: Fraction) -> Text {
   match band_of(hertz) {
     :beats if not hertz.is_below(whole(1)) => "{number(hertz)} a second"
-    :too_slow | :beats => "one every {span(hertz.inverse())}"
+    :too_slow | :beats => one_every(hertz)
     :tone => "{number(hertz)} Hz, near {nearest_note(hertz.to_float())}"
     :too_high => "{number(hertz)} Hz"
   }

@@ -1,0 +1,72 @@
+// The voices that share the mortar, and what each one becomes at a given speed.
+import ./fraction { Fraction, is_product }
+import ./hearing { Band }
+import ./rate { Rate }
+
+// This many pestles fit in the bowl, each with a color of its own. The id picks the color.
+pub const most_voices = 8
+pub type VoiceId = Int where 0 <= it < most_voices
+
+pub data Voice { key id: VoiceId, name: Text, rate: Rate, is_muted: Bool = false }
+pub data Heard { voice: Voice, hertz: Fraction, band: Band }
+
+pub type Mortar { pub readonly voices: List<Voice> }
+  claim @voices.size <= most_voices
+  claim every later in 0..@voices.size {
+    every earlier in 0..later { @voices[earlier].id != @voices[later].id }
+  }
+
+pub fn Mortar.new() -> Mortar { Mortar { voices: [] } }
+
+pub fn Mortar.is_full(self) -> Bool { @voices.size == most_voices }
+
+// A full mortar is left as it is.
+pub fn Mortar.add(edit self, rate: Rate) {
+  if @is_full() { return }
+  for id in 0..most_voices {
+    if @voices.any(voice => voice.id == id) { continue }
+    @voices.push(Voice { id, name: @free_name(rate.name, id), rate })
+    return
+  }
+}
+
+pub fn Mortar.rewrite(edit self, id: VoiceId, rate: Rate) {
+  at = @voices.find_where(voice => voice.id == id) else return
+  @voices[at] = Voice { ..@voices[at], name: @free_name(rate.name, id), rate }
+}
+
+pub fn Mortar.remove(edit self, id: VoiceId) {
+  at = @voices.find_where(voice => voice.id == id) else return
+  _ = @voices.remove(at)
+}
+
+pub fn Mortar.set_muted(edit self, id: VoiceId, is_muted: Bool) {
+  at = @voices.find_where(voice => voice.id == id) else return
+  @voices[at].is_muted = is_muted
+}
+
+// A second "heartbeats" becomes "heartbeats 2", so that every label means one voice.
+fn Mortar.free_name(self, wanted: Str, id: VoiceId) -> Text {
+  var name = "{wanted}", copies = 1
+  while @voices.any(voice => voice.id != id and voice.name == name) {
+    copies += 1
+    name = "{wanted} {copies}"
+  }
+
+  name
+}
+
+// Every voice is multiplied by the same speed, so `hearing.speed_keeps_ratios` holds of any two.
+pub fn Mortar.heard_at(self, speed: Fraction) -> List<Heard> {
+  claim result.size == @voices.size
+  claim every i, heard in result {
+    heard.voice == @voices[i] and is_product(heard.hertz, @voices[i].rate.per_second, speed)
+  }
+
+  claim every heard in result { hearing.is_in(heard.hertz, heard.band) }
+
+  @voices.map(voice => {
+    hertz = hearing.frequency(voice.rate.per_second, speed)
+    Heard { voice, hertz, band: hearing.band_of(hertz) }
+  })
+}

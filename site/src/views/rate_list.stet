@@ -1,0 +1,80 @@
+// The rates that have been typed, and what each one has become.
+import icons { Icon }
+import ../mortar { Heard, VoiceId, most_voices }
+import ../session
+import ../wording
+import ./rate_form { RateForm }
+
+pub view RateList() {
+  <section class="rates" aria-label="Rates">
+    <header>
+      <h2>"Rates"</h2>
+      <button class="ghost small" disabled={not session.can_undo} on.click={session.take_back()}>
+        <Icon name={icons.undo_2}/>"Undo"
+      </button>
+      <button class="ghost small" disabled={session.heard.is_empty()} on.click={session.empty()}>
+        "Clear"
+      </button>
+    </header>
+    if session.bowl.is_full() {
+      <p class="full">"The mortar holds {most_voices} pestles. Remove one to add another."</p>
+    } else {
+      <RateForm label="New rate" button="Add" on.rate={session.add(value)}/>
+    }
+    <ul tabindex="-1">
+      for heard in session.heard key (heard.voice.id, heard.voice.rate.phrase) {
+        <RateRow heard={heard}/>
+      }
+    </ul>
+  </section>
+}
+
+view RateRow(heard: Heard) {
+  var is_editing = false
+  live voice = heard.voice
+
+  fn stop_editing() {
+    @is_editing = false
+    Window.focus("edit-{@voice.id}")
+  }
+
+  <li class="voice-{@voice.id}" class.is-quiet={@voice.is_muted or not heard.band.is_audible()}>
+    if @is_editing {
+      <div class="editor" on.keydown.escape={stop_editing()}>
+        <RateForm
+          label="Rate of {@voice.name}"
+          button="Save"
+          first_phrase={@voice.rate.phrase}
+          on.rate={
+            stop_editing()
+            session.rewrite(@voice.id, value)
+          }
+        >
+          <button type="button" class="ghost icon" aria-label="Cancel" on.click={stop_editing()}>
+            <Icon name={icons.x}/>
+          </button>
+        </RateForm>
+      </div>
+    } else {
+      <button
+        id="edit-{@voice.id}"
+        class="plain phrase"
+        aria-label="Edit {@voice.rate.phrase}"
+        on.click={@is_editing = true}
+      >
+        {@voice.rate.phrase}<Icon name={icons.pencil}/>
+      </button>
+      <div class="buttons">
+        <button
+          class="ghost icon small"
+          aria-label="Remove {@voice.name}"
+          on.click={session.remove(@voice.id)}
+        >
+          <Icon name={icons.x}/>
+        </button>
+      </div>
+      <p class="becomes"><b>{heard.band.label}</b>" · {wording.how_often(heard.hertz)}"</p>
+      <p class="exact">"{@voice.rate.per_second.written()} per real second"</p>
+    }
+  </li>
+}

@@ -1,0 +1,82 @@
+import test_tabs { BrowserTab, css, open_tab }
+
+with test_tabs
+
+fn add(tab: BrowserTab, phrase: Str) {
+  tab.type("New rate", phrase)
+  tab.click("Add")
+}
+
+test "the page opens on a life in real time" {
+  tab = open_tab("/")
+  expect tab.texts(css(".becomes")) == [
+    "Beats · ≈1.17 a second",
+    "Beats · one every 4 seconds",
+    "Too slow to hear · one every 12 hours",
+    "Too slow to hear · one every 29.53 days",
+    "Too slow to hear · one every year",
+  ]
+  expect tab.texts(css(".exact"))[..2] == ["7/6 per real second", "1/4 per real second"]
+}
+
+test "a rate is restated as it's typed, and added once" {
+  tab = open_tab("/")
+  tab.click("Clear")
+  tab.type("New rate", "three coffees a day")
+  expect tab.is_visible("coffees: one every 8 hours")
+  tab.click("Add")
+  tab.click("Add")
+  expect tab.texts(css(".phrase")) == ["three coffees a day"]
+}
+
+test "a phrase that can't be read is kept, with advice that goes once it's changed" {
+  tab = open_tab("/")
+  add(tab, "coffees a day")
+  expect tab.value("New rate") == "coffees a day" and tab.count(css(".phrase")) == 5
+  expect tab.is_visible("Say how many, as in “two meals a day”.")
+  tab.type("New rate", "coffee a day")
+  expect not tab.is_visible("Say how many, as in “two meals a day”.")
+}
+
+test "a full mortar says so until a pestle is removed" {
+  tab = open_tab("/")
+  for _ in 0..3 { add(tab, "hum: 50 Hz") }
+  expect tab.is_visible("The mortar holds 8 pestles. Remove one to add another.")
+  tab.click("Remove hum 2")
+  expect tab.is_visible("New rate") and tab.count(css(".phrase")) == 7
+}
+
+test "a rate can be rewritten in place, or left as it was" {
+  tab = open_tab("/")
+  tab.click("Edit two meals a day")
+  tab.type("Rate of meals", "nine meals a day")
+  tab.press("escape")
+  expect tab.is_focused("Edit two meals a day")
+  tab.click("Edit two meals a day")
+  tab.type("Rate of meals", "three meals a day")
+  tab.click("Save")
+  expect tab.texts(css(".becomes"))[2] == "Too slow to hear · one every 8 hours"
+  expect tab.is_focused("Edit three meals a day")
+}
+
+test "a half-finished edit doesn't carry over to another scene's voice" {
+  tab = open_tab("/")
+  tab.click("Edit two meals a day")
+  expect tab.is_visible("Save")
+  tab.click("Planets")
+  expect not tab.is_visible("Save")
+}
+
+test "Undo takes back a scene, a clearing and a removal in turn" {
+  tab = open_tab("/")
+  at_first = tab.texts(css(".becomes"))
+  tab.click("Remove meals")
+  tab.click("Clear")
+  tab.click("Planets")
+  for count in [0, 4, 5] {
+    tab.click("Undo")
+    expect tab.count(css(".phrase")) == count
+  }
+
+  expect tab.texts(css(".becomes")) == at_first and tab.is_disabled("Undo")
+}
