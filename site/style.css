@@ -36,7 +36,7 @@ h2 { font-size: 1.35rem; }
 
 main {
   display: grid;
-  grid-template-columns: 21rem minmax(0, 1fr) 21rem;
+  grid-template-columns: 21rem minmax(0, 1fr) 23rem;
   grid-template-areas: "rates stage dial";
   gap: 1.5rem;
 }

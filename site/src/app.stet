@@ -1,6 +1,8 @@
 import ./scenes { Scene }
 import ./session
 import ./views/rate_list { RateList }
+import ./views/stage { Stage }
+import ./views/time_panel { TimePanel }
 
 view Page() {
   <div class="page dark">
@@ -13,6 +15,8 @@ view Page() {
     <SceneButtons/>
     <main>
       <RateList/>
+      <Stage/>
+      <TimePanel/>
     </main>
   </div>
 }

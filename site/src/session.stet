@@ -1,17 +1,24 @@
 // What the person has set up: the mortar, the speed of time, and the steps that Undo takes back.
 import extra/undo
+import ./dial { Scale }
 import ./fraction { Fraction }
 import ./mortar { Mortar, VoiceId }
 import ./rate { Rate }
 import ./scenes { Scene }
+
+const sweep_decades_a_second = 0.3
 
 data Setup { mortar: Mortar, speed: Fraction }
 
 var setup = Setup { mortar: Scene.life.mortar(), speed: Scene.life.speed() }
 var history = undo.History<Setup>.new(max_steps: 100)
 
+// Whether the dial is turning by itself.
+pub var is_sweeping = false
+
 pub live bowl = @setup.mortar
-pub live speed = @setup.speed
+pub live scale = Scale.covering(@bowl)
+pub live speed = @scale.limit(@setup.speed)
 pub live heard = @bowl.heard_at(@speed)
 pub live can_undo = @history.can_undo()
 
@@ -26,7 +33,37 @@ pub fn remove(id: VoiceId) { @history.change(edit @setup, it => it.mortar.remove
 pub fn empty() { @history.change(edit @setup, it => it.mortar = Mortar()) }
 
 pub fn open(scene: Scene) {
+  @is_sweeping = false
   @history.change(edit @setup, it => it = Setup { mortar: scene.mortar(), speed: scene.speed() })
 }
 
-pub fn take_back() { @history.undo(edit @setup) }
+pub fn take_back() {
+  @is_sweeping = false
+  @history.undo(edit @setup)
+}
+
+pub fn set_speed(to: Fraction) {
+  @is_sweeping = false
+  @setup.speed = @scale.limit(to)
+}
+
+pub fn toggle_sweep() { @is_sweeping = not @is_sweeping }
+
+task sweep {
+  run while @is_sweeping
+
+  // Once there's nothing more to hear ahead, a sweep starts over from the slow end.
+  if @heard.all(it => it.band == :too_high) { @setup.speed = @scale.speed_at(0.0) }
+
+  // This counts powers of ten and not positions, since a new voice may stretch the scale.
+  var exponent = @speed.to_float().log10()
+  var last_frame = await Window.next_frame()
+  while exponent < F64(@scale.high) {
+    now = await Window.next_frame()
+    exponent += sweep_decades_a_second * min(now - last_frame, 250.0) / 1000.0
+    last_frame = now
+    @setup.speed = @scale.speed_at((exponent - F64(@scale.low)) / @scale.decades())
+  }
+
+  @is_sweeping = false
+}

@@ -1,0 +1,68 @@
+// The scale of the time dial. A position on it runs from 0 to 1, and equal turns multiply the speed
+// by equal amounts. A speed is the number of seconds that pass in each second.
+import ./fraction { Fraction, power_of_ten }
+import ./hearing
+import ./mortar { Mortar }
+import ./rate
+import ./wording
+
+// The powers of ten at the dial's two ends.
+pub data Scale { low: Int, high: Int }
+pub data Landmark { key label: Text, speed: Fraction, position: F64 }
+
+// Where two would crowd each other, the earlier one is kept.
+const landmark_spans: List<Text> = [
+  "second", "year", "day", "minute", "hour", "ms", "µs", "ns", "million yr", "billion yr",
+  "trillion yr", "century", "10,000 yr", "month", "week", "decade",
+]
+
+const landmark_gap = 0.07
+
+// The scale includes real time, and takes every voice from too slow to too high.
+pub fn Scale.covering(mortar: Mortar) -> Scale {
+  var low = -1, high = 4
+  for voice in mortar.voices {
+    low = min(low, -1 - voice.rate.per_second.over(hearing.slowest_beat()).magnitude())
+    high = max(high, 1 + hearing.top_of_hearing().over(voice.rate.per_second).magnitude())
+  }
+
+  Scale { low, high }
+}
+
+pub fn Scale.limit(self, speed: Fraction) -> Fraction {
+  speed.at_least(power_of_ten(@low)).at_most(power_of_ten(@high))
+}
+
+pub fn Scale.decades(self) -> F64 { F64(@high - @low) }
+
+pub fn Scale.position_of(self, speed: Fraction) -> F64 {
+  (speed.to_float().log10() - F64(@low)) / @decades()
+}
+
+// The speed has three digits in its everyday unit, so what the readout says is exact.
+pub fn Scale.speed_at(self, position: F64) -> Fraction {
+  exponent = F64(@low) + position.clamp(0.0, 1.0) * @decades()
+  decade = exponent.floor().to_int_clamped()
+  millionths = (10.0.pow(exponent - F64(decade)) * 1e6).round().to_int_clamped(1, 10_000_000)
+  seconds = Fraction(millionths, 1_000_000).times(power_of_ten(decade))
+  unit = wording.unit_for(seconds).seconds()
+  @limit(seconds.over(unit).rounded(3).times(unit))
+}
+
+pub fn Scale.landmarks(self) -> List<Landmark> {
+  var kept = List<Landmark>()
+  for span in landmark_spans {
+    speed = rate.parse_span(span) else panic("a landmark's span can be read")
+    position = @position_of(speed)
+    has_room = kept.all(other => (other.position - position).abs() >= landmark_gap)
+    if 0.0 <= position <= 1.0 and has_room {
+      kept.push(Landmark {
+        label: if span == "second" { "real time" } else { span },
+        speed,
+        position,
+      })
+    }
+  }
+
+  kept.sorted_by(landmark => landmark.position)
+}

@@ -1,0 +1,31 @@
+import ./fraction { whole }
+import ./scenes { Scene }
+
+type Exponent = Int where -19 <= it <= 19
+type Digit = Int where 1 <= it <= 9
+
+test "turning the dial takes any rate through all four bands" (digit: Digit, exponent: Exponent) {
+  var bowl = Mortar()
+  bowl.add(rate.parse("{whole(digit).times(power_of_ten(exponent)).written()} Hz"))
+  scale = Scale.covering(bowl)
+  var bands = List<hearing.Band>()
+  for step in 0..=16 {
+    band = bowl.heard_at(scale.speed_at(F64(step) / 16.0))[0].band
+    if bands.last() != band { bands.push(band) }
+  }
+
+  expect bands == [:too_slow, :beats, :tone, :too_high]
+}
+
+test "a position is rounded in its own unit" {
+  scale = Scale { low: -2, high: 8 }
+  expect scale.speed_at(0.2) == whole(1)
+  expect wording.span(scale.speed_at(0.6)) == "2.78 hours"
+  expect scale.position_of(whole(1000)).is_near(0.5, 1e-12)
+}
+
+test "landmarks that would crowd others are left out" {
+  labels = Scale.covering(Scene.life.mortar()).landmarks().map(it => it.label)
+  expect labels
+    == ["real time", "minute", "hour", "day", "month", "year", "decade", "century", "10,000 yr"]
+}

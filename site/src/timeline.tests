@@ -1,0 +1,19 @@
+import ./fraction { power_of_ten, whole }
+
+test "a change of speed carries on from the same phase" {
+  var timeline = Timeline(whole(1))
+  expect timeline.motion(Fraction(1, 8)).phase_at(2s) == 0.25
+  timeline.change_speed(whole(4), 2s)
+  expect timeline.motion(Fraction(1, 8)).phase_at(2s) == 0.25
+  expect timeline.motion(Fraction(1, 8)).phase_at(3s) == 0.75
+}
+
+test "phases are still exact after more time than a float can count" {
+  var timeline = Timeline(whole(1))
+  timeline.change_speed(power_of_ten(24), 1s)
+  timeline.change_speed(whole(1), 2s)
+
+  // 10²⁴ + 1 seconds have passed, which is 1 more than a multiple of 4 and 2 more than one of 3.
+  expect timeline.motion(Fraction(1, 4)).phase_at(2s) == 0.25
+  expect timeline.motion(Fraction(1, 3)).phase_at(2s) == 2.0 / 3.0
+}

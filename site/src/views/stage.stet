@@ -1,0 +1,76 @@
+// The mortar, with a pestle for each voice fanned out above it.
+import ../hearing { Band }
+import ../session
+import ./pestle { Pestle }
+
+// From -1 for the leftmost pestle of a full fan to 1 for the rightmost.
+fn lean_of(index: Int, count: Int) -> F64 { F64(2 * index - (count - 1)) / F64(max(count - 1, 3)) }
+
+fn count_in(band: Band) -> Int { session.heard.count(it => it.band == band) }
+
+fn caption() -> Str {
+  if session.heard.is_empty() {
+    return "The mortar is empty. Type how often something happens."
+  }
+
+  if count_in(:too_high) == session.heard.size {
+    return "Everything is too high to hear. Turn the dial down."
+  }
+
+  if count_in(:beats) > 0 { return "Turn the dial up, and the thumps blur into a tone." }
+  if count_in(:too_slow) > 0 { return "Keep turning, and rarer things begin to sound." }
+  "A tone is just thumps, too fast to count. Turn the dial down to part them."
+}
+
+pub view Stage() {
+  <figure class="stage">
+    <svg
+      viewBox="-330 -385 660 590"
+      role="img"
+      aria-label="A mortar with {session.heard.size.with_noun("pestle", "pestles")}"
+    >
+      <BackOfBowl/>
+      for index, heard in session.heard key heard.voice.id {
+        <Pestle
+          heard={heard}
+          lean={lean_of(index, session.heard.size)}
+          is_label_high={session.heard.size > 3 and index % 2 == 1}
+        />
+      }
+      <FrontOfBowl/>
+    </svg>
+    <figcaption>{caption()}</figcaption>
+  </figure>
+}
+
+view BackOfBowl() {
+  <defs>
+    <linearGradient id="stone">
+      <stop offset="0" stop-color="#5d554e"/>
+      <stop offset="0.28" stop-color="#8a8076"/>
+      <stop offset="1" stop-color="#332d29"/>
+    </linearGradient>
+    <linearGradient id="roundness">
+      <stop offset="0" stop-color="black" stop-opacity="0.15"/>
+      <stop offset="0.35" stop-color="white" stop-opacity="0.3"/>
+      <stop offset="0.55" stop-color="black" stop-opacity="0.05"/>
+      <stop offset="1" stop-color="black" stop-opacity="0.5"/>
+    </linearGradient>
+  </defs>
+  <ellipse class="shadow" cy="182" rx="185" ry="19"/>
+  <ellipse class="lip" cy="-10" rx="215" ry="50"/>
+  <ellipse class="hollow" cy="-11" rx="197" ry="39"/>
+  <ellipse class="powder" cy="10" rx="165" ry="29"/>
+}
+
+view FrontOfBowl() {
+  <path class="stone" d="M-88,135 L-112,176 A112,14 0 0 0 112,176 L88,135 Z"/>
+  <path class="shadow" d="M-88,135 L-97,150 Q0,182 97,150 L88,135 Z"/>
+  <path
+    class="stone"
+    d="M-215,-10 A215,50 0 0 0 215,-10 C212,95 125,157 0,157 C-125,157 -212,95 -215,-10 Z"
+  />
+  <path class="lip" d="M-215,-10 A215,50 0 0 0 215,-10 L197,-11 A197,39 0 0 1 -197,-11 Z"/>
+  <path class="carving" d="M-208,28 A214,52 0 0 0 208,28 M-197,55 A206,54 0 0 0 197,55"/>
+  <path class="carving beads" d="M-197,45 A210,53 0 0 0 197,45"/>
+}

@@ -1,0 +1,64 @@
+import test_tabs { BrowserTab, css, open_tab, wait }
+
+with test_tabs
+
+pub fn readout(tab: BrowserTab) -> Text { tab.texts(css(".readout strong"))[0] }
+
+pub fn type_speed(tab: BrowserTab, span: Str) {
+  tab.type("Time in each second", span)
+  tab.click("Set")
+}
+
+test "one speed moves every voice" {
+  tab = open_tab("/")
+  type_speed(tab, "a year")
+  expect readout(tab) == "1 year" and tab.is_visible("Sped up ≈31.6 million times")
+  expect tab.texts(css(".becomes")) == [
+    "Too high to hear · ≈36.8 million Hz",
+    "Too high to hear · ≈7.89 million Hz",
+    "Tone · 730.5 Hz, near F♯5",
+    "Beats · ≈12.4 a second",
+    "Beats · 1 a second",
+  ]
+}
+
+test "the buttons double, halve and reset the speed" {
+  tab = open_tab("/")
+  tab.click("× 2")
+  expect readout(tab) == "2 seconds"
+  tab.click("Real time")
+  tab.click("÷ 2")
+  expect readout(tab) == "500 milliseconds" and tab.is_visible("Slowed down 2 times")
+}
+
+test "a typed speed that's unreadable or off the dial is explained" {
+  tab = open_tab("/")
+  type_speed(tab, "fast")
+  expect readout(tab) == "1 second" and tab.is_visible("Type a span of time, such as “3 weeks”.")
+  type_speed(tab, "1 ns")
+  expect readout(tab) == "10 milliseconds" and tab.is_disabled("÷ 2")
+  expect tab.is_visible("The dial stops here, where every voice is silent.")
+}
+
+test "a sweep turns the dial until another speed is chosen" {
+  tab = open_tab("/")
+  tab.set_frame_rate(4)
+  tab.click("Sweep")
+  wait(8s)
+  expect readout(tab).ends_with("minutes")
+  tab.click("Real time")
+  wait(2s)
+  expect readout(tab) == "1 second" and tab.is_visible("Sweep")
+}
+
+test "a sweep stops at the end of the dial, and the next starts over" {
+  tab = open_tab("/")
+  tab.set_frame_rate(4)
+  type_speed(tab, "10,000 years")
+  tab.click("Sweep")
+  wait(3s)
+  expect readout(tab) == "≈31,700 years"
+  tab.click("Sweep")
+  tab.click("Stop")
+  expect readout(tab) == "10 milliseconds"
+}
