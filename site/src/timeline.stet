@@ -4,7 +4,7 @@ import ./fraction { Fraction }
 
 // `passed` is the seconds that had gone by in the mortar at `since`, when the speed last changed.
 // It's none at the very start, when every pestle strikes together.
-pub type Timeline { speed: Fraction, since: Duration, passed: Fraction? }
+pub type Timeline { pub readonly speed: Fraction, since: Duration, passed: Fraction? }
 
 // A cycle's steady progress, in floats that are cheap enough to use on every frame.
 pub type Motion { pub readonly hertz: F64, since: Duration, first_phase: F64 }

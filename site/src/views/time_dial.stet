@@ -29,7 +29,7 @@ fn point_of(event: PointerEvent) -> Point {
 
 // A landmark within `reach` of the place is taken instead.
 fn turn_to(place: F64, reach: F64) {
-  near = @landmarks.first_where(it => (it.position - place).abs() <= reach)
+  near: read Landmark? = @landmarks.first_where(it => (it.position - place).abs() <= reach)
   session.set_speed(near?.speed else session.scale.speed_at(place))
 }
 

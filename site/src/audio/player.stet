@@ -1,0 +1,80 @@
+// The sound of one pestle. It thumps once a cycle at any frequency, so a tone really is its thumps
+// run together.
+import math { tau }
+import ../hearing { Band }
+import ./mix { Level, Sample, full_level, full_scale }
+
+pub const sample_rate = 48_000.0
+
+// What a voice that's sounding should be doing right now.
+pub data Cue { band: Band, hertz: F64, phase: F64 }
+
+pub type Player {
+  // The pitch that a single thump rings at, which tells one pestle from another.
+  ring_hertz: F64,
+  is_on: Bool = false,
+  pub readonly level: Level = 0,
+  hertz: F64 = 1.0,
+  phase: F64 = 0.0,
+  seconds_since_strike: F64 = 1.0,
+}
+
+pub fn Player.new(ring_hertz: F64) -> Player { Player { ring_hertz } }
+
+// With no cue, the player fades out at the last frequency that could be heard.
+pub fn Player.follow(edit self, next: Cue?) {
+  @is_on = next is not none
+  cue = next else return
+  @hertz = cue.hertz
+  if @level == 0 {
+    @phase = cue.phase
+    @seconds_since_strike = cue.phase / cue.hertz
+  } else if cue.band == :beats {
+    // Beats are kept in step with the drawing. Moving the short way round, even past 0 or 1, means
+    // that no strike is repeated or skipped. A tone is left alone, since a jump would click.
+    @phase += (cue.phase - @phase + 0.5).floor_mod(1.0) - 0.5
+  }
+}
+
+pub fn Player.next_sample(edit self) -> Sample {
+  @level = step_toward(@level, if @is_on { full_level } else { 0 })
+  if @level == 0 { return 0 }
+  @phase += @hertz / sample_rate
+  @seconds_since_strike += 1.0 / sample_rate
+  if @phase >= 1.0 {
+    @phase -= 1.0
+
+    // A strike that's overdue, because a cue moved the phase, still plays from its beginning.
+    @seconds_since_strike = min(@phase / @hertz, 1.0 / sample_rate)
+  }
+
+  (@wave() * F64(full_scale)).to_int_clamped(-full_scale, full_scale)
+}
+
+// A level moves one step for each sample, which is a fade of about 20 ms.
+pub fn step_toward(level: Level, goal: Level) -> Level { level + (goal - level).sign() }
+
+// Between 40 and 120 Hz a thump runs out of time to ring, so it gives way to a smooth pulse.
+fn Player.wave(self) -> F64 {
+  blur = (@hertz - 40.0) / 80.0
+  if blur <= 0.0 { return @thump() }
+  if blur >= 1.0 { return @pulse() }
+  (1.0 - blur) * @thump() + blur * @pulse()
+}
+
+// A low ring, and a stony knock that dies sooner. Quick thumps are cut shorter, to stay distinct.
+fn Player.thump(self) -> F64 {
+  loudness = (-@seconds_since_strike * max(24.0, 4.0 * @hertz)).exp()
+  angle = tau * @ring_hertz * @seconds_since_strike
+  loudness * (0.7 * angle.sin() + 0.3 * loudness * loudness * (4.3 * angle).sin())
+}
+
+// The sum of all the harmonics, where each is `falloff` times the one before. High tones have fewer
+// of them, so none is loud enough to alias, and are softer, so they don't hurt.
+fn Player.pulse(self) -> F64 {
+  falloff = (-@hertz / 300.0).exp()
+  angle = tau * @phase
+  shape = (1.0 - falloff * falloff) * angle.sin()
+    / (1.0 - 2.0 * falloff * angle.cos() + falloff * falloff)
+  shape * 0.7 / (1.0 + @hertz / 1500.0)
+}

@@ -1,0 +1,64 @@
+// Makes the page's sound, a block of samples at a time. It runs on the browser's audio thread.
+import ../mortar { Mortar, most_voices }
+import ../timeline { Timeline }
+import ./mix { Level, Mix, ceiling }
+import ./player { Cue, Player, step_toward }
+
+// A pentatonic scale, so that any two pestles sound well together.
+const ring_pitches: List<F64> = [130.8, 293.7, 196.0, 392.0, 164.8, 329.6, 220.0, 440.0]
+
+pub type Synth {
+  players: List<Player>,
+  volume: Level = 0,
+  wanted_volume: Level = 0,
+  peak: F32 = 0.0,
+}
+
+pub fn Synth.new() -> Synth { Synth { players: ring_pitches.map(pitch => Player(pitch)) } }
+
+// A cue for each voice id, or none where there's nothing to hear.
+pub fn cues_for(mortar: Mortar, timeline: Timeline, now: Duration) -> List<Cue?> {
+  var cues = List<Cue?>.filled(most_voices, none)
+  for heard in mortar.heard_at(timeline.speed) {
+    if heard.voice.is_muted or not heard.band.is_audible() { continue }
+    motion = timeline.motion(heard.voice.rate.per_second)
+    cues[heard.voice.id] = Cue {
+      band: heard.band,
+      hertz: motion.hertz,
+      phase: motion.phase_at(now),
+    }
+  }
+
+  cues
+}
+
+pub fn Synth.follow(edit self, cues: [Cue?]) {
+  for id, cue in cues { @players[id].follow(cue) }
+}
+
+pub fn Synth.set_volume(edit self, volume: Level) { @wanted_volume = volume }
+
+// Returns the loudest sample since the last call.
+pub fn Synth.take_peak(edit self) -> F32 { replace(edit @peak, 0.0) }
+
+pub fn Synth.fill(edit self, edit block: [F32]) {
+  claim every sample in block { -0.8 <= sample <= 0.8 }
+
+  for at in 0..block.size {
+    block[at] = @next_sample()
+    @peak = max(@peak, block[at].abs())
+  }
+}
+
+fn Synth.next_sample(edit self) -> F32 {
+  claim -ceiling <= result <= ceiling
+
+  var together = Mix()
+  for edit voice in @players {
+    sample = voice.next_sample()
+    together.add(sample, voice.level)
+  }
+
+  @volume = step_toward(@volume, @wanted_volume)
+  together.output(@volume)
+}

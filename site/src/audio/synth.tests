@@ -1,0 +1,102 @@
+import math { tau }
+import ../fraction { whole }
+import ../rate
+
+fn mortar_of(phrases: [Str]) -> Mortar {
+  var bowl = Mortar()
+  for phrase in phrases { bowl.add(rate.parse(phrase)) }
+  bowl
+}
+
+fn playing(bowl: Mortar, speed: Int = 1) -> Synth {
+  var synth = Synth()
+  synth.set_volume(1000)
+  synth.follow(cues_for(bowl, Timeline(whole(speed)), 0s))
+  _ = listen(edit synth, 50ms)
+  synth
+}
+
+fn listen(edit synth: Synth, time: Duration) -> List<F32> {
+  var samples = List.filled(time.ms() * 48, F32(9.0))
+  synth.fill(edit samples)
+  samples
+}
+
+// A thump is a loud sample after at least 20 ms without one.
+fn count_thumps(samples: [F32]) -> Int {
+  var thumps = 0, last_loud = 0
+  for at, sample in samples {
+    if sample.abs() < 0.15 { continue }
+    if at - last_loud > 960 { thumps += 1 }
+    last_loud = at
+  }
+
+  thumps
+}
+
+fn strength_at(samples: [F32], hertz: F64) -> F64 {
+  var sine = 0.0, cosine = 0.0
+  for at, sample in samples {
+    angle = tau * hertz * F64(at) / 48_000.0
+    sine += F64(sample) * angle.sin()
+    cosine += F64(sample) * angle.cos()
+  }
+
+  2.0 * sine.hypot(cosine) / F64(samples.size)
+}
+
+test "two meals a day, at two days a second, thump four times a second" {
+  var synth = playing(mortar_of(["two meals a day"]), speed: 172_800)
+  expect count_thumps(listen(edit synth, 2s)) == 8
+}
+
+test "sped-up heartbeats and breaths are two pitches, with nothing between them" {
+  var synth = playing(mortar_of(["70 bpm", "15 breaths a minute"]), speed: 600)
+  samples = listen(edit synth, 200ms)
+  expect strength_at(samples, 700.0) > 0.1 and strength_at(samples, 150.0) > 0.1
+  for hertz in [75.0, 145.0, 350.0, 705.0] { expect strength_at(samples, hertz) < 0.001 }
+}
+
+test "a tone repeats at its own frequency, from the lowest to the highest" {
+  hertz = each(20, 40, 80, 120, 1000, 16_000)
+  var synth = playing(mortar_of(["1 Hz"]), speed: hertz)
+  samples = listen(edit synth, 100ms)
+  period = 48_000 / hertz
+  expect samples.any(it => it.abs() > 0.01)
+  for at in 0..period { expect (samples[at] - samples[at + period]).abs() < 0.01 }
+}
+
+test "a voice that's too slow, too high or muted makes no sound at all" {
+  var bowl = mortar_of(["once every 11 seconds", "20 kHz", "440 Hz"])
+  var synth = playing(bowl)
+  bowl.set_muted(2, true)
+  synth.follow(cues_for(bowl, Timeline(whole(1)), 50ms))
+  _ = listen(edit synth, 25ms)
+  expect listen(edit synth, 100ms).all(it => it == 0.0)
+}
+
+test "cues that come a little early or late neither repeat a strike nor lose one" {
+  bowl = mortar_of(["4 Hz"])
+  var synth = playing(bowl), samples = List<F32>()
+  for step in 0..200 {
+    error = if step % 2 == 0 { 12ms } else { -12ms }
+    synth.follow(cues_for(bowl, Timeline(whole(1)), 50ms + 10ms * step + error))
+    samples.append(listen(edit synth, 10ms))
+  }
+
+  expect count_thumps(samples) == 8
+}
+
+test "eight voices in unison are no louder than two, and aren't distorted" {
+  var two = playing(mortar_of(["200 Hz"; 2])), eight = playing(mortar_of(["200 Hz"; 8]))
+  expect listen(edit two, 20ms) == listen(edit eight, 20ms)
+  expect 0.4 < eight.take_peak() <= 0.8
+}
+
+test "half the volume is half the height" {
+  var synth = playing(mortar_of(["200 Hz"]))
+  loud = strength_at(listen(edit synth, 20ms), 200.0)
+  synth.set_volume(500)
+  _ = listen(edit synth, 20ms)
+  expect strength_at(listen(edit synth, 20ms), 200.0).is_near(loud / 2.0, 0.001)
+}
