@@ -1,6 +1,7 @@
 import ./scenes { Scene }
 import ./session
 import ./views/rate_list { RateList }
+import ./views/sound_controls { SoundControls }
 import ./views/stage { Stage }
 import ./views/time_panel { TimePanel }
 
@@ -11,6 +12,7 @@ view Page() {
         <h1>"How Often It Happens"</h1>
         <p>"Speed up time until heartbeats become a pitch and birthdays become a beat."</p>
       </hgroup>
+      <SoundControls/>
     </header>
     <SceneButtons/>
     <main>

@@ -10,6 +10,12 @@ pub type VoiceId = Int where 0 <= it < most_voices
 pub data Voice { key id: VoiceId, name: Text, rate: Rate, is_muted: Bool = false }
 pub data Heard { voice: Voice, hertz: Fraction, band: Band }
 
+pub fn Heard.is_sounding(self) -> Bool { @band.is_audible() and not @voice.is_muted }
+
+pub fn Heard.label(self) -> Str {
+  if @voice.is_muted { "Muted" } else { @band.label }
+}
+
 pub type Mortar { pub readonly voices: List<Voice> }
   claim @voices.size <= most_voices
   claim every later in 0..@voices.size {

@@ -30,6 +30,10 @@ pub fn rewrite(id: VoiceId, rate: Rate) {
 
 pub fn remove(id: VoiceId) { @history.change(edit @setup, it => it.mortar.remove(id)) }
 
+pub fn set_muted(id: VoiceId, is_muted: Bool) {
+  @history.change(edit @setup, it => it.mortar.set_muted(id, is_muted))
+}
+
 pub fn empty() { @history.change(edit @setup, it => it.mortar = Mortar()) }
 
 pub fn open(scene: Scene) {

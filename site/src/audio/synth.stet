@@ -20,7 +20,7 @@ pub fn Synth.new() -> Synth { Synth { players: ring_pitches.map(pitch => Player(
 pub fn cues_for(mortar: Mortar, timeline: Timeline, now: Duration) -> List<Cue?> {
   var cues = List<Cue?>.filled(most_voices, none)
   for heard in mortar.heard_at(timeline.speed) {
-    if heard.voice.is_muted or not heard.band.is_audible() { continue }
+    if not heard.is_sounding() { continue }
     motion = timeline.motion(heard.voice.rate.per_second)
     cues[heard.voice.id] = Cue {
       band: heard.band,

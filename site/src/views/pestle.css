@@ -2,6 +2,7 @@
 .shading { fill: url(#roundness); }
 .too_slow .paint { fill: color-mix(in srgb, var(--voice) 30%, var(--panel)); }
 .too_slow .shading { opacity: 0.5; }
+.is-muted > g { opacity: 0.35; }
 .ghost { opacity: 0.2; }
 .humming { opacity: 0.85; filter: blur(1.5px) drop-shadow(0 0 12px var(--voice)); }
 .trace, .ripple, .wave { fill: none; stroke: var(--voice); stroke-width: 2; stroke-linecap: round; stroke-linejoin: round; }

@@ -30,6 +30,7 @@ pub view Pestle(heard: Heard, lean: F64, is_label_high: Bool) {
 
   <g
     class="pestle voice-{heard.voice.id} {heard.band.name}"
+    class.is-muted={heard.voice.is_muted}
     transform="translate({lean * 130.0} {8.0 - 8.0 * lean * lean})"
   >
     <g transform="rotate({tilt})">
@@ -40,7 +41,7 @@ pub view Pestle(heard: Heard, lean: F64, is_label_high: Bool) {
       }
     </g>
     <text class="name" x={label.x} y={label.y}>{shortened(heard.voice.name)}</text>
-    <text class="band" x={label.x} y={label.y + 19.0}>{heard.band.label}</text>
+    <text class="band" x={label.x} y={label.y + 19.0}>{heard.label()}</text>
   </g>
 }
 

@@ -1,6 +1,6 @@
 // The rates that have been typed, and what each one has become.
 import icons { Icon }
-import ../mortar { Heard, VoiceId, most_voices }
+import ../mortar { Heard, Voice, most_voices }
 import ../session
 import ../wording
 import ./rate_form { RateForm }
@@ -38,7 +38,7 @@ view RateRow(heard: Heard) {
     Window.focus("edit-{@voice.id}")
   }
 
-  <li class="voice-{@voice.id}" class.is-quiet={@voice.is_muted or not heard.band.is_audible()}>
+  <li class="voice-{@voice.id}" class.is-quiet={not heard.is_sounding()}>
     if @is_editing {
       <div class="editor" on.keydown.escape={stop_editing()}>
         <RateForm
@@ -65,6 +65,7 @@ view RateRow(heard: Heard) {
         {@voice.rate.phrase}<Icon name={icons.pencil}/>
       </button>
       <div class="buttons">
+        <MuteButton voice={@voice}/>
         <button
           class="ghost icon small"
           aria-label="Remove {@voice.name}"
@@ -73,8 +74,18 @@ view RateRow(heard: Heard) {
           <Icon name={icons.x}/>
         </button>
       </div>
-      <p class="becomes"><b>{heard.band.label}</b>" · {wording.how_often(heard.hertz)}"</p>
+      <p class="becomes"><b>{heard.label()}</b>" · {wording.how_often(heard.hertz)}"</p>
       <p class="exact">"{@voice.rate.per_second.written()} per real second"</p>
     }
   </li>
+}
+
+view MuteButton(voice: Voice) {
+  <button
+    class="ghost icon small"
+    aria-label="{if voice.is_muted { "Unmute" } else { "Mute" }} {voice.name}"
+    on.click={session.set_muted(voice.id, not voice.is_muted)}
+  >
+    <Icon name={if voice.is_muted { icons.volume_x } else { icons.volume_2 }}/>
+  </button>
 }

@@ -1,0 +1,88 @@
+// Connects the synth to the browser's audio, and keeps it told of what the page is doing.
+import browser
+import sound
+import ../playback
+import ../session
+import ./mix { ceiling, full_level }
+import ./player { sample_rate }
+import ./synth { Synth, cues_for }
+
+pub type Percent = Int where 0 <= it <= 100
+
+// The audio device has a clock of its own, which drifts a little from the page's.
+const longest_without_cues = 10s
+
+var context: AudioContext? = none
+
+pub var volume: Percent = 70
+pub var has_failed = false
+
+// How near the latest sound came to the ceiling, from 0 to 1.
+pub var loudness = 0.0
+pub live is_on = @context is not none
+
+pub fn set_volume(percent: Percent) { @volume = percent }
+
+// A browser allows sound only in answer to a click or a key, so call this from a handler.
+pub fn turn_on() {
+  if @is_on { return }
+  @context = new_context()
+  @has_failed = @context is none
+}
+
+fn new_context() -> AudioContext? {
+  if not window.supports("AudioContext") { return none }
+  AudioContext(sample_rate: sample_rate) catch _ { return none }
+}
+
+pub action turn_off() {
+  overlap if running
+
+  finished = @context.take() else return
+  @loudness = 0.0
+
+  // The task below has to stop before its context closes.
+  await next_draw()
+  await finished.close() catch _ {}
+}
+
+task play {
+  restart on @context
+
+  audio = @context else return
+  var (node, kept) = await sound.keep(audio, () => Synth(), Synth.fill) else {
+    @has_failed = true
+    turn_off()
+    return
+  }
+
+  node.connect(audio.destination)
+
+  // A device can be slow to wake, and cues that were sent meanwhile would be stale.
+  await audio.resume()
+  loop {
+    (bowl, time, cued_at) = (session.bowl, playback.time, playback.now())
+
+    // What's made now is heard a moment later, so it's made for that moment.
+    cues = cues_for(bowl, time, cued_at + latency_of(audio))
+    await kept.run((edit it) => it.follow(cues))
+    while session.bowl == bowl
+        and playback.time == time
+        and playback.now() - cued_at < longest_without_cues {
+      level = @volume * full_level / 100
+      peak = await kept.run((edit it) => {
+        it.set_volume(level)
+        it.take_peak()
+      })
+
+      @loudness = max(F64(peak / ceiling), @loudness - 0.03)
+      _ = await Window.next_frame()
+    }
+  }
+}
+
+// Not every browser has `output_latency`, but each says how far its speaker has got.
+fn latency_of(audio: AudioContext) -> Duration {
+  heard_so_far = audio.get_output_timestamp().context_time else return 0s
+  Duration.from_float_seconds(audio.current_time - heard_so_far) else 0s
+}

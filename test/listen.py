@@ -1,0 +1,151 @@
+#!/usr/bin/env python3
+"""Opens the built site in Chromium, and listens to what it sends to the speaker.
+
+A page test doesn't run the audio thread, so this is the one check of the whole path.
+"""
+import functools
+import http.server
+import json
+import os
+import shutil
+import subprocess
+import sys
+import tempfile
+import threading
+import time
+
+CEILING = 0.8
+
+# Whatever the page connects to the speaker is connected to an analyser too.
+EAR = """
+const connect = AudioNode.prototype.connect
+AudioNode.prototype.connect = function (destination) {
+  window.ear = new AnalyserNode(this.context, { fftSize: 16384, smoothingTimeConstant: 0 })
+  connect.call(this, ear)
+  return connect.call(this, destination)
+}
+window.peak = () => {
+  const samples = new Float32Array(16384)
+  window.ear?.getFloatTimeDomainData(samples)
+  return Math.max(...samples.map(Math.abs))
+}
+window.pitch = () => {
+  const bins = new Float32Array(8192)
+  window.ear?.getFloatFrequencyData(bins)
+  return bins.indexOf(Math.max(...bins)) * (window.ear?.context.sampleRate ?? 0) / 16384
+}
+window.control = label => [...document.querySelectorAll("button, input, meter")]
+  .find(it => (it.ariaLabel ?? (it.labels[0] ?? it).textContent) == label)
+"""
+
+
+class Browser:
+    """A tab in Chromium, driven by the DevTools protocol on file descriptors 3 and 4."""
+
+    def __init__(self, program, profile):
+        flags = ["--headless", "--no-sandbox", "--mute-audio", "--remote-debugging-pipe"]
+        self.process = subprocess.Popen(
+            ["sh", "-c", 'exec "$@" 3<&0 4>&1 >/dev/null 2>&1', "sh",
+             program, *flags, f"--user-data-dir={profile}"],
+            stdin=subprocess.PIPE, stdout=subprocess.PIPE)
+        self.last_id = 0
+        self.session = {}
+        target = self.call("Target.createTarget", url="about:blank")
+        self.session = self.call("Target.attachToTarget", flatten=True, **target)
+        self.call("Page.enable")
+        self.call("Page.addScriptToEvaluateOnNewDocument", source=EAR)
+
+    def call(self, method, **params):
+        self.last_id += 1
+        request = {"id": self.last_id, "method": method, "params": params, **self.session}
+        self.process.stdin.write(json.dumps(request).encode() + b"\0")
+        self.process.stdin.flush()
+        while True:
+            reply = json.loads(b"".join(iter(lambda: self.process.stdout.read(1) or b"\0", b"\0")))
+            if reply.get("id") == self.last_id:
+                return reply["result"]
+
+    def run(self, code):
+        reply = self.call("Runtime.evaluate", expression=code, userGesture=True)
+        assert "exceptionDetails" not in reply, f"{code}: {reply}"
+        return reply["result"].get("value")
+
+    def click(self, label):
+        self.run(f"control({label!r}).click()")
+
+    def type(self, label, text):
+        self.run(f"control({label!r}).value = {text!r};"
+                 f"control({label!r}).dispatchEvent(new Event('input', {{ bubbles: true }}))")
+
+    def expect(self, condition):
+        deadline = time.monotonic() + 30
+        while not self.run(condition):
+            assert time.monotonic() < deadline, f"This never came true: {condition}"
+            time.sleep(0.05)
+
+    def close(self):
+        # Chromium quits when its pipe closes.
+        self.process.communicate(timeout=30)
+
+
+class QuietFiles(http.server.SimpleHTTPRequestHandler):
+    def log_message(self, *_):
+        pass
+
+
+def add_hum(browser, name):
+    browser.type("New rate", f"{name}: 18,000 times a minute")
+    browser.click("Add")
+    browser.expect(f"Boolean(control('Mute {name}'))")
+
+
+def listen(browser, url):
+    browser.call("Page.navigate", url=url)
+    browser.expect("Boolean(window.control?.('Clear'))")
+    browser.click("Turn sound on")
+    browser.expect("peak() > 0.1")
+    browser.click("Clear")
+    browser.expect("peak() == 0")
+
+    add_hum(browser, "hum")
+    browser.expect("Math.abs(pitch() - 300) < 3")
+    browser.click("× 2")
+    browser.expect("Math.abs(pitch() - 600) < 3")
+    browser.click("Mute hum")
+    browser.expect("peak() == 0")
+    browser.click("Unmute hum")
+
+    browser.click("Turn sound off")
+    browser.expect("ear.context.state == 'closed'")
+    browser.click("Turn sound on")
+    browser.expect("ear.context.state == 'running' && Math.abs(pitch() - 600) < 3")
+
+    browser.type("Volume", "100")
+    for number in range(2, 9):
+        add_hum(browser, f"hum {number}")
+        time.sleep(0.3)
+        assert browser.run("peak()") <= CEILING
+    browser.expect(f"peak() > 0 && Math.abs(control('Output').value - peak() / {CEILING}) < 0.02")
+    browser.type("Volume", "0")
+    browser.expect("peak() == 0")
+
+
+def main():
+    program = os.environ.get("CHROME_PATH") or shutil.which("chromium")
+    if not program:
+        with open(os.environ["SKIP_FILE"], "w") as reason:
+            reason.write("Chromium wasn't found.")
+        sys.exit(0)
+
+    files = functools.partial(QuietFiles, directory=os.environ["SITE"])
+    server = http.server.ThreadingHTTPServer(("127.0.0.1", 0), files)
+    threading.Thread(target=server.serve_forever, daemon=True).start()
+    with tempfile.TemporaryDirectory(ignore_cleanup_errors=True) as profile:
+        browser = Browser(program, profile)
+        try:
+            listen(browser, f"http://127.0.0.1:{server.server_port}/")
+        finally:
+            browser.close()
+
+
+main()
