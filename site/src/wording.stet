@@ -7,6 +7,11 @@ const large_numbers: List<Text> = ["million", "billion", "trillion"]
 const raised_digits: List<Text> = ["⁰", "¹", "²", "³", "⁴", "⁵", "⁶", "⁷", "⁸", "⁹"]
 const note_names: List<Text> = ["C", "C♯", "D", "D♯", "E", "F", "F♯", "G", "G♯", "A", "A♯", "B"]
 
+const interval_names: List<Text> = [
+  "a semitone", "a whole tone", "a minor third", "a major third", "a fourth", "a tritone",
+  "a fifth", "a minor sixth", "a major sixth", "a minor seventh", "a major seventh",
+]
+
 const counting_units: List<Unit> = [
   :nanosecond, :microsecond, :millisecond, :second, :minute, :hour, :day, :year,
 ]
@@ -79,4 +84,15 @@ fn nearest_note(hertz: F64) -> Text {
   semitones =
     (57.0 + 12.0 * (hertz / 440.0).log2()).round().to_int() else panic("a tone has a pitch")
   "{note_names[semitones % 12]}{semitones / 12}"
+}
+
+// Names the nearest musical interval to a ratio of at least 1.
+pub fn interval(ratio: Fraction) -> Text {
+  semitones = (12.0 * ratio.to_float().log2()).round().to_int() else panic("a ratio is finite")
+  match (semitones / 12, semitones % 12) {
+    (0, 0) => "a unison"
+    (0, rest) => interval_names[rest - 1]
+    (octaves, 0) => octaves.with_noun("octave", "octaves")
+    (octaves, rest) => "{octaves.with_noun("octave", "octaves")} and {interval_names[rest - 1]}"
+  }
 }

@@ -24,3 +24,8 @@ expect how_often(whole(20)) == "20 Hz, near D♯0"
 expect how_often(whole(262)) == "262 Hz, near C4"
 expect how_often(whole(440)) == "440 Hz, near A4"
 expect how_often(whole(100_800)) == "100,800 Hz"
+
+expect interval(Fraction(441, 440)) == "a unison"
+expect interval(Fraction(3, 2)) == "a fifth"
+expect interval(whole(2)) == "1 octave"
+expect interval(whole(5)) == "2 octaves and a major third"
