@@ -37,6 +37,6 @@ h2 { font-size: 1.35rem; }
 main {
   display: grid;
   grid-template-columns: 21rem minmax(0, 1fr) 23rem;
-  grid-template-areas: "rates stage dial";
+  grid-template-areas: "rates stage dial" "pair pair pair";
   gap: 1.5rem;
 }

@@ -1,5 +1,6 @@
 import ./scenes { Scene }
 import ./session
+import ./views/comparison { Comparison }
 import ./views/rate_list { RateList }
 import ./views/sound_controls { SoundControls }
 import ./views/stage { Stage }
@@ -19,6 +20,7 @@ view Page() {
       <RateList/>
       <Stage/>
       <TimePanel/>
+      <Comparison/>
     </main>
   </div>
 }

@@ -16,7 +16,22 @@ pub fn Heard.label(self) -> Str {
   if @voice.is_muted { "Muted" } else { @band.label }
 }
 
-pub type Mortar { pub readonly voices: List<Voice> }
+// Two different voices, in the order that they were chosen.
+pub data Pair { first: Voice, second: Voice }
+
+fn Pair.is_first_slower(self) -> Bool { @first.rate.per_second.is_below(@second.rate.per_second) }
+
+pub fn Pair.slow(self) -> Voice {
+  if @is_first_slower() { @first } else { @second }
+}
+
+pub fn Pair.fast(self) -> Voice {
+  if @is_first_slower() { @second } else { @first }
+}
+
+pub fn Pair.ratio(self) -> Fraction { @fast().rate.per_second.over(@slow().rate.per_second) }
+
+pub type Mortar { pub readonly voices: List<Voice>, chosen: (VoiceId, VoiceId) = (0, 1) }
   claim @voices.size <= most_voices
   claim every later in 0..@voices.size {
     every earlier in 0..later { @voices[earlier].id != @voices[later].id }
@@ -44,11 +59,33 @@ pub fn Mortar.rewrite(edit self, id: VoiceId, rate: Rate) {
 pub fn Mortar.remove(edit self, id: VoiceId) {
   at = @voices.find_where(voice => voice.id == id) else return
   _ = @voices.remove(at)
+
+  // Otherwise the next voice to get this id would jump into the pair.
+  if @pair() is some(left) { @chosen = (left.first.id, left.second.id) }
 }
 
 pub fn Mortar.set_muted(edit self, id: VoiceId, is_muted: Bool) {
   at = @voices.find_where(voice => voice.id == id) else return
   @voices[at].is_muted = is_muted
+}
+
+// The voices being compared. If a chosen one is missing, the earliest other voice stands in.
+pub fn Mortar.pair(self) -> Pair? {
+  claim (result is none) == (@voices.size < 2)
+  claim if result is some(found) { found.first.id != found.second.id }
+
+  if @voices.size < 2 { return none }
+  first = @voices.first_where(it => it.id == @chosen.0)
+    else try @voices.first_where(it => it.id != @chosen.1)
+  second = @voices.first_where(it => it.id == @chosen.1 and it.id != first.id)
+    else try @voices.first_where(it => it.id != first.id)
+  Pair { first, second }
+}
+
+// Choosing one voice for both sides swaps them.
+pub fn Mortar.choose_pair(edit self, first: VoiceId, second: VoiceId) {
+  shown = @pair() else return
+  @chosen = if first == second { (shown.second.id, shown.first.id) } else { (first, second) }
 }
 
 // A second "heartbeats" becomes "heartbeats 2", so that every label means one voice.

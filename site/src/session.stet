@@ -20,6 +20,7 @@ pub live bowl = @setup.mortar
 pub live scale = Scale.covering(@bowl)
 pub live speed = @scale.limit(@setup.speed)
 pub live heard = @bowl.heard_at(@speed)
+pub live pair = @bowl.pair()
 pub live can_undo = @history.can_undo()
 
 pub fn add(rate: Rate) { @history.change(edit @setup, it => it.mortar.add(rate)) }
@@ -32,6 +33,10 @@ pub fn remove(id: VoiceId) { @history.change(edit @setup, it => it.mortar.remove
 
 pub fn set_muted(id: VoiceId, is_muted: Bool) {
   @history.change(edit @setup, it => it.mortar.set_muted(id, is_muted))
+}
+
+pub fn choose_pair(first: VoiceId, second: VoiceId) {
+  @history.change(edit @setup, it => it.mortar.choose_pair(first, second))
 }
 
 pub fn empty() { @history.change(edit @setup, it => it.mortar = Mortar()) }

@@ -62,12 +62,13 @@ pub fn unit_for(seconds: Fraction) -> Unit {
   counting_units.last_where(unit => not seconds.is_below(unit.seconds())) else :nanosecond
 }
 
-// Writes "one every 12 hours" or "one every year".
-pub fn one_every(hertz: Fraction) -> Text {
-  gap = span(hertz.inverse())
-  unit = unit_for(hertz.inverse())
-  if gap == "1 {unit.name}" { "one every {unit.name}" } else { "one every {gap}" }
+// Writes "every 12 hours" or "every year".
+pub fn once_in(seconds: Fraction) -> Text {
+  unit = unit_for(seconds)
+  if seconds == unit.seconds() { "every {unit.name}" } else { "every {span(seconds)}" }
 }
+
+pub fn one_every(hertz: Fraction) -> Text { "one {once_in(hertz.inverse())}" }
 
 // Says how often something is heard, in the terms that suit its band.
 pub fn how_often(hertz: Fraction) -> Text {

@@ -1,0 +1,123 @@
+// Two chosen voices side by side: their ratio, and the speeds at which to hear it.
+import icons { Icon }
+import ../audio/speaker
+import ../comparing { Suggestion }
+import ../fraction { Fraction }
+import ../mortar { Pair, Voice, VoiceId }
+import ../pattern { Pattern }
+import ../session
+import ../wording
+
+pub view Comparison() {
+  <section class="comparison" aria-label="Compare two">
+    if session.pair is some(pair) {
+      <PairDetails pair={pair}/>
+    } else {
+      <div class="column">
+        <h2>"Compare two"</h2>
+        <p class="muted">"Once there are two rates, the pattern they make is drawn here."</p>
+      </div>
+    }
+  </section>
+}
+
+view PairDetails(pair: Pair) {
+  live cycle = Pattern(pair.ratio())
+
+  <div class="column">
+    <h2>"Compare two"</h2>
+    <div class="choices">
+      <VoiceChoice
+        label="First voice"
+        chosen={pair.first.id}
+        on.choose={session.choose_pair(value, pair.second.id)}
+      />
+      "and"
+      <VoiceChoice
+        label="Second voice"
+        chosen={pair.second.id}
+        on.choose={session.choose_pair(pair.first.id, value)}
+      />
+    </div>
+    <p class="ratio">
+      if not @cycle.is_exact { <b>"≈"</b> }
+      <Strikes voice={pair.fast()} count={@cycle.fast}/>
+      <b>":"</b>
+      <Strikes voice={pair.slow()} count={@cycle.slow}/>
+    </p>
+    <p class="repeat">{describe_repeat(pair, @cycle)}</p>
+    <p class="interval muted">
+      "No speed changes that ratio. The nearest musical interval is {wording.interval(pair.ratio())}."
+    </p>
+  </div>
+  <Speeds slow={pair.slow()} fast={pair.fast()}/>
+}
+
+fn describe_repeat(pair: Pair, cycle: Pattern) -> Text {
+  how_often = wording.once_in(cycle.slow.over(pair.slow().rate.per_second))
+  if cycle.is_exact { return "In real time, their pattern repeats {how_often}." }
+  ratio = pair.ratio()
+  "In real time, their pattern nearly repeats {how_often}. The exact ratio is {ratio.top} : {ratio.bottom}."
+}
+
+view VoiceChoice(label: Str, chosen: VoiceId, on.choose: VoiceId) {
+  <select class="voice-{chosen}" aria-label={label} value={chosen} on.change={on.choose(value)}>
+    for voice in session.bowl.voices { <option value="{voice.id}">{voice.name}</option> }
+  </select>
+}
+
+view Strikes(voice: Voice, count: Fraction) {
+  <span class="voice-{voice.id}"><b>{wording.number(count)}</b>" "<small>{voice.name}</small></span>
+}
+
+view Speeds(slow: Voice, fast: Voice) {
+  live found = comparing.suggestions(slow.rate.per_second, fast.rate.per_second)
+
+  <div class="column">
+    <h2>"Hear them"</h2>
+    for suggestion in @found {
+      <Together suggestion={suggestion} slow={slow} fast={fast}/>
+    }
+    if @found.is_empty() {
+      <p class="too-far">"No speed lets you hear both at once. {describe_bridge(slow, fast)}"</p>
+      for voice in [fast, slow] {
+        <SpeedCard title="{voice.name}, once a second" speed={voice.rate.per_second.inverse()}/>
+      }
+    }
+  </div>
+}
+
+fn describe_bridge(slow: Voice, fast: Voice) -> Text {
+  for voice in session.bowl.voices {
+    if comparing.is_bridge(slow.rate.per_second, voice.rate.per_second, fast.rate.per_second) {
+      return "Compare each with {voice.name}, or hear them in turn."
+    }
+  }
+
+  "Hear them in turn."
+}
+
+view Together(suggestion: Suggestion, slow: Voice, fast: Voice) {
+  <SpeedCard title={suggestion.way.title} speed={suggestion.speed}>
+    <small class="voice-{fast.id}">"{fast.name}: {wording.how_often(suggestion.fast_hertz)}"</small>
+    <small class="voice-{slow.id}">"{slow.name}: {wording.how_often(suggestion.slow_hertz)}"</small>
+  </SpeedCard>
+}
+
+view SpeedCard(title: Str, speed: Fraction, children: view()) {
+  <button
+    class="plain speed"
+    aria-current={session.speed == speed}
+    on.click={
+      session.set_speed(speed)
+      speaker.turn_on()
+    }
+  >
+    <Icon name={icons.play}/>
+    <span>
+      <strong>{title}</strong>
+      <small>"{wording.span(speed)} each second"</small>
+      children()
+    </span>
+  </button>
+}
