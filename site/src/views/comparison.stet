@@ -7,6 +7,7 @@ import ../mortar { Pair, Voice, VoiceId }
 import ../pattern { Pattern }
 import ../session
 import ../wording
+import ./wheel { Wheel }
 
 pub view Comparison() {
   <section class="comparison" aria-label="Compare two">
@@ -50,6 +51,7 @@ view PairDetails(pair: Pair) {
       "No speed changes that ratio. The nearest musical interval is {wording.interval(pair.ratio())}."
     </p>
   </div>
+  <Wheel pair={pair} cycle={@cycle}/>
   <Speeds slow={pair.slow()} fast={pair.fast()}/>
 }
 
