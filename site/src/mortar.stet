@@ -19,6 +19,8 @@ pub fn Heard.label(self) -> Str {
 // Two different voices, in the order that they were chosen.
 pub data Pair { first: Voice, second: Voice }
 
+fn Pair.has(self, id: VoiceId) -> Bool { @first.id == id or @second.id == id }
+
 fn Pair.is_first_slower(self) -> Bool { @first.rate.per_second.is_below(@second.rate.per_second) }
 
 pub fn Pair.slow(self) -> Voice {
@@ -85,7 +87,26 @@ pub fn Mortar.pair(self) -> Pair? {
 // Choosing one voice for both sides swaps them.
 pub fn Mortar.choose_pair(edit self, first: VoiceId, second: VoiceId) {
   shown = @pair() else return
+  was_alone = @is_pair_alone()
   @chosen = if first == second { (shown.second.id, shown.first.id) } else { (first, second) }
+  if was_alone { @set_pair_alone(true) }
+}
+
+// Whether there are voices outside the pair, and all of them are muted.
+pub fn Mortar.is_pair_alone(self) -> Bool {
+  shown = @pair() else return false
+  @voices.size > 2 and @voices.all(voice => shown.has(voice.id) or voice.is_muted)
+}
+
+pub fn Mortar.set_pair_alone(edit self, is_alone: Bool) {
+  shown = @pair() else return
+  for id in 0..most_voices { @set_muted(id, is_alone and not shown.has(id)) }
+}
+
+pub fn Mortar.unmute_pair(edit self) {
+  shown = @pair() else return
+  @set_muted(shown.first.id, false)
+  @set_muted(shown.second.id, false)
 }
 
 // A second "heartbeats" becomes "heartbeats 2", so that every label means one voice.

@@ -39,6 +39,12 @@ pub fn choose_pair(first: VoiceId, second: VoiceId) {
   @history.change(edit @setup, it => it.mortar.choose_pair(first, second))
 }
 
+pub fn set_pair_alone(is_alone: Bool) {
+  @history.change(edit @setup, it => it.mortar.set_pair_alone(is_alone))
+}
+
+pub fn unmute_pair() { @history.change(edit @setup, it => it.mortar.unmute_pair()) }
+
 pub fn empty() { @history.change(edit @setup, it => it.mortar = Mortar()) }
 
 pub fn open(scene: Scene) {

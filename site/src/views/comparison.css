@@ -22,5 +22,5 @@ small { color: var(--voice, var(--muted-foreground)); }
 
 .speed { display: flex; align-items: center; justify-content: start; gap: 0.9rem; padding: 0.6rem 1rem; border: 1px solid var(--line); border-radius: var(--radius); text-align: left; white-space: normal; }
 .speed span { display: grid; }
-.speed:hover, .speed[aria-current="true"] { border-color: var(--brass); }
-.speed[aria-current="true"] { background: color-mix(in srgb, var(--brass) 9%, transparent); }
+.speed:hover, .speed[aria-pressed="true"] { border-color: var(--brass); }
+.speed[aria-pressed="true"] { background: color-mix(in srgb, var(--brass) 9%, transparent); }

@@ -86,6 +86,17 @@ view Speeds(slow: Voice, fast: Voice) {
         <SpeedCard title="{voice.name}, once a second" speed={voice.rate.per_second.inverse()}/>
       }
     }
+    if session.bowl.voices.size > 2 {
+      <label>
+        <input
+          type="checkbox"
+          role="switch"
+          checked={session.bowl.is_pair_alone()}
+          on.change={session.set_pair_alone(checked)}
+        />
+        "Mute the other voices"
+      </label>
+    }
   </div>
 }
 
@@ -107,15 +118,21 @@ view Together(suggestion: Suggestion, slow: Voice, fast: Voice) {
 }
 
 view SpeedCard(title: Str, speed: Fraction, children: view()) {
+  live is_muted = session.pair is some(pair) and (pair.first.is_muted or pair.second.is_muted)
+  live is_playing = session.speed == speed and speaker.is_on and not @is_muted
+
+  fn play() {
+    session.unmute_pair()
+    session.set_speed(speed)
+    speaker.turn_on()
+  }
+
   <button
     class="plain speed"
-    aria-current={session.speed == speed}
-    on.click={
-      session.set_speed(speed)
-      speaker.turn_on()
-    }
+    aria-pressed={@is_playing}
+    on.click={if @is_playing { speaker.turn_off() } else { play() }}
   >
-    <Icon name={icons.play}/>
+    <Icon name={if @is_playing { icons.square } else { icons.play }}/>
     <span>
       <strong>{title}</strong>
       <small>"{wording.span(speed)} each second"</small>

@@ -65,3 +65,25 @@ test "another voice stands in for one that's removed, and stays" {
   tab.click("Clear")
   expect tab.is_visible("Once there are two rates, the pattern they make is drawn here.")
 }
+
+fn muted_voices(tab: BrowserTab) -> List<Text> { tab.texts(css(".is-muted .name")) }
+
+test "muting the other voices follows the pair when it changes" {
+  tab = open_tab("/")
+  tab.click("Mute the other voices")
+  expect muted_voices(tab) == ["meals", "full moon", "birthday"]
+  tab.type("Second voice", "meals")
+  expect muted_voices(tab) == ["breaths", "full moon", "birthday"]
+  tab.click("Mute the other voices")
+  expect muted_voices(tab) == []
+}
+
+test "playing a pair unmutes it, and a second press stops the sound" {
+  tab = open_tab("/")
+  tab.click("Mute breaths")
+  tab.click("Mute meals")
+  tab.click(css(".speed strong", text: "As a rhythm"))
+  expect muted_voices(tab) == ["meals"] and tab.is_visible("Turn sound off")
+  tab.click(css(".speed strong", text: "As a rhythm"))
+  expect tab.is_visible("Turn sound on")
+}
