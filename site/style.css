@@ -30,7 +30,8 @@ h2 { font-size: 1.35rem; }
 .masthead hgroup { flex: 1 1 22rem; }
 .masthead p { margin: 0; color: var(--muted-foreground); }
 
-.scenes { display: flex; flex-wrap: wrap; align-items: center; gap: 0.4rem; padding-bottom: 1rem; border-bottom: 1px solid var(--line); }
+.toolbar { display: flex; justify-content: space-between; align-items: start; gap: 0.5rem; padding-bottom: 1rem; border-bottom: 1px solid var(--line); }
+.scenes { display: flex; flex-wrap: wrap; align-items: center; gap: 0.4rem; }
 .scenes span { margin-right: 0.3rem; font-size: 0.83rem; color: var(--muted-foreground); }
 .scenes button { border-radius: 1rem; }
 

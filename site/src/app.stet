@@ -1,3 +1,6 @@
+import icons { Icon }
+import widgets/toasts
+import ./address
 import ./scenes { Scene }
 import ./session
 import ./views/comparison { Comparison }
@@ -15,13 +18,19 @@ view Page() {
       </hgroup>
       <SoundControls/>
     </header>
-    <SceneButtons/>
+    <div class="toolbar">
+      <SceneButtons/>
+      <button class="ghost small" on.click={address.copy_link()}>
+        <Icon name={icons.link}/>"Copy link"
+      </button>
+    </div>
     <main>
       <RateList/>
       <Stage/>
       <TimePanel/>
       <Comparison/>
     </main>
+    <toasts.ToastList/>
   </div>
 }
 

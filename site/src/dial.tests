@@ -25,7 +25,7 @@ test "a position is rounded in its own unit" {
 }
 
 test "landmarks that would crowd others are left out" {
-  labels = Scale.covering(Scene.life.mortar()).landmarks().map(it => it.label)
+  labels = Scale.covering(Scene.life.setup().mortar).landmarks().map(it => it.label)
   expect labels
     == ["real time", "minute", "hour", "day", "month", "year", "decade", "century", "10,000 yr"]
 }

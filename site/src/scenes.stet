@@ -1,7 +1,7 @@
 // Ready-made sets of rates to start from. The figures are typical or rounded ones.
-import ./fraction { Fraction }
 import ./mortar { Mortar }
 import ./rate
+import ./setup { Setup }
 
 // `one_second` is how much time passes in each second when the scene opens.
 pub table Scene | title: Str         | one_second: Str {
@@ -59,15 +59,12 @@ fn Scene.phrases(self) -> List<Text> {
   }
 }
 
-pub fn Scene.mortar(self) -> Mortar {
+pub fn Scene.setup(self) -> Setup {
   var filled = Mortar()
   for phrase in @phrases() {
     filled.add(rate.parse(phrase) catch _ { panic("a scene's phrases can be read") })
   }
 
-  filled
-}
-
-pub fn Scene.speed(self) -> Fraction {
-  rate.parse_span(@one_second) else panic("a scene's speed can be read")
+  speed = rate.parse_span(@one_second) else panic("a scene's speed can be read")
+  Setup { mortar: filled, speed }
 }

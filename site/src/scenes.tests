@@ -1,5 +1,6 @@
 test "every scene opens with all its voices, and at least two can be heard" (scene: Scene) {
-  heard = scene.mortar().heard_at(scene.speed())
+  opened = scene.setup()
+  heard = opened.mortar.heard_at(opened.speed)
   expect heard.size == scene.phrases().size
   expect heard.count(it => it.band.is_audible()) >= 2
 }

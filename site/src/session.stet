@@ -1,65 +1,71 @@
 // What the person has set up: the mortar, the speed of time, and the steps that Undo takes back.
+import router
 import extra/undo
 import ./dial { Scale }
 import ./fraction { Fraction }
 import ./mortar { Mortar, VoiceId }
 import ./rate { Rate }
 import ./scenes { Scene }
+import ./setup
 
 const sweep_decades_a_second = 0.3
 
-data Setup { mortar: Mortar, speed: Fraction }
-
-var setup = Setup { mortar: Scene.life.mortar(), speed: Scene.life.speed() }
-var history = undo.History<Setup>.new(max_steps: 100)
+pub var current = linked_setup() else Scene.life.setup()
+pub var was_link_broken = router.query("mortar") is not none and linked_setup() is none
+var history = undo.History<setup.Setup>.new(max_steps: 100)
 
 // Whether the dial is turning by itself.
 pub var is_sweeping = false
 
-pub live bowl = @setup.mortar
+pub live bowl = @current.mortar
 pub live scale = Scale.covering(@bowl)
-pub live speed = @scale.limit(@setup.speed)
+pub live speed = @scale.limit(@current.speed)
 pub live heard = @bowl.heard_at(@speed)
 pub live pair = @bowl.pair()
 pub live can_undo = @history.can_undo()
+pub live is_as_new = @current == Scene.life.setup()
 
-pub fn add(rate: Rate) { @history.change(edit @setup, it => it.mortar.add(rate)) }
+fn linked_setup() -> setup.Setup? { setup.decode(try router.query("mortar")) }
+
+pub fn add(rate: Rate) { @history.change(edit @current, it => it.mortar.add(rate)) }
 
 pub fn rewrite(id: VoiceId, rate: Rate) {
-  @history.change(edit @setup, it => it.mortar.rewrite(id, rate))
+  @history.change(edit @current, it => it.mortar.rewrite(id, rate))
 }
 
-pub fn remove(id: VoiceId) { @history.change(edit @setup, it => it.mortar.remove(id)) }
+pub fn remove(id: VoiceId) { @history.change(edit @current, it => it.mortar.remove(id)) }
 
 pub fn set_muted(id: VoiceId, is_muted: Bool) {
-  @history.change(edit @setup, it => it.mortar.set_muted(id, is_muted))
+  @history.change(edit @current, it => it.mortar.set_muted(id, is_muted))
 }
 
 pub fn choose_pair(first: VoiceId, second: VoiceId) {
-  @history.change(edit @setup, it => it.mortar.choose_pair(first, second))
+  @history.change(edit @current, it => it.mortar.choose_pair(first, second))
 }
 
 pub fn set_pair_alone(is_alone: Bool) {
-  @history.change(edit @setup, it => it.mortar.set_pair_alone(is_alone))
+  @history.change(edit @current, it => it.mortar.set_pair_alone(is_alone))
 }
 
-pub fn unmute_pair() { @history.change(edit @setup, it => it.mortar.unmute_pair()) }
+pub fn unmute_pair() {
+  @history.change(edit @current, it => it.mortar.unmute_pair())
+}
 
-pub fn empty() { @history.change(edit @setup, it => it.mortar = Mortar()) }
+pub fn empty() { @history.change(edit @current, it => it.mortar = Mortar()) }
 
 pub fn open(scene: Scene) {
   @is_sweeping = false
-  @history.change(edit @setup, it => it = Setup { mortar: scene.mortar(), speed: scene.speed() })
+  @history.change(edit @current, it => it = scene.setup())
 }
 
 pub fn take_back() {
   @is_sweeping = false
-  @history.undo(edit @setup)
+  @history.undo(edit @current)
 }
 
 pub fn set_speed(to: Fraction) {
   @is_sweeping = false
-  @setup.speed = @scale.limit(to)
+  @current.speed = @scale.limit(to)
 }
 
 pub fn toggle_sweep() { @is_sweeping = not @is_sweeping }
@@ -68,7 +74,7 @@ task sweep {
   run while @is_sweeping
 
   // Once there's nothing more to hear ahead, a sweep starts over from the slow end.
-  if @heard.all(it => it.band == :too_high) { @setup.speed = @scale.speed_at(0.0) }
+  if @heard.all(it => it.band == :too_high) { @current.speed = @scale.speed_at(0.0) }
 
   // This counts powers of ten and not positions, since a new voice may stretch the scale.
   var exponent = @speed.to_float().log10()
@@ -77,7 +83,7 @@ task sweep {
     now = await Window.next_frame()
     exponent += sweep_decades_a_second * min(now - last_frame, 250.0) / 1000.0
     last_frame = now
-    @setup.speed = @scale.speed_at((exponent - F64(@scale.low)) / @scale.decades())
+    @current.speed = @scale.speed_at((exponent - F64(@scale.low)) / @scale.decades())
   }
 
   @is_sweeping = false

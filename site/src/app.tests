@@ -1,0 +1,36 @@
+import test_tabs { css, open_tab, wait }
+import ./views/comparison { choose, ratio }
+import ./views/time_panel { readout, type_speed }
+
+with test_tabs
+
+test "a reload keeps what was set up, even an empty mortar" {
+  tab = open_tab("/")
+  wait(1s)
+  expect tab.address() == "/"
+  tab.click("Clear")
+  tab.click("× 2")
+  wait(1s)
+  tab.reload()
+  expect tab.count(css(".phrase")) == 0 and readout(tab) == "2 seconds"
+}
+
+test "a copied link shows a friend the same thing" {
+  tab = open_tab("/")
+  tab.type("New rate", "R&D #1 + 50%: twice a year")
+  tab.click("Add")
+  tab.click("Mute meals")
+  choose(tab, "birthday", "full moon")
+  type_speed(tab, "3 weeks")
+  tab.click("Copy link")
+  link = tab.copied() else panic("nothing was copied")
+  friend = open_tab("/?{link.cut('?').1 else ""}", browser: "friend")
+  expect friend.texts(css(".rates li")) == tab.texts(css(".rates li"))
+  expect readout(friend) == "21 days" and ratio(friend) == "≈ 235 full moon : 19 birthday"
+}
+
+test "a link that was cut short says so, and opens the usual rates" {
+  tab = open_tab("/?mortar=%7B%22rates")
+  expect tab.is_visible("That link couldn’t be read, so here are the usual rates.")
+  expect tab.count(css(".phrase")) == 5
+}
