@@ -21,11 +21,11 @@
 .voice-7 { --voice: #e3c9a8; }
 
 body { background: var(--night); }
-h1, h2 { margin: 0; font-weight: 500; color: var(--chalk); }
+h1, h2 { margin: 0; font-family: var(--font-heading); font-weight: 500; color: var(--chalk); }
 h1 { font-size: clamp(1.8rem, 4vw, 2.4rem); }
 h2 { font-size: 1.35rem; }
 
-.page { display: grid; gap: 1rem; max-width: 92rem; margin: 0 auto; padding: 1.25rem clamp(1rem, 2.5vw, 2rem) 2.5rem; }
+.page { display: grid; grid-template-columns: minmax(0, 1fr); gap: 1rem; max-width: 92rem; margin: 0 auto; padding: 1.25rem clamp(1rem, 2.5vw, 2rem) 2.5rem; }
 .masthead { display: flex; flex-wrap: wrap; align-items: center; gap: 0.75rem 1.5rem; }
 .masthead hgroup { flex: 1 1 22rem; }
 .masthead p { margin: 0; color: var(--muted-foreground); }
@@ -40,4 +40,19 @@ main {
   grid-template-columns: 21rem minmax(0, 1fr) 23rem;
   grid-template-areas: "rates stage dial" "pair pair pair";
   gap: 1.5rem;
+}
+
+.small-print { font-size: 0.78rem; text-align: center; color: var(--muted-foreground); }
+
+@media (width < 75rem) {
+  main {
+    grid-template-columns: minmax(0, 1fr) 20rem;
+    grid-template-areas: "stage dial" "rates rates" "pair pair";
+  }
+}
+
+@media (width < 46rem) {
+  main { grid-template-columns: minmax(0, 1fr); grid-template-areas: "stage" "dial" "rates" "pair"; gap: 1rem; }
+  .scenes { flex-wrap: nowrap; overflow-x: auto; white-space: nowrap; }
+  .toolbar button { flex: none; }
 }

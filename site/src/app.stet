@@ -30,6 +30,11 @@ view Page() {
       <TimePanel/>
       <Comparison/>
     </main>
+    <footer class="small-print">
+      "Rates are kept as exact fractions, and “≈” marks a figure that’s rounded for reading. "
+      "A year is 365.25 days, and a month is a twelfth of that. "
+      "Many ears and speakers give out before 20,000 Hz."
+    </footer>
     <toasts.ToastList/>
   </div>
 }

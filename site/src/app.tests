@@ -34,3 +34,26 @@ test "a link that was cut short says so, and opens the usual rates" {
   expect tab.is_visible("That link couldn’t be read, so here are the usual rates.")
   expect tab.count(css(".phrase")) == 5
 }
+
+test "a full mortar with long names fits a phone, a tablet and a laptop" {
+  tab = open_tab("/")
+  for phrase in [
+    "{"w".repeat(80)}: 3 GHz",
+    "once every 13.787 billion years",
+    "1.234567890123456789012345678901234567 Hz",
+  ] {
+    tab.type("New rate", phrase)
+    tab.click("Add")
+  }
+
+  tab.type("Second voice", "w".repeat(80))
+  for width in [340, 800, 1280] {
+    tab.resize(width, 800)
+    expect not tab.overflows_horizontally(css("html"))
+  }
+}
+
+test "clicking and typing at random breaks nothing" {
+  set_time_limit(120s)
+  open_tab("/").run_random_steps(80)
+}

@@ -13,6 +13,12 @@ text { text-anchor: middle; }
 .band { font-size: 14px; fill: var(--muted-foreground); }
 .beats .band, .tone .band { fill: var(--chalk); }
 
+/* The drawing shrinks on a phone, so its words have to grow. */
+@media (width < 30rem) {
+  .name { font-size: 21px; }
+  .band { font-size: 18px; }
+}
+
 @media (prefers-reduced-motion: no-preference) {
   .humming { animation: hum 70ms linear infinite alternate; }
 }

@@ -6,7 +6,6 @@ import ./polar
 
 const outline = "M0,0 C-15,0 -22,-12 -21,-30 C-20,-70 -9,-120 -9,-178 C-17,-186 -14,-205 0,-205 C14,-205 17,-186 9,-178 C9,-120 20,-70 21,-30 C22,-12 15,0 0,0 Z"
 const highest_lift = 70.0
-const longest_label = 15
 
 // A pestle rises for most of its cycle, and then falls as a dropped weight does.
 fn height_at(phase: F64) -> F64 {
@@ -20,13 +19,18 @@ fn height_at(phase: F64) -> F64 {
 // Quick strokes are shorter, so that they shrink into a blur and don't flicker.
 fn stroke_length(hertz: F64) -> F64 { highest_lift * min(1.0, 2.5 / hertz) }
 
-fn shortened(name: Str) -> Text {
-  if name.char_count() <= longest_label { name } else { "{name.first_bytes(longest_label - 1)}…" }
+fn shortened(name: Str, longest: Int) -> Text {
+  if name.char_count() <= longest { name } else { "{name.first_bytes(longest - 1).trim()}…" }
 }
 
-pub view Pestle(heard: Heard, lean: F64, is_label_high: Bool) {
+pub view Pestle(heard: Heard, place: Int, count: Int) {
+  // This runs from -1 for the leftmost pestle of a full fan to 1 for the rightmost.
+  lean = F64(2 * place - (count - 1)) / F64(max(count - 1, 3))
   tilt = lean * 23.0
-  label = polar.point(if is_label_high { 352.0 } else { 305.0 }, tilt)
+
+  // Every other label is raised, so that neighbors don't overlap.
+  above = polar.point(305.0, tilt)
+  label = polar.Point { x: above.x, y: if count > 3 and place % 2 == 1 { -354.0 } else { above.y } }
 
   <g
     class="pestle voice-{heard.voice.id} {heard.band.name}"
@@ -40,7 +44,9 @@ pub view Pestle(heard: Heard, lean: F64, is_label_high: Bool) {
         :too_high => <path class="trace" d={outline}/>
       }
     </g>
-    <text class="name" x={label.x} y={label.y}>{shortened(heard.voice.name)}</text>
+    <text class="name" x={label.x} y={label.y}>
+      {shortened(heard.voice.name, if count > 6 { 11 } else { 15 })}
+    </text>
     <text class="band" x={label.x} y={label.y + 19.0}>{heard.label()}</text>
   </g>
 }

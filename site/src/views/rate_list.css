@@ -1,8 +1,8 @@
-.rates { grid-area: rates; display: grid; gap: 0.6rem; align-content: start; }
+.rates { grid-area: rates; display: grid; grid-template-columns: minmax(0, 1fr); gap: 0.6rem; align-content: start; }
 header { display: flex; align-items: center; }
 h2 { flex: 1; }
 p { margin: 0; }
-ul { display: grid; gap: 0.4rem; margin: 0; padding: 0; list-style: none; outline: none; }
+ul { display: grid; grid-template-columns: repeat(auto-fill, minmax(min(19rem, 100%), 1fr)); gap: 0.4rem; margin: 0; padding: 0; list-style: none; outline: none; }
 
 li {
   display: grid;

@@ -5,7 +5,7 @@
   background: radial-gradient(closest-side, #36291f, transparent);
 }
 
-svg { display: block; width: 100%; max-height: 35rem; }
+svg { display: block; overflow: visible; width: 100%; max-height: 35rem; }
 figcaption { min-height: 2.8em; margin-top: 0.5rem; text-align: center; font: italic 1.05rem/1.4 var(--font-heading); color: var(--muted-foreground); }
 .stone { fill: url(#stone); }
 .shadow { fill: rgb(0 0 0 / 0.35); }

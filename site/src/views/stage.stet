@@ -3,9 +3,6 @@ import ../hearing { Band }
 import ../session
 import ./pestle { Pestle }
 
-// From -1 for the leftmost pestle of a full fan to 1 for the rightmost.
-fn lean_of(index: Int, count: Int) -> F64 { F64(2 * index - (count - 1)) / F64(max(count - 1, 3)) }
-
 fn count_in(band: Band) -> Int { session.heard.count(it => it.band == band) }
 
 fn caption() -> Str {
@@ -30,12 +27,8 @@ pub view Stage() {
       aria-label="A mortar with {session.heard.size.with_noun("pestle", "pestles")}"
     >
       <BackOfBowl/>
-      for index, heard in session.heard key heard.voice.id {
-        <Pestle
-          heard={heard}
-          lean={lean_of(index, session.heard.size)}
-          is_label_high={session.heard.size > 3 and index % 2 == 1}
-        />
+      for place, heard in session.heard key heard.voice.id {
+        <Pestle heard={heard} place={place} count={session.heard.size}/>
       }
       <FrontOfBowl/>
     </svg>

@@ -9,3 +9,8 @@ path { fill: none; stroke-linecap: round; }
 .arm { stroke-width: 3.5; }
 .hand { stroke: var(--chalk); stroke-width: 2.5; }
 .pen { fill: var(--chalk); }
+
+/* Where there are two columns, the words and the speeds share the first. */
+@media (42rem < width < 62rem) {
+  .wheel { grid-row: span 2; align-self: center; }
+}
