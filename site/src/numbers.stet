@@ -10,6 +10,12 @@ const tens: List<Text> = [
   "twenty", "thirty", "forty", "fifty", "sixty", "seventy", "eighty", "ninety",
 ]
 
+// If these were taken as part of a name, "a few meals every day" would be read as one a day.
+const unusable_counts: List<Text> = [
+  "zero", "no", "minus", "negative", "few", "several", "couple", "many", "some", "dozens",
+  "hundreds", "thousands", "millions", "billions", "trillions", "quadrillion", "½", "¼", "¾",
+]
+
 // The largest comes first, since a number is split at its largest scale.
 table Scale | size: Int {
   trillion  | 1_000_000_000_000
@@ -33,7 +39,7 @@ pub fn parse(words: [Text]) -> Fraction? {
 // Whether a word was meant as a number, even one that can't be read, such as "-3" or "1,5".
 pub fn looks_numeric(word: Str) -> Bool {
   if word is "a" | "an" { return false }
-  if word is "zero" | "no" | "minus" | "negative" { return true }
+  if unusable_counts.has(word) { return true }
   has_letter = word.bytes.any(c => c is 'a'..='z')
   starts_with_digit = word.bytes.first() is some('0'..='9')
   starts_with_digit

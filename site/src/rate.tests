@@ -36,6 +36,10 @@ test "a count that could be misread is refused" {
     "no meals every day",
     "-2 meals every day",
     "2 or 3 meals a day",
+    "a few meals every day",
+    "a couple of times a week",
+    "2 millions cells a second",
+    "½ pill every day",
     "1,5 meals a day",
     "10k steps every day",
     "a 10 minute walk every day",

@@ -1,4 +1,4 @@
-import test_tabs { BrowserTab, css, open_tab }
+import test_tabs { BrowserTab, css, open_blank_tab, open_tab }
 import ./time_panel { readout }
 
 with test_tabs
@@ -50,4 +50,15 @@ test "an arc covers the speeds at which its voice is a tone" {
 
   // Breaths are a tone from 80 to 80,000 times real speed, which is from -61.9 to -1.9 degrees.
   expect tab.attribute(css(".voice-1 .arc.tone"), "d") == "M-112.1,-59.7 A127,127 0 0 1 -4.3,-126.9"
+}
+
+test "a touch that's interrupted lets go of the knob" {
+  tab = open_blank_tab()
+  tab.add_touch_screen()
+  tab.visit("/")
+  tab.finger_down(css(".dial"), 0.0, -60.0)
+  tab.finger_move(css(".dial"), 60.0, 0.0)
+  expect readout(tab).ends_with("hours") and tab.count(css(".is-held")) == 1
+  tab.cancel_touch()
+  expect tab.count(css(".is-held")) == 0
 }
