@@ -22,6 +22,8 @@ test "the page opens on a life in real time" {
 test "a rate is restated as it's typed, and added once" {
   tab = open_tab("/")
   tab.click("Clear")
+  tab.type("New rate", "180 steps a minute")
+  expect tab.is_visible("steps: 3 a second")
   tab.type("New rate", "three coffees a day")
   expect tab.is_visible("coffees: one every 8 hours")
   tab.click("Add")

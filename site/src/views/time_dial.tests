@@ -45,8 +45,12 @@ test "a press on a landmark goes there, and a drag past the end doesn't wrap rou
   expect readout(tab) == "≈31,700 years"
 }
 
-test "an arc covers the speeds at which its voice is a tone" {
+test "the arcs cover the speeds at which their voice is beats and a tone" {
   tab = open_tab("/")
+
+  // Breaths begin to beat at 0.4 times real speed, which is at -108 degrees.
+  expect tab.attribute(css(".voice-1 .arc.beats"), "d")
+    == "M-120.8,39.2 A127,127 0 0 1 -112.1,-59.7"
 
   // Breaths are a tone from 80 to 80,000 times real speed, which is from -61.9 to -1.9 degrees.
   expect tab.attribute(css(".voice-1 .arc.tone"), "d") == "M-112.1,-59.7 A127,127 0 0 1 -4.3,-126.9"
