@@ -134,3 +134,10 @@ pub fn Mortar.heard_at(self, speed: Fraction) -> List<Heard> {
     Heard { voice, hertz, band: hearing.band_of(hertz) }
   })
 }
+
+// The least speed at which any voice is heard. It's none if the mortar is empty.
+pub fn Mortar.first_audible_speed(self) -> Fraction? {
+  var fastest = (try @voices.first()).rate.per_second
+  for voice in @voices { fastest = fastest.at_least(voice.rate.per_second) }
+  hearing.slowest_beat().over(fastest)
+}

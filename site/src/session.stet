@@ -2,7 +2,7 @@
 import router
 import extra/undo
 import ./dial { Scale }
-import ./fraction { Fraction }
+import ./fraction { Fraction, whole }
 import ./mortar { Mortar, VoiceId }
 import ./rate { Rate }
 import ./scenes { Scene }
@@ -73,8 +73,10 @@ pub fn toggle_sweep() { @is_sweeping = not @is_sweeping }
 task sweep {
   run while @is_sweeping
 
-  // Once there's nothing more to hear ahead, a sweep starts over from the slow end.
-  if @heard.all(it => it.band == :too_high) { @current.speed = @scale.speed_at(0.0) }
+  // Once there's nothing more to hear ahead, a sweep starts over from the first audible beat.
+  if @heard.all(it => it.band == :too_high) {
+    @current.speed = @bowl.first_audible_speed() else whole(1)
+  }
 
   // This counts powers of ten and not positions, since a new voice may stretch the scale.
   var exponent = @speed.to_float().log10()
@@ -83,7 +85,10 @@ task sweep {
     now = await Window.next_frame()
     exponent += sweep_decades_a_second * min(now - last_frame, 250.0) / 1000.0
     last_frame = now
-    @current.speed = @scale.speed_at((exponent - F64(@scale.low)) / @scale.decades())
+    position = (exponent - F64(@scale.low)) / @scale.decades()
+
+    // Rounding to three digits mustn't turn the dial backward.
+    @current.speed = @scale.speed_at(position).at_least(@speed)
   }
 
   @is_sweeping = false

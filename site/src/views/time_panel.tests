@@ -60,5 +60,5 @@ test "a sweep stops at the end of the dial, and the next starts over" {
   expect readout(tab) == "≈31,700 years"
   tab.click("Sweep")
   tab.click("Stop")
-  expect readout(tab) == "10 milliseconds"
+  expect tab.texts(css(".becomes"))[0] == "Beats · one every 10 seconds"
 }
