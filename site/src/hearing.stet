@@ -54,6 +54,8 @@ pub proof fn speed_keeps_ratios(
   left = (a.n() * b.d()) * (first.d() * second.n())
   right = (a.d() * b.n()) * (first.n() * second.d())
   prove left * speed.d() == a.d() * b.d() * first.n() * second.n() * speed.n()
+
+  // The prover finds this half by itself, but a reader needs both.
   prove right * speed.d() == a.d() * b.d() * first.n() * second.n() * speed.n()
   cancel(left, right, speed.d())
 }
