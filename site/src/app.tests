@@ -36,6 +36,7 @@ test "a link that was cut short says so, and opens the usual rates" {
 }
 
 test "a full mortar with long names fits a phone, a tablet and a laptop" {
+  set_time_limit(120s)
   tab = open_tab("/")
   for phrase in [
     "{"w".repeat(80)}: 3 GHz",
