@@ -35,6 +35,13 @@ test "a link that was cut short says so, and opens the usual rates" {
   expect tab.count(css(".phrase")) == 5
 }
 
+test "a link with a number that may be part of a name can't be read" {
+  link = `{"rates":["70 bpm","bus 9 hourly"],"speed":"1"}`
+  tab = open_tab("/?mortar={link.percent_encode()}")
+  expect tab.is_visible("That link couldn’t be read, so here are the usual rates.")
+  expect tab.texts(css(".phrase")) == open_tab("/").texts(css(".phrase"))
+}
+
 test "a full mortar with long names fits a phone, a tablet and a laptop" {
   set_time_limit(120s)
   tab = open_tab("/")

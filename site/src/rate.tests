@@ -1,8 +1,14 @@
 type Small = Int where 1 <= it <= 100_000
 
+pub const count_or_name_advice = "Is that number the count, or part of the name? Write “magnitude 8 earthquake: once a year” or “searches: 99,000 every second”."
+
 fn reading(typed: Str) -> Text {
   rate = parse(typed)
   "{rate.name} = {rate.per_second.written()}"
+}
+
+fn reading_or_advice(typed: Str) -> Text {
+  reading(typed) catch error { "{error.advice}" }
 }
 
 expect reading("seventy heartbeats a minute") == "heartbeats = 7/6"
@@ -48,6 +54,36 @@ test "a count that could be misread is refused" {
     "two and a half hours",
   )
   expect parse(typed) fails RateError.unclear_count
+}
+
+test "a number that could be the count or part of the name is refused" {
+  typed = each(
+    "a magnitude 8 earthquake every year",
+    "Category 5 hurricane every 3 years",
+    "a category five hurricane each decade",
+    "bus 9 hourly",
+    "quakes: magnitude 8 every year",
+    "Google handles 99,000 searches every second",
+  )
+  expect reading_or_advice(typed) == count_or_name_advice
+}
+
+test "a number that's plainly the count, or plainly in the name, is read" {
+  expect reading("magnitude 8 earthquake: every year") == "magnitude 8 earthquake = 1/31557600"
+  expect reading("magnitude 8 earthquake: once a year") == "magnitude 8 earthquake = 1/31557600"
+  expect reading("searches: 99,000 every second") == "searches = 99000"
+  expect reading("About 15 blinks every minute") == "About blinks = 1/4"
+  expect reading("97 leap days every 400 years") == "leap days = 97/12623040000"
+  expect reading("a dozen eggs every week") == "eggs = 1/50400"
+  expect reading("lightning strikes 100 times every second") == "lightning strikes = 100"
+  expect reading("Earth spins once every 24 hours") == "Earth spins = 1/86400"
+  expect reading("payday twice monthly") == "payday = 1/1314900"
+}
+
+test "a span that needs a count takes it from anywhere" {
+  expect reading("Google handles 99,000 searches a second") == "Google handles searches = 99000"
+  expect reading("middle C 261.63 Hz") == "middle C = 26163/100"
+  expect reading("a magnitude 8 earthquake a year") == "a magnitude earthquake = 1/3944700"
 }
 
 test "any count in any span is read exactly" (count: Small, spans: Small, unit: Unit) {

@@ -1,4 +1,5 @@
 import test_tabs { BrowserTab, css, open_tab }
+import ../rate { count_or_name_advice }
 
 with test_tabs
 
@@ -40,6 +41,23 @@ test "a phrase that can't be read is kept, with advice that goes once it's chang
   expect not tab.is_visible("Say how many, as in “two meals a day”.")
 }
 
+test "a phrase whose number may be part of its name isn't added" {
+  typed = each(
+    "a magnitude 8 earthquake every year",
+    "Category 5 hurricane every 3 years",
+    "a category five hurricane each decade",
+    "bus 9 hourly",
+    "quakes: magnitude 8 every year",
+  )
+  tab = open_tab("/")
+  add(tab, typed)
+  expect tab.value("New rate") == typed and tab.count(css(".phrase")) == 5
+  expect tab.is_visible(count_or_name_advice)
+  add(tab, "magnitude 8 earthquake: once a year")
+  expect tab.is_visible("Remove magnitude 8 earthquake")
+  expect tab.texts(css(".exact"))[5] == "1/31557600 per real second"
+}
+
 test "a full mortar says so until a pestle is removed" {
   tab = open_tab("/")
   for _ in 0..3 { add(tab, "hum: 50 Hz") }
@@ -59,6 +77,17 @@ test "a rate can be rewritten in place, or left as it was" {
   tab.click("Save")
   expect tab.texts(css(".becomes"))[2] == "Too slow to hear · one every 8 hours"
   expect tab.is_focused("Edit three meals a day")
+}
+
+test "a rewrite whose number may be part of its name changes nothing" {
+  tab = open_tab("/")
+  tab.click("Edit two meals a day")
+  tab.type("Rate of meals", "magnitude 7 earthquake every month")
+  tab.click("Save")
+  expect tab.is_visible(count_or_name_advice)
+  expect tab.value("Rate of meals") == "magnitude 7 earthquake every month"
+  tab.click("Cancel")
+  expect tab.texts(css(".exact"))[2] == "1/43200 per real second" and tab.is_disabled("Undo")
 }
 
 test "a half-finished edit doesn't carry over to another scene's voice" {
