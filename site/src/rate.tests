@@ -92,6 +92,105 @@ test "any count in any span is read exactly" (count: Small, spans: Small, unit: 
   expect rate.per_second == Fraction(count * unit.bottom, spans * unit.top)
 }
 
+// Ways to write a number, each with its value.
+fn numerals(number: Small) -> List<(Text, Fraction)> {
+  [
+    ("{number}", whole(number)),
+    (number.with_commas(), whole(number)),
+    ("{number}.5", Fraction(2 * number + 1, 2)),
+    ("{number} 1/3", Fraction(3 * number + 1, 3)),
+    ("one", whole(1)),
+    ("Seventy-two", whole(72)),
+    ("two hundred and five", whole(205)),
+    ("a dozen", whole(12)),
+    ("half a million", whole(500_000)),
+  ]
+}
+
+// Every way to end a phrase, whether or not it needs a count.
+fn spans(length: Small, unit: Unit) -> List<Text> {
+  openers: List<Text> = ["every {length}", "Every other", "each", "a", "per", "in {length}"]
+  openers.map(opener => "{opener} {unit.name}") + Ending.all.map(ending => "{ending.name}")
+}
+
+fn is_refused(typed: Str) -> Bool {
+  _ = parse(typed) catch _ { return true }
+  false
+}
+
+fn makes_sense_with_no_count(span: Str) -> Bool { not is_refused("knock {span}") }
+
+type NameWord = bus | a | the | about | over | times
+type NameWords = List<NameWord> where it.size <= 2
+
+test "a number inside a name never changes the rate" (
+  before: NameWords,
+  after: NameWords,
+  number: Small,
+  length: Small,
+  unit: Unit,
+) {
+  label = each("", "quakes: ")
+  opening = "{label}{before.map(word => word.name).join(" ")} magnitude"
+  ending = "quake {after.map(word => word.name).join(" ")}"
+  for span in spans(length, unit).filter(span => makes_sense_with_no_count(span)) {
+    meant = parse("quake {span}").per_second
+    for (numeral, _) in numerals(number) {
+      typed = "{opening} {numeral} {ending} {span}"
+      expect is_refused(typed) or parse(typed).per_second == meant
+    }
+  }
+}
+
+// With a span that needs no count, # is either plainly the count, or may be part of the name.
+table Placing        | pattern: Str              | is_plainly_count: Bool {
+  first              | "# knocks"                | true
+  alone              | "#"                       | true
+  after_label        | "door 9: # knocks"        | true
+  about              | "About # knocks"          | true
+  around             | "around # knocks"         | true
+  roughly            | "Roughly, # knocks"       | true
+  approximately      | "APPROXIMATELY # knocks"  | true
+  nearly             | "nearly # knocks"         | true
+  almost             | "almost # knocks"         | true
+  over               | "door 9: over # knocks"   | true
+  before_time        | "we knock # time"         | true
+  before_times       | "we knock # Times"        | true
+  before_comma       | "we knock # times,"       | true
+  middle             | "a magnitude # quake"     | false
+  second             | "Category # hurricane"    | false
+  last               | "bus #"                   | false
+  middle_after_label | "quakes: magnitude #"     | false
+  after_article      | "the # bus"               | false
+  after_late_hedge   | "quake over # in size"    | false
+  after_two_hedges   | "roughly about # knocks"  | false
+  apart_from_hedge   | "about magnitude # quake" | false
+  apart_from_times   | "bus # running times"     | false
+  before_longer_word | "bus # timetable"         | false
+}
+
+test "where a number stands decides whether it's the count" (
+  number: Small,
+  length: Small,
+  unit: Unit,
+) {
+  placing = each(Placing.all)
+  for span in spans(length, unit) {
+    once = parse("once {span}").per_second
+    for (numeral, value) in numerals(number) {
+      typed = "{placing.pattern.replace("#", numeral)} {span}"
+
+      // These are taken for spans, which README.md lists as a known fault.
+      if typed.contains("a dozen a ") or typed.contains("a million a ") { continue }
+      if placing.is_plainly_count or not makes_sense_with_no_count(span) {
+        expect parse(typed).per_second == once.times(value)
+      } else {
+        expect reading_or_advice(typed) == count_or_name_advice
+      }
+    }
+  }
+}
+
 test "any jumble is refused or given a name" (picks: List<u8>, noise: Text) {
   vocabulary = "a and half every 2 1/3 hundred day /min Hz times : é {noise}".split(' ').list()
   typed = picks.map(pick => vocabulary[Int(pick) % vocabulary.size]).join(" ")
