@@ -5,6 +5,11 @@ import ./units { Unit }
 
 pub const longest_phrase = 100
 
+// A count still opens its phrase after one of these.
+const hedges: List<Text> = [
+  "about", "around", "roughly", "approximately", "nearly", "almost", "over",
+]
+
 pub data Rate { phrase: Text, name: Text, per_second: Fraction }
 
 pub table RateError | advice: Str {
@@ -12,6 +17,7 @@ pub table RateError | advice: Str {
   no_period         | "End with a span of time, as in “a minute” or “every 3 weeks”."
   no_count          | "Say how many, as in “two meals a day”."
   unclear_count     | "Give one count above zero. If the name has a number in it, write “5 km run: twice a week”."
+  count_or_name     | "Is that number the count, or part of the name? Write “magnitude 8 earthquake: once a year” or “searches: 99,000 every second”."
   out_of_range      | "That's off the dial, which goes from once in 3 trillion years to 10²⁰ times a second."
 }
 
@@ -59,6 +65,9 @@ pub fn parse(typed: Str) -> Rate {
   if per_second.is_below(power_of_ten(-20)) or power_of_ten(20).is_below(per_second) {
     fail RateError.out_of_range
   }
+
+  // This is the last check, so that a phrase with another mistake gets the advice for that one.
+  if not period.needs_count and could_be_in_name(count, words) { fail RateError.count_or_name }
 
   name = if label.is_blank() {
     name_around(count, written[..period.start])
@@ -124,6 +133,16 @@ fn find_count(words: [Text], is_needed: Bool) -> Count {
 
   start = if words[..first] is [.., "a" | "an"] { first - 1 } else { first }
   Count { start, end, value: numbers.parse(words[start..end]) else fail RateError.unclear_count }
+}
+
+// Nothing tells "magnitude 8 earthquake" from "Google handles 99,000 searches", so a number is only
+// sure to be the count if it comes first or says how many times.
+fn could_be_in_name(count: Count, words: [Text]) -> Bool {
+  bare = words.map(word => word.replace(",", ""))
+  comes_first = count.start == 0 or (count.start == 1 and hedges.has(bare[0]))
+  says_times = bare[count.start..count.end] is ["once" | "twice" | "thrice"]
+    or bare[count.end..] is ["time" | "times", ..]
+  not (comes_first or says_times)
 }
 
 fn name_around(count: Count, words: [Text]) -> Text {

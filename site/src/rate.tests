@@ -80,6 +80,16 @@ test "a number that's plainly the count, or plainly in the name, is read" {
   expect reading("payday twice monthly") == "payday = 1/1314900"
 }
 
+expect reading("the cock crows Thrice each morning") == "the cock crows = 1/28800"
+expect reading("sevnty beats every minute") == "sevnty beats = 1/60"
+expect parse("bus twice hundred daily") fails RateError.count_or_name
+
+test "a phrase with another mistake too gets the advice for that one" {
+  expect parse("magnitude 8 quake every 100 trillion years") fails RateError.out_of_range
+  expect parse("3 magnitude 8 quakes every year") fails RateError.unclear_count
+  expect parse("magnitude 8 quake every so often") fails RateError.no_period
+}
+
 test "a span that needs a count takes it from anywhere" {
   expect reading("Google handles 99,000 searches a second") == "Google handles searches = 99000"
   expect reading("middle C 261.63 Hz") == "middle C = 26163/100"
