@@ -35,8 +35,9 @@ test "a link that was cut short says so, and opens the usual rates" {
   expect tab.count(css(".phrase")) == 5
 }
 
-test "a link with a number that may be part of a name can't be read" {
-  link = `{"rates":["70 bpm","bus 9 hourly"],"speed":"1"}`
+test "a link with a phrase that's refused can't be read" {
+  phrase = each("bus 9 hourly", "a flash every fraction of a second")
+  link = `{"rates":["70 bpm","#"],"speed":"1"}`.replace("#", phrase)
   tab = open_tab("/?mortar={link.percent_encode()}")
   expect tab.is_visible("That link couldn’t be read, so here are the usual rates.")
   expect tab.texts(css(".phrase")) == open_tab("/").texts(css(".phrase"))

@@ -2,6 +2,9 @@ type Small = Int where 1 <= it <= 100_000
 
 pub const count_or_name_advice = "Is that number the count, or part of the name? Write “magnitude 8 earthquake: once a year” or “searches: 99,000 every second”."
 
+pub const unclear_span_advice =
+  "That span can't be read. Write it like “a frame every 1/25 of a second”."
+
 fn reading(typed: Str) -> Text {
   rate = parse(typed)
   "{rate.name} = {rate.per_second.written()}"
@@ -94,6 +97,39 @@ test "a span that needs a count takes it from anywhere" {
   expect reading("Google handles 99,000 searches a second") == "Google handles searches = 99000"
   expect reading("middle C 261.63 Hz") == "middle C = 26163/100"
   expect reading("a magnitude 8 earthquake a year") == "a magnitude earthquake = 1/3944700"
+}
+
+test "a span may be a part of a unit" {
+  expect reading("a frame every 1/24 of a second") == "frame = 24"
+  expect reading("a heartbeat every 0.8 of a second") == "heartbeat = 5/4"
+  expect reading("bus every 3/4 of an hour") == "bus = 1/2700"
+  expect reading("a bus every three quarters of an hour") == "bus = 1/2700"
+  expect reading("A blink every Tenth of a second") == "blink = 10"
+  expect reading("a pulse every millionth of a second") == "pulse = 1000000"
+  expect reading("a tick every half of a second") == "tick = 2"
+  expect reading("a click every two hundredths of a second") == "click = 50"
+  expect reading("3 flashes in a tenth of a second") == "flashes = 30"
+  expect reading("a bus every quarter of an hour") == "bus = 1/900"
+}
+
+test "a part that can't be read is refused" {
+  typed = each(
+    "a frame every twenty fifth of a second",
+    "a pulse every ten thousandth of a second",
+    "a flash every fraction of a second",
+  )
+  expect reading_or_advice(typed) == unclear_span_advice
+}
+
+test "a part of a unit doesn't make a name's number the count" {
+  expect reading_or_advice("bus 9 every tenth of an hour") == count_or_name_advice
+  expect reading("bus 9: every tenth of an hour") == "bus 9 = 1/360"
+}
+
+test "an “of” elsewhere isn't part of the span" {
+  expect reading("three cups of tea a day") == "cups of tea = 1/28800"
+  expect reading("2 slices of a cake a day") == "slices of a cake = 1/43200"
+  expect parse("a fraction of a second every day") fails RateError.unclear_count
 }
 
 test "any count in any span is read exactly" (count: Small, spans: Small, unit: Unit) {

@@ -1,5 +1,5 @@
 import test_tabs { BrowserTab, css, open_tab }
-import ../rate { count_or_name_advice }
+import ../rate { count_or_name_advice, unclear_span_advice }
 
 with test_tabs
 
@@ -56,6 +56,31 @@ test "a phrase whose number may be part of its name isn't added" {
   add(tab, "magnitude 8 earthquake: once a year")
   expect tab.is_visible("Remove magnitude 8 earthquake")
   expect tab.texts(css(".exact"))[5] == "1/31557600 per real second"
+}
+
+test "a frame every 1/24 of a second is a tone" {
+  tab = open_tab("/")
+  add(tab, "a frame every 1/24 of a second")
+  expect tab.texts(css(".exact"))[5] == "24 per real second"
+  expect tab.texts(css(".becomes"))[5] == "Tone · 24 Hz, near G0"
+}
+
+test "a phrase whose span can't be read is neither added nor saved" {
+  typed = each(
+    "a frame every twenty fifth of a second",
+    "a pulse every ten thousandth of a second",
+    "a flash every fraction of a second",
+  )
+  tab = open_tab("/")
+  add(tab, typed)
+  expect tab.value("New rate") == typed and tab.count(css(".phrase")) == 5
+  expect tab.is_visible(unclear_span_advice)
+  tab.type("New rate", "")
+  tab.click("Edit two meals a day")
+  tab.type("Rate of meals", typed)
+  tab.click("Save")
+  expect tab.value("Rate of meals") == typed and tab.is_visible(unclear_span_advice)
+  expect tab.is_disabled("Undo")
 }
 
 test "a full mortar says so until a pestle is removed" {

@@ -31,6 +31,13 @@ test "the buttons double, halve and reset the speed" {
   expect readout(tab) == "500 milliseconds" and tab.is_visible("Slowed down 2 times")
 }
 
+test "a typed speed may be a part of a unit" {
+  span = each("3/4 of an hour", "Three quarters of an hour", "45 minutes")
+  tab = open_tab("/")
+  type_speed(tab, span)
+  expect readout(tab) == "45 minutes" and tab.is_visible("Sped up 2,700 times")
+}
+
 test "a typed speed that's unreadable or off the dial is explained" {
   tab = open_tab("/")
   type_speed(tab, "fast")
