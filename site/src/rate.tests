@@ -155,7 +155,16 @@ fn numerals(number: Small) -> List<(Text, Fraction)> {
 
 // Every way to end a phrase, whether or not it needs a count.
 fn spans(length: Small, unit: Unit) -> List<Text> {
-  openers: List<Text> = ["every {length}", "Every other", "each", "a", "per", "in {length}"]
+  openers: List<Text> = [
+    "every {length}",
+    "Every other",
+    "each",
+    "a",
+    "per",
+    "in {length}",
+    "every 1/{length} of a",
+    "in a tenth of a",
+  ]
   openers.map(opener => "{opener} {unit.name}") + Ending.all.map(ending => "{ending.name}")
 }
 
@@ -232,6 +241,70 @@ test "where a number stands decides whether it's the count" (
         expect parse(typed).per_second == once.times(value)
       } else {
         expect reading_or_advice(typed) == count_or_name_advice
+      }
+    }
+  }
+}
+
+// Every part that has a name, and some in digits, each with its value.
+fn parts(top: Small, bottom: Small) -> List<(Text, Fraction)> {
+  var found: List<(Text, Fraction)> = [
+    ("{top}", whole(top)),
+    ("{top}/{bottom}", Fraction(top, bottom)),
+    ("{top.with_commas()}/{bottom.with_commas()}", Fraction(top, bottom)),
+    ("0.{top.zero_pad(6)}", Fraction(top, 1_000_000)),
+    ("{top} 1/2", Fraction(2 * top + 1, 2)),
+    ("an eighth", Fraction(1, 8)),
+    ("one-tenth", Fraction(1, 10)),
+    ("three-quarters", Fraction(3, 4)),
+  ]
+  names = "Half quarter third fourth fifth sixth seventh eighth ninth TENTH hundredth thousandth millionth billionth"
+  sizes = [2, 4, 3, 4, 5, 6, 7, 8, 9, 10, 100, 1000, 1_000_000, 1_000_000_000]
+  for at, name in names.words().list() {
+    for lead in ["", "a ", "One "] { found.push(("{lead}{name}", Fraction(1, sizes[at]))) }
+    plural = if name == "Half" { "halves" } else { "{name}s" }
+    for above_two, count in "two Three four five six seven eight nine".words().list() {
+      found.push(("{count} {plural}", Fraction(2 + above_two, sizes[at])))
+    }
+  }
+
+  found
+}
+
+test "any part of any unit is read exactly, in a rate and as a speed" (
+  count: Small,
+  top: Small,
+  bottom: Small,
+  unit: Unit,
+) {
+  opener = each("every", "Each", "in", "per", "/", "a", "an")
+  article = if unit == :hour { "an" } else { "a" }
+  for (part, value) in parts(top, bottom) {
+    span = "{part} of {article} {unit.name}"
+    seconds = value.times(unit.seconds())
+    expect parse_span(span) == seconds
+    per_second = whole(count).over(seconds)
+    expect reading_or_advice("{count} knocks {opener} {span}")
+      == if power_of_ten(20).is_below(per_second) {
+        RateError.out_of_range.advice
+      } else {
+        "knocks = {per_second.written()}"
+      }
+  }
+}
+
+// However its words are put together, none of a span's may end up in the count or the name. The
+// speed field has neither of those, so it gives the whole span's reading, if there is one.
+test "a span that ends with “of a second” or the like is read whole or refused" (unit: Unit) {
+  opener = each("every", "each", "in", "per")
+  for start in "half|a half|one and a half|two|twenty|ten thousand|3/4|1|0|a few".split('|') {
+    for link in "|a|of a|and a|and|of|/".split('|') {
+      for end in "tenth|fifths|half|quarter|24|1/24|24th|fraction".split('|') {
+        span = "{start} {link} {end} of a {unit.name}"
+        expect reading_or_advice("a knock {opener} {span}") == match parse_span(span) {
+          some(seconds) => "knock = {seconds.inverse().written()}"
+          none => unclear_span_advice
+        }
       }
     }
   }
