@@ -26,25 +26,69 @@ table Scale | size: Int {
   dozen     | 12
 }
 
-// Returns the number that these lowercase words make, if all of them are part of it.
-pub fn parse(words: [Text]) -> Fraction? {
-  var parts = List<Text>()
-  for word in words {
-    for part in word.split('-') { parts.push(part) }
-  }
+table Denominator | plural: Str   | size: Int {
+  half            | "halves"      | 2
+  third           | "thirds"      | 3
+  quarter         | "quarters"    | 4
+  fourth          | "fourths"     | 4
+  fifth           | "fifths"      | 5
+  sixth           | "sixths"      | 6
+  seventh         | "sevenths"    | 7
+  eighth          | "eighths"     | 8
+  ninth           | "ninths"      | 9
+  tenth           | "tenths"      | 10
+  hundredth       | "hundredths"  | 100
+  thousandth      | "thousandths" | 1000
+  millionth       | "millionths"  | 1_000_000
+  billionth       | "billionths"  | 1_000_000_000
+}
 
-  parse_parts(parts)
+// Returns the number that these lowercase words make, if all of them are part of it.
+pub fn parse(words: [Text]) -> Fraction? { parse_parts(split_at_hyphens(words)) }
+
+// Reads what stands before "of a second", such as "3/4", "a tenth" or "three quarters". Longer
+// forms aren't guessed at, since "two hundred thousandths" has two readings.
+pub fn parse_share(words: [Text]) -> Fraction? {
+  parts = split_at_hyphens(words)
+  if not parts.any(part => has_letter(part)) { return parse_in_digits(parts) }
+  match parts {
+    [name] | ["a" | "an" | "one", name] => Fraction(1, (try Denominator.from_name(name)).size)
+    [count, plural] if up_to_nineteen[1..9].has(count) => {
+      denominator = try Denominator.all.first_where(it => it.plural == plural)
+      (try parse_word(count)).over(whole(denominator.size))
+    }
+    else => none
+  }
 }
 
 // Whether a word was meant as a number, even one that can't be read, such as "-3" or "1,5".
 pub fn looks_numeric(word: Str) -> Bool {
   if word is "a" | "an" { return false }
   if unusable_counts.has(word) { return true }
-  has_letter = word.bytes.any(c => c is 'a'..='z')
   starts_with_digit = word.bytes.first() is some('0'..='9')
   starts_with_digit
     or parse([word]) is not none
-    or (not has_letter and word.bytes.any(c => c.is_digit()))
+    or (not has_letter(word) and word.bytes.any(c => c.is_digit()))
+}
+
+fn has_letter(word: Str) -> Bool { word.bytes.any(c => c is 'a'..='z') }
+
+fn split_at_hyphens(words: [Text]) -> List<Text> {
+  var parts = List<Text>()
+  for word in words {
+    for part in word.split('-') { parts.push(part) }
+  }
+
+  parts
+}
+
+// Each side of "1/44,100" has commas of its own.
+fn parse_in_digits(parts: [Text]) -> Fraction? {
+  if parts is [word] and word.split('/').list() is [top, bottom] {
+    return (try parse_word(top)).over(try parse_word(bottom))
+  }
+
+  parse_small(parts)
 }
 
 fn parse_parts(parts: [Text]) -> Fraction? {

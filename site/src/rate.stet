@@ -15,6 +15,7 @@ pub data Rate { phrase: Text, name: Text, per_second: Fraction }
 pub table RateError | advice: Str {
   too_long          | "That's too long. Keep it to 100 characters."
   no_period         | "End with a span of time, as in “a minute” or “every 3 weeks”."
+  unclear_span      | "That span can't be read. Write it like “a frame every 1/25 of a second”."
   no_count          | "Say how many, as in “two meals a day”."
   unclear_count     | "Give one count above zero. If the name has a number in it, write “5 km run: twice a week”."
   count_or_name     | "Is that number the count, or part of the name? Write “magnitude 8 earthquake: once a year” or “searches: 99,000 every second”."
@@ -57,9 +58,13 @@ pub fn parse(typed: Str) -> Rate {
   written = split_words(body)
   words = written.map(word => word.lower_ascii())
 
+  period = find_period(words) else fail RateError.no_period
+  if words is [.., "of", "a" | "an", _] and is_mid_span(period.start, words) {
+    fail RateError.unclear_span
+  }
+
   // Without its capitals, a millihertz would be taken for a megahertz.
   if written.has("mHz") { fail RateError.no_period }
-  period = find_period(words) else fail RateError.no_period
   count = find_count(words[..period.start], period.needs_count)
   per_second = count.value.over(period.seconds)
   if per_second.is_below(power_of_ten(-20)) or power_of_ten(20).is_below(per_second) {
@@ -113,6 +118,22 @@ fn find_period(words: [Text]) -> Period? {
   }
 
   none
+}
+
+// "A" and "/" open spans, but also stand inside them, as in "every fraction of a second", "every
+// half a tenth of a second" and "every 1 / 24 of a second". What follows is then just a span's end.
+fn is_mid_span(at: Int, words: [Text]) -> Bool {
+  if words[at] is not "a" | "an" | "/" { return false }
+  match words[..at] {
+    [.., "of" | "and" | "every" | "each"] => true
+    [.., "once" | "twice" | "thrice"] => false
+    else => {
+      before_number = words[..at].find_last_where(
+        word => not numbers.looks_numeric(word) and word is not "a" | "an" | "and"
+      ) else return false
+      before_number < at - 1 and words[before_number] is "every" | "each" | "per" | "in"
+    }
+  }
 }
 
 fn find_count(words: [Text], is_needed: Bool) -> Count {

@@ -121,6 +121,33 @@ test "a part that can't be read is refused" {
   expect reading_or_advice(typed) == unclear_span_advice
 }
 
+test "a part is refused if it isn't in one of the listed forms" {
+  part = each(
+    "twenty-fifth",
+    "two third",
+    "one thirds",
+    "ten hundredths",
+    "3 quarters",
+    "two",
+    "1/24th",
+    "a 1/24",
+    "2 million",
+    "other",
+    "0",
+    "0,8",
+    "1/0,500",
+    "1/2/3",
+    "-1/2",
+    "2-3",
+    "",
+  )
+  expect reading_or_advice("a flash every {part} of a second") == unclear_span_advice
+}
+
+expect reading("a sample every 1/44,100 of a sec.") == "sample = 44100"
+expect reading("we check in twice a quarter of an hour") == "we check in = 1/450"
+expect reading("3 flashes in about a tenth of a second") == "flashes in about = 30"
+
 test "a part of a unit doesn't make a name's number the count" {
   expect reading_or_advice("bus 9 every tenth of an hour") == count_or_name_advice
   expect reading("bus 9: every tenth of an hour") == "bus 9 = 1/360"

@@ -28,12 +28,14 @@ pub fn unit_called(word: Str) -> Unit? {
   )
 }
 
-// Returns the seconds in a span such as "day" or "half an hour", which is given as lowercase words.
+// Returns the seconds in a span such as "day", "half an hour" or "3/4 of an hour", which is given
+// as lowercase words.
 pub fn parse_span(words: [Text]) -> Fraction? {
   unit = try unit_called(try words.last())
   count = match words[..words.size - 1] {
     [] => whole(1)
     ["other"] => whole(2)
+    [.., "of", "a" | "an"] => try numbers.parse_share(words[..words.size - 3])
     else => try numbers.parse(words[..words.size - 1])
   }
 
