@@ -35,6 +35,12 @@ test "a link that was cut short says so, and opens the usual rates" {
   expect tab.count(css(".phrase")) == 5
 }
 
+test "a link with a part of a second and a round count opens at their rates" {
+  link = `{"rates":["a frame every 1/24 of a second","births: half a million a year"],"speed":"1"}`
+  tab = open_tab("/?mortar={link.percent_encode()}")
+  expect tab.texts(css(".exact")) == ["24 per real second", "625/39447 per real second"]
+}
+
 test "a link with a phrase that's refused can't be read" {
   phrase = each("bus 9 hourly", "a flash every fraction of a second")
   link = `{"rates":["70 bpm","#"],"speed":"1"}`.replace("#", phrase)

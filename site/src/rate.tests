@@ -159,6 +159,21 @@ test "an “of” elsewhere isn't part of the span" {
   expect parse("a fraction of a second every day") fails RateError.unclear_count
 }
 
+test "a round count may stand just before its span" {
+  expect reading("births: half a million a year") == "births = 625/39447"
+  expect reading("eggs: half a dozen a week") == "eggs = 1/100800"
+  expect reading("pulse: a hundred a minute") == "pulse = 5/3"
+  expect reading("heartbeats: a hundred thousand a day") == "heartbeats = 125/108"
+  expect reading("a dozen a day") == "a dozen a day = 1/7200"
+}
+
+test "a round number may still be in a span, or in a longer count" {
+  expect reading("impact: once in a million years") == "impact = 1/31557600000000"
+  expect reading("flip: every half a million years") == "flip = 1/15778800000000"
+  expect reading("a tale every thousand and a night") == "tale = 1/86486400"
+  expect reading("flights: a hundred and twenty a day") == "flights = 1/720"
+}
+
 test "any count in any span is read exactly" (count: Small, spans: Small, unit: Unit) {
   rate = parse("{count} knocks every {spans} {unit.plural}")
   expect rate.name == "knocks"
