@@ -276,13 +276,29 @@ test "where a number stands decides whether it's the count" (
     once = parse("once {span}").per_second
     for (numeral, value) in numerals(number) {
       typed = "{placing.pattern.replace("#", numeral)} {span}"
-
-      // These are taken for spans, which README.md lists as a known fault.
-      if typed.contains("a dozen a ") or typed.contains("a million a ") { continue }
       if placing.is_plainly_count or not makes_sense_with_no_count(span) {
         expect parse(typed).per_second == once.times(value)
       } else {
         expect reading_or_advice(typed) == count_or_name_advice
+      }
+    }
+  }
+}
+
+fn expect_same_as_with_per(counted: Str, unit: Unit) {
+  for article in ["a", "An"] {
+    expect reading_or_advice("births: {counted} {article} {unit.name}")
+      == reading_or_advice("births: {counted} per {unit.name}")
+  }
+}
+
+test "a round count is read the same before “a year” as before “per year”" (unit: Unit) {
+  opening = each("", "about", "they come in")
+  scales = "dozen hundred thousand million billion trillion".words().list()
+  for start in "|a|two|2.5|half a|a half|quarter of a|one and a half|a hundred and one".split('|') {
+    for scale in scales {
+      for end in "|and one|and a dozen|two hundred|thousand|million".split('|') {
+        expect_same_as_with_per("{opening} {start} {scale} {end}", unit)
       }
     }
   }
