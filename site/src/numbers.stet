@@ -105,6 +105,9 @@ fn parse_parts(parts: [Text]) -> Fraction? {
 fn parse_scaled(leading: [Text], scale: Fraction, trailing: [Text]) -> Fraction? {
   scaled = if leading.is_empty() { scale } else { (try parse_parts(leading)).times(scale) }
   if trailing.is_empty() { return scaled }
+
+  // The last "a" of "a million a year" opens a span, and doesn't add one.
+  if trailing is ["a" | "an"] { return none }
   rest = try parse_parts(if trailing[0] == "and" { trailing[1..] } else { trailing })
 
   // "A million and a half" has two readings, so the rest has to be whole.
