@@ -174,6 +174,16 @@ test "a round number may still be in a span, or in a longer count" {
   expect reading("flights: a hundred and twenty a day") == "flights = 1/720"
 }
 
+expect reading("pills: two and a half a day") == "pills = 1/34560"
+expect reading("pills: a half a day") == "pills = 1/172800"
+
+test "“half an hour” is still a span where it can't be the count" {
+  expect reading("a bus every half an hour") == "bus = 1/1800"
+  expect reading("3 buses a half an hour") == "buses = 1/600"
+  expect parse("bus every one and a half an hour") fails RateError.unclear_count
+  expect parse("bus in a half an hour") fails RateError.no_count
+}
+
 test "any count in any span is read exactly" (count: Small, spans: Small, unit: Unit) {
   rate = parse("{count} knocks every {spans} {unit.plural}")
   expect rate.name == "knocks"
