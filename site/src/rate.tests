@@ -314,6 +314,24 @@ test "a round count is read the same before “a year” as before “per year�
   }
 }
 
+test "a small count is read the same before “a year” as before “per year”" (
+  number: Small,
+  unit: Unit,
+) {
+  for opening in ["", "About"] {
+    for count in "once|twice|one|half|a half|one half|quarter|a quarter|one quarter".split('|') {
+      expect_same_as_with_per("{opening} {count}", unit)
+    }
+  }
+
+  for opening in ["", "About", "a town has"] {
+    for (numeral, _) in numerals(number) {
+      expect_same_as_with_per("{opening} {numeral}", unit)
+      expect_same_as_with_per("{opening} {numeral} and a half", unit)
+    }
+  }
+}
+
 // Every part that has a name, and some in digits, each with its value.
 fn parts(top: Small, bottom: Small) -> List<(Text, Fraction)> {
   var found: List<(Text, Fraction)> = [
