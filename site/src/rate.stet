@@ -113,12 +113,31 @@ fn find_period(words: [Text]) -> Period? {
 
   for start, word in words {
     if word is not "a" | "an" | "per" | "/" | "in" | "each" | "every" { continue }
+    if words[start..] is ["a", "half", "a" | "an", _] and is_half_counted(words[..start]) {
+      continue
+    }
+
     seconds = units.parse_span(words[start + 1..]) else continue
     return Period { start, seconds, needs_count: word is not "each" | "every" }
   }
 
   none
 }
+
+// After these words, "a half a day" is a count and a span, as in "two and a half a day". In "3
+// pills a half a day" and "every one and a half a day", the half belongs to the span.
+fn is_half_counted(before: [Text]) -> Bool {
+  match before {
+    [] => true
+    [word] => hedges.has(word)
+    [.., number, "and"] =>
+      numbers.looks_numeric(number) and not before.any(word => is_plain_opener(word))
+    else => false
+  }
+}
+
+// Unlike "a" and "/", these are never part of a number.
+fn is_plain_opener(word: Str) -> Bool { word is "every" | "each" | "per" | "in" }
 
 // "A" and "/" open spans, but also stand inside them, as in "every fraction of a second", "every
 // half a tenth of a second" and "every 1 / 24 of a second". What follows is then just a span's end.
@@ -131,7 +150,7 @@ fn is_mid_span(at: Int, words: [Text]) -> Bool {
       before_number = words[..at].find_last_where(
         word => not numbers.looks_numeric(word) and word is not "a" | "an" | "and"
       ) else return false
-      before_number < at - 1 and words[before_number] is "every" | "each" | "per" | "in"
+      before_number < at - 1 and is_plain_opener(words[before_number])
     }
   }
 }

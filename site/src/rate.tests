@@ -181,6 +181,7 @@ test "“half an hour” is still a span where it can't be the count" {
   expect reading("a bus every half an hour") == "bus = 1/1800"
   expect reading("3 buses a half an hour") == "buses = 1/600"
   expect parse("bus every one and a half an hour") fails RateError.unclear_count
+  expect parse("a meal and a half a day") fails RateError.unclear_count
   expect parse("bus in a half an hour") fails RateError.no_count
 }
 
