@@ -11,6 +11,10 @@ pub type Fraction { pub readonly top: Nat, pub readonly bottom: Nat }
 pub spec fn Fraction.n(self) -> Int { @top.value() }
 pub spec fn Fraction.d(self) -> Int { @bottom.value() }
 
+pub spec fn Fraction.equals(self, top: Int, bottom: Int) -> Bool { @n() * bottom == top * @d() }
+pub spec fn Fraction.is_integer(self, number: Int) -> Bool { @n() == number and @d() == 1 }
+pub spec fn is_less(a: Fraction, b: Fraction) -> Bool { a.n() * b.d() < b.n() * a.d() }
+
 pub spec fn is_product(product: Fraction, a: Fraction, b: Fraction) -> Bool {
   product.n() * (a.d() * b.d()) == (a.n() * b.n()) * product.d()
 }
@@ -23,6 +27,7 @@ pub spec fn have_same_ratio(a: Fraction, b: Fraction, x: Fraction, y: Fraction) 
 fn reduced(top: Nat, bottom: Nat) -> Fraction {
   proved require top.value() > 0 and bottom.value() > 0
   claim result.n() * bottom.value() == top.value() * result.d()
+  claim if bottom.value() == 1 { result.is_integer(top.value()) }
 
   common = top.gcd(bottom)
   Fraction { top: divide_exactly(top, common), bottom: divide_exactly(bottom, common) }
@@ -44,18 +49,25 @@ pub fn Fraction.new(top: Positive, bottom: Positive) -> Fraction {
 }
 
 pub fn whole(number: Positive) -> Fraction {
-  claim result.n() == number * result.d()
+  claim result.is_integer(number)
 
   Fraction(number, 1)
 }
 
 // Returns none if either part is zero.
 pub fn from_parts(top: Nat, bottom: Nat) -> Fraction? {
+  claim (result is none) == (top.value() == 0 or bottom.value() == 0)
+  claim if result is some(found) { found.equals(top.value(), bottom.value()) }
+  claim if result is some(found) and bottom.value() == 1 { found.is_integer(top.value()) }
+
   if top.is_zero() or bottom.is_zero() { return none }
   reduced(top, bottom)
 }
 
 pub fn power_of_ten(exponent: Int) -> Fraction {
+  claim if exponent >= 0 { result.is_integer(big.power(10, exponent)) }
+  claim if exponent < 0 { result.n() == 1 and result.d() == big.power(10, -exponent) }
+
   power = from_parts(Nat.from_u64(10).pow(exponent.abs()), Nat.from_u64(1))
     else panic("a power of ten isn't zero")
   if exponent < 0 { power.inverse() } else { power }
@@ -86,16 +98,22 @@ pub fn Fraction.plus(self, other: Fraction) -> Fraction {
 }
 
 pub fn Fraction.is_below(self, other: Fraction) -> Bool {
-  claim result == (@n() * other.d() < other.n() * @d())
+  claim result == is_less(self, other)
 
   @top.mul(other.bottom).compare(other.top.mul(@bottom)) < 0
 }
 
 pub fn Fraction.at_most(self, limit: Fraction) -> Fraction {
+  claim result == self or result == limit
+  claim not is_less(self, result) and not is_less(limit, result)
+
   if limit.is_below(self) { limit } else { self }
 }
 
 pub fn Fraction.at_least(self, limit: Fraction) -> Fraction {
+  claim result == self or result == limit
+  claim not is_less(result, self) and not is_less(result, limit)
+
   if @is_below(limit) { limit } else { self }
 }
 
@@ -108,10 +126,23 @@ pub fn Fraction.magnitude(self) -> Int {
 }
 
 // The nearest whole number, where a half rounds up. It's none if that's zero.
-pub fn Fraction.nearest_whole(self) -> Fraction? { @plus(Fraction(1, 2)).split().0 }
+pub fn Fraction.nearest_whole(self) -> Fraction? {
+  claim (result is none) == (2 * @n() < @d())
+  claim if result is some(near) {
+    near.d() == 1 and (2 * near.n() - 1) * @d() <= 2 * @n() < (2 * near.n() + 1) * @d()
+  }
+
+  raised = @plus(Fraction(1, 2))
+  prove raised.equals(2 * @n() + @d(), 2 * @d())
+  proof equal_fractions_round_down_alike(raised, 2 * @n() + @d(), 2 * @d())
+  raised.split().0
+}
 
 // The whole part and what's left over. Either is none if it's zero.
 pub fn Fraction.split(self) -> (Fraction?, Fraction?) {
+  claim if result.0 is some(units) { units.is_integer(@n() / @d()) } else { @n() < @d() }
+  claim if result.1 is some(rest) { rest.equals(@n() % @d(), @d()) } else { @n() % @d() == 0 }
+
   division = @top.div_rem(@bottom) else panic("a denominator isn't zero")
   (from_parts(division.quotient, Nat.from_u64(1)), from_parts(division.remainder, @bottom))
 }
@@ -132,14 +163,78 @@ pub fn Fraction.written(self) -> Text {
   if @is_whole() { @top.decimal() } else { "{@top.decimal()}/{@bottom.decimal()}" }
 }
 
+// The digits of "29.53" are 2953, and its scale is 100.
+spec fn digits_in(numeral: [u8]) -> [u8] { numeral.cut('.').0 + (numeral.cut('.').1 else []) }
+spec fn units_in(numeral: [u8]) -> Int { value_of_digits(digits_in(numeral), 10) }
+spec fn scale_of(numeral: [u8]) -> Int { big.power(10, (numeral.cut('.').1 else []).size) }
+
+// Digits, with at most one point among them, that aren't all zeros.
+spec fn is_numeral(text: [u8]) -> Bool {
+  0 < digits_in(text).size <= 5000
+    and (every c in digits_in(text) { '0' <= c <= '9' })
+    and units_in(text) > 0
+}
+
 // Reads "7", "29.53", ".5" or "7/6". Zero isn't a Fraction, so it gives none.
 pub fn parse(text: Str) -> Fraction? {
+  spec above = text.bytes.cut('/').0
+  spec below = text.bytes.cut('/').1 else "1".bytes
+  claim (result is not none) == (is_numeral(above) and is_numeral(below))
+  claim if result is some(found) {
+    found.equals(units_in(above) * scale_of(below), scale_of(above) * units_in(below))
+  }
+
   (top, bottom) = text.cut('/')
-  (try parse_decimal(top)).over(try parse_decimal(bottom else "1"))
+  (dividend, divisor) = (try parse_decimal(top), try parse_decimal(bottom else "1"))
+  quotient = dividend.over(divisor)
+  proof divides_in_any_terms(
+    quotient,
+    dividend,
+    divisor,
+    (units_in(above), scale_of(above)),
+    (units_in(below), scale_of(below)),
+  )
+  quotient
 }
 
 fn parse_decimal(text: Str) -> Fraction? {
+  claim (result is not none) == is_numeral(text)
+  claim if result is some(found) { found.equals(units_in(text), scale_of(text)) }
+
   (before_point, after_point) = text.cut('.')
   places = after_point else ""
   from_parts(try Nat.parse_decimal("{before_point}{places}"), Nat.from_u64(10).pow(places.size))
+}
+
+proof fn equal_fractions_round_down_alike(value: Fraction, top: Int, bottom: Int) {
+  require bottom > 0 and value.equals(top, bottom)
+
+  spec units = value.n() / value.d()
+  claim units * bottom <= top < (units + 1) * bottom
+
+  prove units * value.d() <= value.n() < (units + 1) * value.d()
+  prove units * value.d() * bottom <= value.n() * bottom < (units + 1) * value.d() * bottom
+}
+
+proof fn divides_in_any_terms(
+  quotient: Fraction,
+  a: Fraction,
+  b: Fraction,
+  x: (Int, Int),
+  y: (Int, Int),
+) {
+  require quotient.equals(a.n() * b.d(), a.d() * b.n())
+    and a.equals(x.0, x.1)
+    and b.equals(y.0, y.1)
+  claim quotient.equals(x.0 * y.1, x.1 * y.0)
+
+  (left, right) = (quotient.n() * (x.1 * y.0), (x.0 * y.1) * quotient.d())
+  prove left * (a.d() * b.n()) == quotient.d() * (a.n() * x.1) * (y.0 * b.d())
+  prove right * (a.d() * b.n()) == quotient.d() * (x.0 * a.d()) * (b.n() * y.1)
+  cancel(left, right, a.d() * b.n())
+}
+
+pub proof fn cancel(left: Int, right: Int, factor: Int) {
+  require factor > 0 and left * factor == right * factor
+  claim left == right
 }

@@ -57,10 +57,5 @@ pub proof fn speed_keeps_ratios(
 
   // The prover finds this half by itself, but a reader needs both.
   prove right * speed.d() == a.d() * b.d() * first.n() * second.n() * speed.n()
-  cancel(left, right, speed.d())
-}
-
-proof fn cancel(left: Int, right: Int, factor: Int) {
-  require factor > 0 and left * factor == right * factor
-  claim left == right
+  fraction.cancel(left, right, speed.d())
 }
