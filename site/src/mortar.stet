@@ -31,13 +31,32 @@ pub fn Pair.fast(self) -> Voice {
   if @is_first_slower() { @second } else { @first }
 }
 
-pub fn Pair.ratio(self) -> Fraction { @fast().rate.per_second.over(@slow().rate.per_second) }
+pub fn Pair.ratio(self) -> Fraction {
+  spec slow = @slow().rate.per_second
+  spec fast = @fast().rate.per_second
+  claim (@slow(), @fast()) == (@first, @second) or (@slow(), @fast()) == (@second, @first)
+  claim result.equals(fast.n() * slow.d(), fast.d() * slow.n()) and result.n() >= result.d()
+
+  @fast().rate.per_second.over(@slow().rate.per_second)
+}
 
 pub type Mortar { pub readonly voices: List<Voice>, chosen: (VoiceId, VoiceId) = (0, 1) }
   claim @voices.size <= most_voices
   claim every later in 0..@voices.size {
     every earlier in 0..later { @voices[earlier].id != @voices[later].id }
   }
+  claim every later in 0..@voices.size {
+    every earlier in 0..later { @voices[earlier].name != @voices[later].name }
+  }
+
+pub spec fn Mortar.has(self, id: VoiceId) -> Bool {
+  any voice in @voices { voice.id == id }
+}
+
+spec fn differ_only_in_muting(now: [Voice], before: [Voice]) -> Bool {
+  now.size == before.size
+    and every i, was in before { now[i] == Voice { ..was, is_muted: now[i].is_muted } }
+}
 
 pub fn Mortar.new() -> Mortar { Mortar { voices: [] } }
 
@@ -45,20 +64,39 @@ pub fn Mortar.is_full(self) -> Bool { @voices.size == most_voices }
 
 // A full mortar is left as it is.
 pub fn Mortar.add(edit self, rate: Rate) {
+  spec before = old @voices
+  claim if before.size == most_voices { identical(self, old self) }
+  claim if before.size < most_voices {
+    @voices.size == before.size + 1
+      and @voices[..before.size] == before
+      and @voices[before.size].rate == rate
+      and not @voices[before.size].is_muted
+  }
+
   if @is_full() { return }
   for id in 0..most_voices {
     if @voices.any(voice => voice.id == id) { continue }
     @voices.push(Voice { id, name: @free_name(rate.name, id), rate })
     return
   }
+
+  // The loop can't end without a free id, since fewer than eight voices can't hold all eight.
+  proof pigeonhole(range_list(0, most_voices), id => id, @voices.map(voice => Int(voice.id)))
 }
 
 pub fn Mortar.rewrite(edit self, id: VoiceId, rate: Rate) {
+  claim @voices.size == old @voices.size and @chosen == old @chosen
+  claim every i, was in old @voices {
+    @voices[i] == if was.id == id { Voice { ..was, name: @voices[i].name, rate } } else { was }
+  }
+
   at = @voices.find_where(voice => voice.id == id) else return
   @voices[at] = Voice { ..@voices[at], name: @free_name(rate.name, id), rate }
 }
 
 pub fn Mortar.remove(edit self, id: VoiceId) {
+  claim @voices == (old @voices).filter(voice => voice.id != id)
+
   at = @voices.find_where(voice => voice.id == id) else return
   _ = @voices.remove(at)
 
@@ -67,6 +105,11 @@ pub fn Mortar.remove(edit self, id: VoiceId) {
 }
 
 pub fn Mortar.set_muted(edit self, id: VoiceId, is_muted: Bool) {
+  claim @voices.size == old @voices.size and @chosen == old @chosen
+  claim every i, was in old @voices {
+    @voices[i] == if was.id == id { Voice { ..was, is_muted } } else { was }
+  }
+
   at = @voices.find_where(voice => voice.id == id) else return
   @voices[at].is_muted = is_muted
 }
@@ -75,6 +118,7 @@ pub fn Mortar.set_muted(edit self, id: VoiceId, is_muted: Bool) {
 pub fn Mortar.pair(self) -> Pair? {
   claim (result is none) == (@voices.size < 2)
   claim if result is some(found) { found.first.id != found.second.id }
+  claim if result is some(found) { @voices.has(found.first) and @voices.has(found.second) }
 
   if @voices.size < 2 { return none }
   first = @voices.first_where(it => it.id == @chosen.0)
@@ -86,6 +130,12 @@ pub fn Mortar.pair(self) -> Pair? {
 
 // Choosing one voice for both sides swaps them.
 pub fn Mortar.choose_pair(edit self, first: VoiceId, second: VoiceId) {
+  claim differ_only_in_muting(@voices, old @voices)
+  claim if not (old self).is_pair_alone() { @voices == old @voices }
+  claim if first != second and (old self).has(first) and (old self).has(second) {
+    @pair() is some(now) and now.first.id == first and now.second.id == second
+  }
+
   shown = @pair() else return
   was_alone = @is_pair_alone()
   @chosen = if first == second { (shown.second.id, shown.first.id) } else { (first, second) }
@@ -99,11 +149,23 @@ pub fn Mortar.is_pair_alone(self) -> Bool {
 }
 
 pub fn Mortar.set_pair_alone(edit self, is_alone: Bool) {
+  claim differ_only_in_muting(@voices, old @voices) and @chosen == old @chosen
+  claim if (old self).pair() is some(kept) {
+    every voice in @voices { voice.is_muted == (is_alone and not kept.has(voice.id)) }
+  }
+
   shown = @pair() else return
   for id in 0..most_voices { @set_muted(id, is_alone and not shown.has(id)) }
 }
 
 pub fn Mortar.unmute_pair(edit self) {
+  claim differ_only_in_muting(@voices, old @voices) and @chosen == old @chosen
+  claim if (old self).pair() is some(kept) {
+    every i, was in old @voices {
+      @voices[i].is_muted == (was.is_muted and not kept.has(was.id))
+    }
+  }
+
   shown = @pair() else return
   @set_muted(shown.first.id, false)
   @set_muted(shown.second.id, false)
