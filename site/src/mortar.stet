@@ -73,7 +73,10 @@ pub fn Mortar.add(edit self, rate: Rate) {
       and not @voices[before.size].is_muted
   }
 
+  claim if (old self).pair() is some(shown) { @pair() == shown }
+
   if @is_full() { return }
+  @settle_pair()
   for id in 0..most_voices {
     if @voices.any(voice => voice.id == id) { continue }
     @voices.push(Voice { id, name: @free_name(rate.name, id), rate })
@@ -99,9 +102,13 @@ pub fn Mortar.remove(edit self, id: VoiceId) {
 
   at = @voices.find_where(voice => voice.id == id) else return
   _ = @voices.remove(at)
+  @settle_pair()
+}
 
-  // Otherwise the next voice to get this id would jump into the pair.
-  if @pair() is some(left) { @chosen = (left.first.id, left.second.id) }
+// A stand-in becomes the chosen voice, or else the next voice to get the missing id would jump into
+// the pair.
+fn Mortar.settle_pair(edit self) {
+  if @pair() is some(shown) { @chosen = (shown.first.id, shown.second.id) }
 }
 
 pub fn Mortar.set_muted(edit self, id: VoiceId, is_muted: Bool) {

@@ -27,3 +27,18 @@ test "no two voices share a name" {
   mortar.rewrite(2, rate.parse("600 beats a minute"))
   expect mortar.voices.map(it => it.name) == ["beats", "beats 2", "beats 3"]
 }
+
+fn pair_names(mortar: Mortar) -> (Text, Text)? {
+  pair = try mortar.pair()
+  (pair.first.name, pair.second.name)
+}
+
+test "a new voice doesn't take the place of one that's being compared" {
+  var mortar = filled(["a: 1 Hz", "b: 2 Hz", "c: 3 Hz"])
+  mortar.remove(0)
+  mortar.remove(2)
+  mortar.add(rate.parse("d: 4 Hz"))
+  expect pair_names(mortar) == ("d", "b")
+  mortar.add(rate.parse("e: 5 Hz"))
+  expect pair_names(mortar) == ("d", "b")
+}
