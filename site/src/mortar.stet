@@ -53,7 +53,32 @@ pub spec fn Mortar.has(self, id: VoiceId) -> Bool {
   any voice in @voices { voice.id == id }
 }
 
-spec fn differ_only_in_muting(now: [Voice], before: [Voice]) -> Bool {
+// These say what each change does to the voices, both here and where the page makes it.
+pub spec fn is_added(now: [Voice], before: [Voice], rate: Rate) -> Bool {
+  if before.size == most_voices { return now == before }
+  now.size == before.size + 1
+    and now[..before.size] == before
+    and now[before.size].rate == rate
+    and not now[before.size].is_muted
+}
+
+pub spec fn is_rewritten(now: [Voice], before: [Voice], id: VoiceId, rate: Rate) -> Bool {
+  now.size == before.size and every i, was in before {
+    now[i] == if was.id == id { Voice { ..was, name: now[i].name, rate } } else { was }
+  }
+}
+
+pub spec fn is_removed(now: [Voice], before: [Voice], id: VoiceId) -> Bool {
+  now == before.filter(voice => voice.id != id)
+}
+
+pub spec fn is_muting_set(now: [Voice], before: [Voice], id: VoiceId, is_muted: Bool) -> Bool {
+  now.size == before.size and every i, was in before {
+    now[i] == if was.id == id { Voice { ..was, is_muted } } else { was }
+  }
+}
+
+pub spec fn differ_only_in_muting(now: [Voice], before: [Voice]) -> Bool {
   now.size == before.size
     and every i, was in before { now[i] == Voice { ..was, is_muted: now[i].is_muted } }
 }
@@ -64,15 +89,7 @@ pub fn Mortar.is_full(self) -> Bool { @voices.size == most_voices }
 
 // A full mortar is left as it is.
 pub fn Mortar.add(edit self, rate: Rate) {
-  spec before = old @voices
-  claim if before.size == most_voices { identical(self, old self) }
-  claim if before.size < most_voices {
-    @voices.size == before.size + 1
-      and @voices[..before.size] == before
-      and @voices[before.size].rate == rate
-      and not @voices[before.size].is_muted
-  }
-
+  claim is_added(@voices, old @voices, rate)
   claim if (old self).pair() is some(shown) { @pair() == shown }
 
   if @is_full() { return }
@@ -88,17 +105,14 @@ pub fn Mortar.add(edit self, rate: Rate) {
 }
 
 pub fn Mortar.rewrite(edit self, id: VoiceId, rate: Rate) {
-  claim @voices.size == old @voices.size and @chosen == old @chosen
-  claim every i, was in old @voices {
-    @voices[i] == if was.id == id { Voice { ..was, name: @voices[i].name, rate } } else { was }
-  }
+  claim is_rewritten(@voices, old @voices, id, rate) and @chosen == old @chosen
 
   at = @voices.find_where(voice => voice.id == id) else return
   @voices[at] = Voice { ..@voices[at], name: @free_name(rate.name, id), rate }
 }
 
 pub fn Mortar.remove(edit self, id: VoiceId) {
-  claim @voices == (old @voices).filter(voice => voice.id != id)
+  claim is_removed(@voices, old @voices, id)
 
   at = @voices.find_where(voice => voice.id == id) else return
   _ = @voices.remove(at)
@@ -112,10 +126,7 @@ fn Mortar.settle_pair(edit self) {
 }
 
 pub fn Mortar.set_muted(edit self, id: VoiceId, is_muted: Bool) {
-  claim @voices.size == old @voices.size and @chosen == old @chosen
-  claim every i, was in old @voices {
-    @voices[i] == if was.id == id { Voice { ..was, is_muted } } else { was }
-  }
+  claim is_muting_set(@voices, old @voices, id, is_muted) and @chosen == old @chosen
 
   at = @voices.find_where(voice => voice.id == id) else return
   @voices[at].is_muted = is_muted

@@ -27,27 +27,49 @@ pub live is_as_new = @current == Scene.life.setup()
 
 fn linked_setup() -> setup.Setup? { setup.decode(try router.query("mortar")) }
 
-pub fn add(rate: Rate) { @history.change(edit @current, it => it.mortar.add(rate)) }
+pub fn add(rate: Rate) {
+  claim mortar.is_added(@current.mortar.voices, old @current.mortar.voices, rate)
+  claim @current.speed == old @current.speed
+
+  @history.change(edit @current, it => it.mortar.add(rate))
+}
 
 pub fn rewrite(id: VoiceId, rate: Rate) {
+  claim mortar.is_rewritten(@current.mortar.voices, old @current.mortar.voices, id, rate)
+  claim @current.speed == old @current.speed
+
   @history.change(edit @current, it => it.mortar.rewrite(id, rate))
 }
 
-pub fn remove(id: VoiceId) { @history.change(edit @current, it => it.mortar.remove(id)) }
+pub fn remove(id: VoiceId) {
+  claim mortar.is_removed(@current.mortar.voices, old @current.mortar.voices, id)
+  claim @current.speed == old @current.speed
+
+  @history.change(edit @current, it => it.mortar.remove(id))
+}
 
 pub fn set_muted(id: VoiceId, is_muted: Bool) {
+  claim mortar.is_muting_set(@current.mortar.voices, old @current.mortar.voices, id, is_muted)
+  claim @current.speed == old @current.speed
+
   @history.change(edit @current, it => it.mortar.set_muted(id, is_muted))
 }
 
 pub fn choose_pair(first: VoiceId, second: VoiceId) {
+  claim mortar.differ_only_in_muting(@current.mortar.voices, old @current.mortar.voices)
+
   @history.change(edit @current, it => it.mortar.choose_pair(first, second))
 }
 
 pub fn set_pair_alone(is_alone: Bool) {
+  claim mortar.differ_only_in_muting(@current.mortar.voices, old @current.mortar.voices)
+
   @history.change(edit @current, it => it.mortar.set_pair_alone(is_alone))
 }
 
 pub fn unmute_pair() {
+  claim mortar.differ_only_in_muting(@current.mortar.voices, old @current.mortar.voices)
+
   @history.change(edit @current, it => it.mortar.unmute_pair())
 }
 
@@ -64,8 +86,16 @@ pub fn take_back() {
 }
 
 pub fn set_speed(to: Fraction) {
+  claim @current.mortar == old @current.mortar
+
   @is_sweeping = false
-  @current.speed = @scale.limit(to)
+  turn_dial(@scale.limit(to))
+}
+
+fn turn_dial(to: Fraction) {
+  claim @current == setup.Setup { ..old @current, speed: to }
+
+  @current.speed = to
 }
 
 pub fn toggle_sweep() { @is_sweeping = not @is_sweeping }
@@ -74,9 +104,7 @@ task sweep {
   run while @is_sweeping
 
   // Once there's nothing more to hear ahead, a sweep starts over from the first audible beat.
-  if @heard.all(it => it.band == :too_high) {
-    @current.speed = @bowl.first_audible_speed() else whole(1)
-  }
+  if @heard.all(it => it.band == :too_high) { turn_dial(@bowl.first_audible_speed() else whole(1)) }
 
   // This counts powers of ten and not positions, since a new voice may stretch the scale.
   var exponent = @speed.to_float().log10()
@@ -88,7 +116,7 @@ task sweep {
     position = (exponent - F64(@scale.low)) / @scale.decades()
 
     // Rounding to three digits mustn't turn the dial backward.
-    @current.speed = @scale.speed_at(position).at_least(@speed)
+    turn_dial(@scale.speed_at(position).at_least(@speed))
   }
 
   @is_sweeping = false

@@ -1,5 +1,6 @@
 // The speed of time, and the ways to change it.
 import icons { Icon }
+import extra/undo { History }
 import ../fraction { Fraction, whole }
 import ../rate
 import ../session
@@ -13,6 +14,10 @@ fn against_real_time(speed: Fraction) -> Text {
 }
 
 pub view TimePanel() {
+  // Every change to the rates goes through the history, so nothing on this panel makes one.
+  claim never uses History.change
+  claim never uses History.undo
+
   <section class="time" aria-label="Speed of time">
     <p class="readout">
       <span>"Each second holds"</span>

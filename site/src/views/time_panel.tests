@@ -69,3 +69,21 @@ test "a sweep stops at the end of the dial, and the next starts over" {
   tab.click("Stop")
   expect tab.texts(css(".becomes"))[0] == "Beats · one every 10 seconds"
 }
+
+test "no way of turning the dial changes a rate or a ratio" {
+  tab = open_tab("/")
+  tab.set_frame_rate(4)
+  tab.click("Mute meals")
+  shown = css(".phrase, .exact, .ratio, .repeat, .is-muted .name")
+  (at_first, way) = (tab.texts(shown), each("type", "double", "key", "sweep"))
+  match way {
+    "type" => type_speed(tab, "29.53 days")
+    "double" => tab.click("× 2")
+    "key" => tab.press_in(css(".dial"), "end")
+    else => tab.click("Sweep")
+  }
+
+  wait(2s)
+  expect readout(tab) != "1 second"
+  expect tab.texts(shown) == at_first and at_first.size == 13
+}
