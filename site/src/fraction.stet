@@ -238,3 +238,29 @@ pub proof fn cancel(left: Int, right: Int, factor: Int) {
   require factor > 0 and left * factor == right * factor
   claim left == right
 }
+
+pub proof fn order_is_transitive(low: Fraction, middle: Fraction, high: Fraction) {
+  require not is_less(middle, low) and not is_less(high, middle)
+  claim not is_less(high, low)
+  claim if is_less(low, middle) or is_less(middle, high) { is_less(low, high) }
+
+  prove low.n() * middle.d() * high.d() <= middle.n() * low.d() * high.d()
+  prove middle.n() * high.d() * low.d() <= high.n() * middle.d() * low.d()
+}
+
+pub proof fn compares_in_any_terms(value: Fraction, top: Int, bottom: Int, limit: Fraction) {
+  require bottom > 0 and value.equals(top, bottom)
+  claim is_less(value, limit) == (top * limit.d() < limit.n() * bottom)
+
+  have_same_sign(
+    limit.n() * value.d() - value.n() * limit.d(),
+    bottom,
+    limit.n() * bottom - top * limit.d(),
+    value.d(),
+  )
+}
+
+pub proof fn have_same_sign(a: Int, a_factor: Int, b: Int, b_factor: Int) {
+  require a_factor > 0 and b_factor > 0 and a * a_factor == b * b_factor
+  claim (a > 0) == (b > 0)
+}

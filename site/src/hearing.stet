@@ -1,5 +1,5 @@
 // What an ear makes of something that happens so many times a second.
-import ./fraction { Fraction, have_same_ratio, is_product, whole }
+import ./fraction { Fraction, have_same_ratio, is_less, is_product, whole }
 
 pub table Band | label: Str {
   too_slow     | "Too slow to hear"
@@ -37,6 +37,35 @@ pub fn frequency(per_second: Fraction, speed: Fraction) -> Fraction {
   claim is_product(result, per_second, speed)
 
   per_second.times(speed)
+}
+
+// The speed at which something is heard so many times a second.
+pub fn speed_for(per_second: Fraction, hertz: Fraction) -> Fraction {
+  claim is_product(hertz, per_second, result)
+
+  hertz.over(per_second)
+}
+
+// Of two speeds, the faster gives the higher frequency.
+pub proof fn faster_is_higher(
+  rate: Fraction,
+  a: Fraction,
+  b: Fraction,
+  at_a: Fraction,
+  at_b: Fraction,
+) {
+  require is_product(at_a, rate, a) and is_product(at_b, rate, b)
+  claim is_less(a, b) == is_less(at_a, at_b)
+
+  (speed_gap, hertz_gap) =
+    (b.n() * a.d() - a.n() * b.d(), at_b.n() * at_a.d() - at_a.n() * at_b.d())
+  prove hertz_gap * (rate.d() * a.d() * b.d()) == speed_gap * (rate.n() * at_a.d() * at_b.d())
+  fraction.have_same_sign(
+    hertz_gap,
+    rate.d() * a.d() * b.d(),
+    speed_gap,
+    rate.n() * at_a.d() * at_b.d(),
+  )
 }
 
 // Whatever the speed, the frequencies `a` and `b` are in exactly the ratio of their rates.
