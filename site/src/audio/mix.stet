@@ -11,18 +11,30 @@ pub type Sample = Int where -full_scale <= it <= full_scale
 pub type Level = Int where 0 <= it <= full_level
 
 // One instant of sound, from any number of voices.
-pub type Mix { total: Int, weight: Int }
+pub type Mix { pub readonly total: Int, pub readonly weight: Int }
   claim -full_scale * @weight <= @total <= full_scale * @weight
+
+// Says that `output` is the average of some samples at this volume, with full scale at the ceiling.
+// `total` adds up each sample times its level, and `weight` adds up the levels. Rounding to whole
+// samples costs less than two steps of 32,768.
+pub spec fn is_average(output: F32, total: Int, weight: Int, volume: Int) -> Bool {
+  steps = total / max(weight, 2000) * volume / 1000
+  -32_767 <= steps <= 32_767 and (F64(output) - 0.8 * F64(steps) / 32_768.0).abs() <= 1e-6
+}
 
 pub fn Mix.new() -> Mix { Mix { total: 0, weight: 0 } }
 
 pub fn Mix.add(edit self, sample: Sample, level: Level) {
+  claim @total == old @total + sample * level and @weight == old @weight + level
+
   @total += sample * level
   @weight += level
 }
 
 pub fn Mix.output(self, volume: Level) -> F32 {
   claim -ceiling <= result <= ceiling
+  claim is_average(result, @total, @weight, volume)
+  claim if @total == 0 or volume == 0 { result == 0.0 }
 
   // A lone voice gets half the room, so that it doesn't get quieter when a second joins it.
   average = @total / max(@weight, 2 * full_level)
@@ -32,6 +44,8 @@ pub fn Mix.output(self, volume: Level) -> F32 {
 fn to_float(sample: Int) -> F32 {
   proved require -full_scale <= sample <= full_scale
   claim -ceiling <= result <= ceiling
+  claim (F64(result) - 0.8 * F64(sample) / 32_768.0).abs() <= 1e-6
+  claim if sample == 0 { result == 0.0 }
 
   F32(sample) / F32(full_scale + 1) * ceiling
 }

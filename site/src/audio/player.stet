@@ -12,9 +12,10 @@ pub data Cue { band: Band, hertz: F64, phase: F64 }
 pub type Player {
   // The pitch that a single thump rings at, which tells one pestle from another.
   ring_hertz: F64,
-  is_on: Bool = false,
+  pub readonly is_on: Bool = false,
   pub readonly level: Level = 0,
-  hertz: F64 = 1.0,
+  pub readonly sample: Sample = 0,
+  pub readonly hertz: F64 = 1.0,
   phase: F64 = 0.0,
   seconds_since_strike: F64 = 1.0,
 }
@@ -36,9 +37,14 @@ pub fn Player.follow(edit self, next: Cue?) {
   }
 }
 
-pub fn Player.next_sample(edit self) -> Sample {
+// Moves on to the next sample.
+pub fn Player.advance(edit self) {
+  claim @level == if @is_on { min(old @level + 1, full_level) } else { max(old @level - 1, 0) }
+  claim @is_on == old @is_on and identical(@hertz, old @hertz)
+  claim if @level > 0 { @sample == to_sample(@wave()) }
+
   @level = step_toward(@level, if @is_on { full_level } else { 0 })
-  if @level == 0 { return 0 }
+  if @level == 0 { return }
   @phase += @hertz / sample_rate
   @seconds_since_strike += 1.0 / sample_rate
   if @phase >= 1.0 {
@@ -48,7 +54,15 @@ pub fn Player.next_sample(edit self) -> Sample {
     @seconds_since_strike = min(@phase / @hertz, 1.0 / sample_rate)
   }
 
-  (@wave() * F64(full_scale)).to_int_clamped(-full_scale, full_scale)
+  @sample = to_sample(@wave())
+}
+
+// The clamp cuts nothing from a wave that's from -1 to 1. The prover can't follow `sin` or `exp`,
+// so it's player.tests that shows that a wave always is.
+fn to_sample(wave: F64) -> Sample {
+  claim if -1.0 <= wave <= 1.0 { (F64(result) - 32_767.0 * wave).abs() <= 1.001 }
+
+  (wave * F64(full_scale)).to_int_clamped(-full_scale, full_scale)
 }
 
 // A level moves one step for each sample, which is a fade of about 20 ms.

@@ -1,7 +1,7 @@
 // Makes the page's sound, a block of samples at a time. It runs on the browser's audio thread.
 import ../mortar { Mortar, most_voices }
 import ../timeline { Timeline }
-import ./mix { Level, Mix, ceiling }
+import ./mix { Level, Mix, ceiling, is_average }
 import ./player { Cue, Player, step_toward }
 
 // A pentatonic scale, so that any two pestles sound well together.
@@ -41,8 +41,18 @@ pub fn Synth.set_volume(edit self, volume: Level) { @wanted_volume = volume }
 // Returns the loudest sample since the last call.
 pub fn Synth.take_peak(edit self) -> F32 { replace(edit @peak, 0.0) }
 
+spec fn Synth.is_mixed_into(self, output: F32) -> Bool {
+  is_average(
+    output,
+    @players.sum(it => it.sample * it.level),
+    @players.sum(it => it.level),
+    @volume,
+  )
+}
+
 pub fn Synth.fill(edit self, edit block: [F32]) {
   claim every sample in block { -0.8 <= sample <= 0.8 }
+  claim if block.last() is some(latest) { @is_mixed_into(latest) }
 
   for at in 0..block.size {
     block[at] = @next_sample()
@@ -52,11 +62,15 @@ pub fn Synth.fill(edit self, edit block: [F32]) {
 
 fn Synth.next_sample(edit self) -> F32 {
   claim -ceiling <= result <= ceiling
+  claim @is_mixed_into(result)
 
+  for edit voice in @players { voice.advance() }
   var together = Mix()
-  for edit voice in @players {
-    sample = voice.next_sample()
-    together.add(sample, voice.level)
+  for at, voice in @players {
+    invariant together.total == @players[..at].sum(it => it.sample * it.level)
+    invariant together.weight == @players[..at].sum(it => it.level)
+
+    together.add(voice.sample, voice.level)
   }
 
   @volume = step_toward(@volume, @wanted_volume)

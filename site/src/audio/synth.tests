@@ -100,3 +100,24 @@ test "half the volume is half the height" {
   _ = listen(edit synth, 20ms)
   expect strength_at(listen(edit synth, 20ms), 200.0).is_near(loud / 2.0, 0.001)
 }
+
+type Hertz = Int where 1 <= it < 20_000
+type Chord = List<Hertz> where 1 <= it.size <= 8
+
+test "the sound is the average of what each voice makes alone" (chord: Chord) {
+  var bowl = Mortar()
+  for hertz in chord { bowl.add(rate.parse("{hertz} Hz")) }
+  var together = playing(bowl), total = List.filled(96, 0.0)
+  for voice in bowl.voices {
+    var solo = copy bowl
+    for other in bowl.voices { solo.set_muted(other.id, other.id != voice.id) }
+    var alone = playing(solo)
+
+    // A lone voice has half the room.
+    for at, sample in listen(edit alone, 2ms) { total[at] += 2.0 * F64(sample) }
+  }
+
+  for at, sample in listen(edit together, 2ms) {
+    expect F64(sample).is_near(total[at] / F64(max(chord.size, 2)), 1e-4)
+  }
+}
