@@ -207,6 +207,10 @@ pub fn Mortar.heard_at(self, speed: Fraction) -> List<Heard> {
     heard.voice == @voices[i] and is_product(heard.hertz, @voices[i].rate.per_second, speed)
   }
 
+  claim every heard in result {
+    heard.hertz == hearing.frequency(heard.voice.rate.per_second, speed)
+  }
+
   claim every heard in result { hearing.is_in(heard.hertz, heard.band) }
 
   @voices.map(voice => {

@@ -1,6 +1,7 @@
 // The one clock that drives every pestle. It counts sped-up time exactly, so however the dial has
 // been turned, the voices are still in step when it comes back.
 import ./fraction { Fraction }
+import ./hearing { frequency }
 
 // `passed` is the seconds that had gone by in the mortar at `since`, when the speed last changed.
 // It's none at the very start, when every pestle strikes together.
@@ -12,6 +13,8 @@ pub type Motion { pub readonly hertz: F64, since: Duration, first_phase: F64 }
 pub fn Timeline.new(speed: Fraction) -> Timeline { Timeline { speed, since: 0s, passed: none } }
 
 pub fn Timeline.change_speed(edit self, speed: Fraction, now: Duration) {
+  claim @speed == speed
+
   micros = (now - @since).micros()
   if micros > 0 {
     lately = @speed.times(Fraction(micros, 1_000_000))
@@ -23,9 +26,11 @@ pub fn Timeline.change_speed(edit self, speed: Fraction, now: Duration) {
 }
 
 pub fn Timeline.motion(self, per_second: Fraction) -> Motion {
+  claim identical(result.hertz, frequency(per_second, @speed).to_float())
+
   part_done = if @passed is some(seconds) { seconds.times(per_second).split().1 } else { none }
   Motion {
-    hertz: per_second.times(@speed).to_float(),
+    hertz: frequency(per_second, @speed).to_float(),
     since: @since,
     first_phase: part_done?.to_float() else 0.0,
   }

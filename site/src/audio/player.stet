@@ -22,8 +22,14 @@ pub type Player {
 
 pub fn Player.new(ring_hertz: F64) -> Player { Player { ring_hertz } }
 
+pub spec fn Player.follows(self, next: Cue?) -> Bool {
+  if next is some(cue) { @is_on and identical(@hertz, cue.hertz) } else { not @is_on }
+}
+
 // With no cue, the player fades out at the last frequency that could be heard.
 pub fn Player.follow(edit self, next: Cue?) {
+  claim @follows(next) and @level == old @level
+
   @is_on = next is not none
   cue = next else return
   @hertz = cue.hertz
@@ -37,10 +43,16 @@ pub fn Player.follow(edit self, next: Cue?) {
   }
 }
 
+// Says that the level has moved a step for each sample, and that the cue is still being followed.
+pub spec fn Player.has_faded_from(self, was: Player, samples: Int) -> Bool {
+  @is_on == was.is_on
+    and identical(@hertz, was.hertz)
+    and @level == if @is_on { min(was.level + samples, 1000) } else { max(was.level - samples, 0) }
+}
+
 // Moves on to the next sample.
 pub fn Player.advance(edit self) {
-  claim @level == if @is_on { min(old @level + 1, full_level) } else { max(old @level - 1, 0) }
-  claim @is_on == old @is_on and identical(@hertz, old @hertz)
+  claim @has_faded_from(old self, 1)
   claim if @level > 0 { @sample == to_sample(@wave()) }
 
   @level = step_toward(@level, if @is_on { full_level } else { 0 })

@@ -1,5 +1,7 @@
 // Makes the page's sound, a block of samples at a time. It runs on the browser's audio thread.
-import ../mortar { Mortar, most_voices }
+import ../fraction { Fraction }
+import ../hearing { frequency, is_in }
+import ../mortar { Mortar, Voice, most_voices }
 import ../timeline { Timeline }
 import ./mix { Level, Mix, ceiling, is_average }
 import ./player { Cue, Player, step_toward }
@@ -13,13 +15,36 @@ pub type Synth {
   wanted_volume: Level = 0,
   peak: F32 = 0.0,
 }
+  claim @players.size == most_voices
 
 pub fn Synth.new() -> Synth { Synth { players: ring_pitches.map(pitch => Player(pitch)) } }
 
+// Only a voice that's audible and isn't muted has a cue, which is for its own band and frequency.
+spec fn is_cue_for(given: Cue?, voice: Voice, speed: Fraction) -> Bool {
+  hertz = frequency(voice.rate.per_second, speed)
+  is_sounding = not voice.is_muted and (is_in(hertz, :beats) or is_in(hertz, :tone))
+  cue = given else return not is_sounding
+  is_sounding and is_in(hertz, cue.band) and identical(cue.hertz, hertz.to_float())
+}
+
 // A cue for each voice id, or none where there's nothing to hear.
 pub fn cues_for(mortar: Mortar, timeline: Timeline, now: Duration) -> List<Cue?> {
+  claim result.size == most_voices
+  claim every id in 0..most_voices { mortar.has(id) or result[id] is none }
+  claim every voice in mortar.voices { is_cue_for(result[voice.id], voice, timeline.speed) }
+
   var cues = List<Cue?>.filled(most_voices, none)
-  for heard in mortar.heard_at(timeline.speed) {
+  for at, heard in mortar.heard_at(timeline.speed) {
+    invariant cues.size == most_voices
+    invariant every id in 0..most_voices { mortar.has(id) or cues[id] is none }
+    invariant every i, voice in mortar.voices {
+      if i < at {
+        is_cue_for(cues[voice.id], voice, timeline.speed)
+      } else {
+        cues[voice.id] is none
+      }
+    }
+
     if not heard.is_sounding() { continue }
     motion = timeline.motion(heard.voice.rate.per_second)
     cues[heard.voice.id] = Cue {
@@ -33,6 +58,8 @@ pub fn cues_for(mortar: Mortar, timeline: Timeline, now: Duration) -> List<Cue?>
 }
 
 pub fn Synth.follow(edit self, cues: [Cue?]) {
+  claim every id, cue in cues { id < most_voices and @players[id].follows(cue) }
+
   for id, cue in cues { @players[id].follow(cue) }
 }
 
@@ -54,6 +81,12 @@ pub fn Synth.fill(edit self, edit block: [F32]) {
   claim every sample in block { -0.8 <= sample <= 0.8 }
   claim if block.last() is some(latest) { @is_mixed_into(latest) }
 
+  // A voice with a cue is fully in after 1,000 samples, and one without is fully out.
+  claim every id, was in old @players { @players[id].has_faded_from(was, block.size) }
+  claim if every was in old @players { not was.is_on } {
+    every at in 1000..block.size { block[at] == 0.0 }
+  }
+
   for at in 0..block.size {
     block[at] = @next_sample()
     @peak = max(@peak, block[at].abs())
@@ -63,6 +96,8 @@ pub fn Synth.fill(edit self, edit block: [F32]) {
 fn Synth.next_sample(edit self) -> F32 {
   claim -ceiling <= result <= ceiling
   claim @is_mixed_into(result)
+  claim every id, was in old @players { @players[id].has_faded_from(was, 1) }
+  claim if every voice in @players { voice.level == 0 } { result == 0.0 }
 
   for edit voice in @players { voice.advance() }
   var together = Mix()

@@ -75,6 +75,16 @@ test "a voice that's too slow, too high or muted makes no sound at all" {
   expect listen(edit synth, 100ms).all(it => it == 0.0)
 }
 
+test "a cue goes to its voice's own player, at the phase of its pestle" {
+  var bowl = mortar_of(["1 Hz", "2 Hz", "300 Hz", "4 Hz"])
+  bowl.remove(0)
+  bowl.set_muted(3, true)
+  cues = cues_for(bowl, Timeline(whole(2)), 62_500us)
+  expect cues[1] == Cue { band: :beats, hertz: 4.0, phase: 0.25 }
+  expect cues[2] == Cue { band: :tone, hertz: 600.0, phase: 0.5 }
+  expect cues.count(cue => cue is not none) == 2
+}
+
 test "cues that come a little early or late neither repeat a strike nor lose one" {
   bowl = mortar_of(["4 Hz"])
   var synth = playing(bowl), samples = List<F32>()
