@@ -1,7 +1,8 @@
 #!/usr/bin/env python3
 """Opens the built site in Chromium, and listens to what it sends to the speaker.
 
-A page test doesn't run the audio thread, so this is the one check of the whole path.
+A page test doesn't run the audio thread, so this is the one check of the whole path. It also
+breaks the browser's audio in several ways, which a page test can't do, and reads what the page says.
 """
 import functools
 import http.server
@@ -36,7 +37,30 @@ window.pitch = () => {
 }
 window.control = label => [...document.querySelectorAll("button, input, meter")]
   .find(it => (it.ariaLabel ?? (it.labels[0] ?? it).textContent) == label)
+window.alerts = () => [...document.querySelectorAll("[role=alert]")]
+  .map(it => it.textContent).join("")
+window.swap = (owner, name, replacement) => {
+  const original = Object.getOwnPropertyDescriptor(owner, name)
+  delete owner[name]
+  if (replacement) owner[name] = replacement
+  window.mend = () => Object.defineProperty(owner, name, original)
+}
 """
+
+NO_SOUND = "This browser couldn’t start the sound."
+
+# The ways in which a browser can fail to start sound, each as the arguments for `swap`.
+BREAKAGES = {
+    "it has no Web Audio": "window, 'AudioContext'",
+    "it refuses the sample rate":
+        "window, 'AudioContext', function () { throw new DOMException('', 'NotSupportedError') }",
+    "the page isn't secure": "BaseAudioContext.prototype, 'audioWorklet'",
+    "the synth doesn't load":
+        "Worklet.prototype, 'addModule', () => Promise.reject(new DOMException('', 'AbortError'))",
+    "the device doesn't wake":
+        "AudioContext.prototype, 'resume',"
+        " () => Promise.reject(new DOMException('', 'InvalidStateError'))",
+}
 
 
 class Browser:
@@ -99,9 +123,27 @@ def add_hum(browser, name):
     browser.expect(f"Boolean(control('Mute {name}'))")
 
 
-def listen(browser, url):
+def open_page(browser, url):
+    browser.run("window.isOld = true")
     browser.call("Page.navigate", url=url)
-    browser.expect("Boolean(window.control?.('Clear'))")
+    browser.expect("!window.isOld && Boolean(window.control?.('Clear'))")
+
+
+def fail_to_start(browser, url, breakage):
+    open_page(browser, url)
+    browser.run(f"void swap({breakage})")
+    browser.click("Turn sound on")
+    browser.expect(f"alerts() == {NO_SOUND!r} && Boolean(control('Turn sound on'))")
+
+    # The rest of the page goes on working, and a later try starts afresh.
+    add_hum(browser, "hum")
+    browser.run("void mend()")
+    browser.click("Turn sound on")
+    browser.expect("Math.abs(pitch() - 300) < 3 && alerts() == ''")
+
+
+def listen(browser, url):
+    open_page(browser, url)
     browser.click("Turn sound on")
     browser.expect("peak() > 0.1")
     browser.click("Clear")
@@ -143,7 +185,11 @@ def main():
     with tempfile.TemporaryDirectory(ignore_cleanup_errors=True) as profile:
         browser = Browser(program, profile)
         try:
-            listen(browser, f"http://127.0.0.1:{server.server_port}/")
+            url = f"http://127.0.0.1:{server.server_port}/"
+            listen(browser, url)
+            for name, breakage in BREAKAGES.items():
+                print(f"Trying a browser where {name}.", flush=True)
+                fail_to_start(browser, url, breakage)
         finally:
             browser.close()
 

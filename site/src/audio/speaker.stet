@@ -46,20 +46,28 @@ pub action turn_off() {
   await finished.close() catch _ {}
 }
 
+fn give_up() {
+  @has_failed = true
+  turn_off()
+}
+
 task play {
   restart on @context
 
   audio = @context else return
   var (node, kept) = await sound.keep(audio, () => Synth(), Synth.fill) else {
-    @has_failed = true
-    turn_off()
+    give_up()
     return
   }
 
   node.connect(audio.destination)
 
   // A device can be slow to wake, and cues that were sent meanwhile would be stale.
-  await audio.resume()
+  await audio.resume() catch _ {
+    give_up()
+    return
+  }
+
   loop {
     (bowl, time, cued_at) = (session.bowl, playback.time, playback.now())
 

@@ -1,4 +1,4 @@
-// test/listen.py checks the sound itself.
+// test/listen.py checks the sound itself, and the message for a browser that can't start it.
 import test_tabs { css, open_tab, role, wait }
 
 with test_tabs
