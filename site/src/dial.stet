@@ -1,6 +1,6 @@
 // The scale of the time dial. A position on it runs from 0 to 1, and equal turns multiply the speed
 // by equal amounts. A speed is the number of seconds that pass in each second.
-import ./fraction { Fraction, power_of_ten }
+import ./fraction { Fraction, is_less, is_under_power, power_of_ten }
 import ./hearing
 import ./mortar { Mortar }
 import ./rate
@@ -18,18 +18,54 @@ const landmark_spans: List<Text> = [
 
 const landmark_gap = 0.07
 
+// Says that a rate is too slow to hear at the speed 10^low, and too high at 10^high.
+spec fn spans_all_bands(rate: Fraction, low: Int, high: Int) -> Bool {
+  is_under_power(10 * rate.n(), rate.d(), -low)
+    and is_under_power(20_000 * rate.d(), rate.n(), high)
+}
+
 // The scale includes real time, and takes every voice from too slow to too high.
 pub fn Scale.covering(mortar: Mortar) -> Scale {
+  claim result.low < 0 < result.high
+  claim every voice in mortar.voices {
+    spans_all_bands(voice.rate.per_second, result.low, result.high)
+  }
+
   var low = -1, high = 4
-  for voice in mortar.voices {
-    low = min(low, -1 - voice.rate.per_second.over(hearing.slowest_beat()).magnitude())
-    high = max(high, 1 + hearing.top_of_hearing().over(voice.rate.per_second).magnitude())
+  for at, voice in mortar.voices {
+    invariant low < 0 < high
+    invariant every done in mortar.voices[..at] { spans_all_bands(done.rate.per_second, low, high) }
+
+    own = Scale.around(voice.rate.per_second)
+    low = min(low, own.low)
+    high = max(high, own.high)
   }
 
   Scale { low, high }
 }
 
+fn Scale.around(per_second: Fraction) -> Scale {
+  claim spans_all_bands(per_second, result.low, result.high)
+
+  (above, below) =
+    (per_second.over(hearing.slowest_beat()), hearing.top_of_hearing().over(per_second))
+  scale = Scale { low: -1 - above.magnitude(), high: 1 + below.magnitude() }
+  proof fraction.is_under_power_in_any_terms(above, 10 * per_second.n(), per_second.d(), -scale.low)
+  proof fraction.is_under_power_in_any_terms(
+    below,
+    20_000 * per_second.d(),
+    per_second.n(),
+    scale.high,
+  )
+  scale
+}
+
 pub fn Scale.limit(self, speed: Fraction) -> Fraction {
+  spec slowest = power_of_ten(@low)
+  spec fastest = power_of_ten(@high)
+  claim if not is_less(speed, slowest) and not is_less(fastest, speed) { result == speed }
+  claim not is_less(fastest, result) and (not is_less(result, slowest) or result == fastest)
+
   speed.at_least(power_of_ten(@low)).at_most(power_of_ten(@high))
 }
 

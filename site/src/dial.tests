@@ -1,3 +1,4 @@
+import ./comparing
 import ./fraction { whole }
 import ./scenes { Scene }
 
@@ -15,6 +16,16 @@ test "turning the dial takes any rate through all four bands" (digit: Digit, exp
   }
 
   expect bands == [:too_slow, :beats, :tone, :too_high]
+}
+
+test "the dial reaches every suggested speed" (a: Digit, b: Digit, exponent: Exponent) {
+  slow = whole(a).times(power_of_ten(min(exponent, 13)))
+  fast = slow.times(whole(b)).times(power_of_ten(each(0..=5)))
+  var bowl = Mortar()
+  for it in [fast, slow] { bowl.add(rate.parse("{it.written()} Hz")) }
+  for found in comparing.suggestions(slow, fast) {
+    expect Scale.covering(bowl).limit(found.speed) == found.speed
+  }
 }
 
 test "a position is rounded in its own unit" {

@@ -15,6 +15,11 @@ pub spec fn Fraction.equals(self, top: Int, bottom: Int) -> Bool { @n() * bottom
 pub spec fn Fraction.is_integer(self, number: Int) -> Bool { @n() == number and @d() == 1 }
 pub spec fn is_less(a: Fraction, b: Fraction) -> Bool { a.n() * b.d() < b.n() * a.d() }
 
+// Says that top/bottom is less than 10^exponent. `big.power` is 1 unless its exponent is positive.
+pub spec fn is_under_power(top: Int, bottom: Int, exponent: Int) -> Bool {
+  top * big.power(10, -exponent) < big.power(10, exponent) * bottom
+}
+
 pub spec fn is_product(product: Fraction, a: Fraction, b: Fraction) -> Bool {
   product.n() * (a.d() * b.d()) == (a.n() * b.n()) * product.d()
 }
@@ -121,7 +126,10 @@ pub fn Fraction.is_whole(self) -> Bool { @bottom == Nat.from_u64(1) }
 
 // The power of ten of the first digit, which is 2 for 730 and -2 for 0.05.
 pub fn Fraction.magnitude(self) -> Int {
+  claim not is_under_power(@n(), @d(), result) and is_under_power(@n(), @d(), result + 1)
+
   guess = @top.decimal().size - @bottom.decimal().size
+  proof digits_bound_the_value(self, guess)
   if @is_below(power_of_ten(guess)) { guess - 1 } else { guess }
 }
 
@@ -263,4 +271,67 @@ pub proof fn compares_in_any_terms(value: Fraction, top: Int, bottom: Int, limit
 pub proof fn have_same_sign(a: Int, a_factor: Int, b: Int, b_factor: Int) {
   require a_factor > 0 and b_factor > 0 and a * a_factor == b * b_factor
   claim (a > 0) == (b > 0)
+}
+
+proof fn digits_bound_the_value(value: Fraction, guess: Int) {
+  spec above = decimal(value.n()).size
+  spec below = decimal(value.d()).size
+
+  require guess == above - below
+
+  claim not is_under_power(value.n(), value.d(), guess - 1)
+    and is_under_power(value.n(), value.d(), guess + 1)
+
+  count_digits(value.n())
+  count_digits(value.d())
+  powers_divide(above, below - 1)
+  powers_divide(above - 1, below)
+}
+
+proof fn count_digits(number: Int) {
+  require number > 0
+  claim big.power(10, decimal(number).size - 1) <= number < big.power(10, decimal(number).size)
+
+  if number >= 10 { count_digits(number / 10) }
+}
+
+proof fn powers_divide(above: Int, below: Int) {
+  require above >= 0 and below >= 0
+  claim big.power(10, above) * big.power(10, below - above)
+    == big.power(10, above - below) * big.power(10, below)
+
+  if above >= below {
+    big.exponents_add(10, above - below, below)
+  } else {
+    big.exponents_add(10, below - above, above)
+  }
+}
+
+pub proof fn is_under_power_in_any_terms(value: Fraction, top: Int, bottom: Int, exponent: Int) {
+  require bottom > 0
+    and value.equals(top, bottom)
+    and is_under_power(value.n(), value.d(), exponent)
+  claim is_under_power(top, bottom, exponent)
+
+  (up, down) = (big.power(10, exponent), big.power(10, -exponent))
+  have_same_sign(up * value.d() - value.n() * down, bottom, up * bottom - top * down, value.d())
+}
+
+pub proof fn is_under_higher_power(top: Int, bottom: Int, low: Int, high: Int) {
+  about is_under_power(top, bottom, low), is_under_power(top, bottom, high)
+
+  require top > 0 and bottom > 0 and low <= high and is_under_power(top, bottom, low)
+
+  claim is_under_power(top, bottom, high)
+
+  powers_grow(low, high)
+  powers_grow(-high, -low)
+}
+
+proof fn powers_grow(low: Int, high: Int) {
+  require low <= high
+  decreases high
+  claim big.power(10, low) <= big.power(10, high)
+
+  if high > 0 { powers_grow(low - 1, high - 1) }
 }
