@@ -122,7 +122,11 @@ pub fn Fraction.at_least(self, limit: Fraction) -> Fraction {
   if @is_below(limit) { limit } else { self }
 }
 
-pub fn Fraction.is_whole(self) -> Bool { @bottom == Nat.from_u64(1) }
+pub fn Fraction.is_whole(self) -> Bool {
+  claim result == (@d() == 1)
+
+  @bottom.compare(Nat.from_u64(1)) == 0
+}
 
 // The power of ten of the first digit, which is 2 for 730 and -2 for 0.05.
 pub fn Fraction.magnitude(self) -> Int {

@@ -11,8 +11,20 @@ const short_cycle = 12
 // after which the two come closest to striking together.
 pub data Pattern { fast: Fraction, slow: Fraction, is_exact: Bool }
 
+// Says that both counts are whole, and that in the time of the slow strikes, the fast voice makes
+// that many strikes to within a half. If the pattern is called exact, it makes just that many.
+spec fn Pattern.is_true_of(self, ratio: Fraction) -> Bool {
+  miss = ratio.n() * @slow.n() - @fast.n() * ratio.d()
+  @fast.d() == 1
+    and @slow.d() == 1
+    and -ratio.d() <= 2 * miss < ratio.d()
+    and (miss == 0 or not @is_exact)
+}
+
 // `ratio` is the faster rate over the slower.
 pub fn Pattern.new(ratio: Fraction) -> Pattern {
+  claim result.is_true_of(ratio)
+
   for slow in 1..=short_cycle {
     if ratio.times(whole(slow)).is_whole() { return nearest_cycle(ratio, slow) }
   }
@@ -28,8 +40,24 @@ pub fn Pattern.new(ratio: Fraction) -> Pattern {
 }
 
 fn nearest_cycle(ratio: Fraction, slow: Int) -> Pattern {
+  claim result.is_true_of(ratio)
+
   strikes = ratio.times(whole(slow))
   fast = strikes.nearest_whole() else panic("the ratio is at least 1")
+  spec miss = strikes.n() - fast.n() * strikes.d()
+  prove (ratio.n() * slow - fast.n() * ratio.d()) * strikes.d() == miss * ratio.d()
+  proof fraction.have_same_sign(
+    strikes.d() - 2 * miss,
+    ratio.d(),
+    ratio.d() - 2 * (ratio.n() * slow - fast.n() * ratio.d()),
+    strikes.d(),
+  )
+  proof fraction.have_same_sign(
+    -strikes.d() - 2 * miss,
+    ratio.d(),
+    -ratio.d() - 2 * (ratio.n() * slow - fast.n() * ratio.d()),
+    strikes.d(),
+  )
   Pattern { fast, slow: whole(slow), is_exact: strikes.is_whole() }
 }
 
