@@ -157,6 +157,7 @@ pub fn Mortar.choose_pair(edit self, first: VoiceId, second: VoiceId) {
   shown = @pair() else return
   was_alone = @is_pair_alone()
   @chosen = if first == second { (shown.second.id, shown.first.id) } else { (first, second) }
+  @settle_pair()
   if was_alone { @set_pair_alone(true) }
 }
 

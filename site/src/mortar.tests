@@ -42,3 +42,24 @@ test "a new voice doesn't take the place of one that's being compared" {
   mortar.add(rate.parse("e: 5 Hz"))
   expect pair_names(mortar) == ("d", "b")
 }
+
+type FewIds = Int where 0 <= it < 4
+type Change = add | remove(FewIds) | choose(FewIds, FewIds)
+
+test "removing a voice keeps the pair, or the part of it that's left" (changes: List<Change>) {
+  var mortar = filled(["1 Hz"; 4])
+  for change in changes {
+    match change {
+      :add => mortar.add(rate.parse("1 Hz"))
+      :choose(first, second) => mortar.choose_pair(first, second)
+      :remove(id) => {
+        before = mortar.pair()
+        mortar.remove(id)
+        if before is some(was) and mortar.pair() is some(now) {
+          expect now.first == was.first or was.first.id == id
+          expect now.second == was.second or was.second.id == id
+        }
+      }
+    }
+  }
+}

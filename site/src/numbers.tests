@@ -12,6 +12,18 @@ expect value_of("2.5 billion") == whole(2_500_000_000)
 expect value_of("33 1/3") == Fraction(100, 3)
 expect value_of("12,345.5") == Fraction(24_691, 2)
 
+test "every number word has its own value" {
+  words = "one two three four five six seven eight nine ten eleven twelve thirteen fourteen fifteen sixteen seventeen eighteen nineteen twenty"
+  for at, word in words.words().list() { expect value_of(word) == whole(at + 1) }
+  for at, word in "twenty thirty forty fifty sixty seventy eighty ninety".words().list() {
+    expect value_of("{word}-nine") == whole(29 + 10 * at)
+  }
+
+  for at, word in "thousand million billion trillion".words().list() {
+    expect value_of("a {word}") == fraction.power_of_ten(3 + 3 * at)
+  }
+}
+
 test "what could be read in two ways is refused" {
   text = each(
     "",

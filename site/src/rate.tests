@@ -39,6 +39,31 @@ expect parse("once in 4 trillion years") fails RateError.out_of_range
 expect parse("a trillion THz") fails RateError.out_of_range
 expect parse("{"o".repeat(95)} daily") fails RateError.too_long
 
+test "a phrase and a rate may be right at their limits, and no further" {
+  expect parse("{"é".repeat(94)} daily").per_second == Fraction(1, 86_400)
+  expect parse("1{"0".repeat(20)} Hz").per_second == power_of_ten(20)
+  expect parse("1{"0".repeat(19)}1 Hz") fails RateError.out_of_range
+  expect parse("once every 1{"0".repeat(20)} seconds").per_second == power_of_ten(-20)
+  expect parse("once every 1{"0".repeat(19)}1 seconds") fails RateError.out_of_range
+  expect parse_span("{"0".repeat(97)}2 s") == whole(2)
+  expect parse_span("{"0".repeat(98)}2 s") is none
+}
+
+// The drawn tests below take an ending's meaning from the table that they check, so it's given
+// here.
+test "each one-word ending has its everyday meaning" {
+  meanings: List<(Text, Text)> = [
+    ("Hz", "a second"), ("hertz", "a second"), ("fps", "a second"), ("kHz", "a millisecond"),
+    ("MHz", "a microsecond"), ("GHz", "a nanosecond"), ("THz", "every 0.001 ns"),
+    ("bpm", "a minute"), ("rpm", "a minute"), ("hourly", "an hour"), ("daily", "a day"),
+    ("weekly", "a week"), ("monthly", "a month"), ("yearly", "a year"), ("annually", "a year"),
+  ]
+  expect meanings.size == Ending.all.size
+  for (ending, span) in meanings {
+    expect parse("3 knocks {ending}").per_second == parse("3 knocks {span}").per_second
+  }
+}
+
 test "a count that could be misread is refused" {
   typed = each(
     "0 meals a day",

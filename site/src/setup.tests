@@ -19,6 +19,14 @@ test "a link brings back the rates, the muting, the pair and the speed" (changes
   expect opened.mortar.pair()?.second.rate == bowl.pair()?.second.rate
 }
 
+test "a voice that stands in for one that a link lacks keeps its side of the pair" {
+  link = `{"rates":["1 Hz","2 Hz","3 Hz"],"speed":"1","pair":[0,7]}`
+  var bowl = (decode(link) else panic("unreadable")).mortar
+  expect bowl.pair()?.second.name == "2 Hz"
+  bowl.remove(0)
+  expect bowl.pair()?.second.name == "2 Hz"
+}
+
 expect decode(`{"rates":["1 Hz"],"speed":"1"}`) is not none
 expect decode(`{"rates":["1 Hz"],"speed":"0"}`) is none
 expect decode(`{"rates":["often"],"speed":"1"}`) is none

@@ -17,3 +17,23 @@ test "phases are still exact after more time than a float can count" {
   expect timeline.motion(Fraction(1, 4)).phase_at(2s) == 0.25
   expect timeline.motion(Fraction(1, 3)).phase_at(2s) == 2.0 / 3.0
 }
+
+type Speed = Int where 1 <= it <= 1_000_000_000
+type Millis = Int where 0 <= it <= 5000
+type Period = Int where 1 <= it <= 1000
+
+test "however the dial was turned, a phase is the time passed over the period" (
+  turns: List<(Speed, Millis)>,
+  period: Period,
+) {
+  var timeline = Timeline(whole(1)), now = 0s, passed_ms = 0
+  for (speed, held) in turns {
+    timeline.change_speed(whole(speed), now)
+    now += Duration.from_ms(held)
+    passed_ms += speed * held
+  }
+
+  timeline.change_speed(whole(1), now)
+  expected = F64(passed_ms % (1000 * period)) / F64(1000 * period)
+  expect timeline.motion(Fraction(1, period)).phase_at(now) == expected
+}

@@ -17,3 +17,14 @@ test "the units agree with each other" {
   expect parse_span(["10", "decades"]) == Unit.century.seconds()
   expect parse_span(["10", "centuries"]) == Unit.millennium.seconds()
 }
+
+test "each short form means its unit" {
+  meanings: List<(Text, Unit)> = [
+    ("ns", :nanosecond), ("us µs", :microsecond), ("ms", :millisecond), ("s sec secs", :second),
+    ("min mins", :minute), ("h hr hrs", :hour), ("d night nights morning evening", :day),
+    ("wk wks", :week), ("mo", :month), ("y yr yrs", :year),
+  ]
+  for (forms, unit) in meanings {
+    for form in forms.words() { expect unit_called(form) == unit }
+  }
+}
