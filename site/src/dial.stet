@@ -32,10 +32,7 @@ pub fn Scale.covering(mortar: Mortar) -> Scale {
   }
 
   var low = -1, high = 4
-  for at, voice in mortar.voices {
-    invariant low < 0 < high
-    invariant every done in mortar.voices[..at] { spans_all_bands(done.rate.per_second, low, high) }
-
+  for voice in mortar.voices {
     own = Scale.around(voice.rate.per_second)
     low = min(low, own.low)
     high = max(high, own.high)

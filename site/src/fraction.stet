@@ -1,6 +1,8 @@
 // Exact positive fractions of any size. Every rate, speed and frequency on the page is one.
 import big { Nat }
 
+part proofs/fraction
+
 pub type Positive = Int where it > 0
 
 // A fraction is always in lowest terms, so `==` compares values.
@@ -145,7 +147,6 @@ pub fn Fraction.nearest_whole(self) -> Fraction? {
   }
 
   raised = @plus(Fraction(1, 2))
-  prove raised.equals(2 * @n() + @d(), 2 * @d())
   proof equal_fractions_round_down_alike(raised, 2 * @n() + @d(), 2 * @d())
   raised.split().0
 }
@@ -216,126 +217,4 @@ fn parse_decimal(text: Str) -> Fraction? {
   (before_point, after_point) = text.cut('.')
   places = after_point else ""
   from_parts(try Nat.parse_decimal("{before_point}{places}"), Nat.from_u64(10).pow(places.size))
-}
-
-proof fn equal_fractions_round_down_alike(value: Fraction, top: Int, bottom: Int) {
-  require bottom > 0 and value.equals(top, bottom)
-
-  spec units = value.n() / value.d()
-  claim units * bottom <= top < (units + 1) * bottom
-
-  prove units * value.d() <= value.n() < (units + 1) * value.d()
-  prove units * value.d() * bottom <= value.n() * bottom < (units + 1) * value.d() * bottom
-}
-
-proof fn divides_in_any_terms(
-  quotient: Fraction,
-  a: Fraction,
-  b: Fraction,
-  x: (Int, Int),
-  y: (Int, Int),
-) {
-  require quotient.equals(a.n() * b.d(), a.d() * b.n())
-    and a.equals(x.0, x.1)
-    and b.equals(y.0, y.1)
-  claim quotient.equals(x.0 * y.1, x.1 * y.0)
-
-  (left, right) = (quotient.n() * (x.1 * y.0), (x.0 * y.1) * quotient.d())
-  prove left * (a.d() * b.n()) == quotient.d() * (a.n() * x.1) * (y.0 * b.d())
-  prove right * (a.d() * b.n()) == quotient.d() * (x.0 * a.d()) * (b.n() * y.1)
-  cancel(left, right, a.d() * b.n())
-}
-
-pub proof fn cancel(left: Int, right: Int, factor: Int) {
-  require factor > 0 and left * factor == right * factor
-  claim left == right
-}
-
-pub proof fn order_is_transitive(low: Fraction, middle: Fraction, high: Fraction) {
-  require not is_less(middle, low) and not is_less(high, middle)
-  claim not is_less(high, low)
-  claim if is_less(low, middle) or is_less(middle, high) { is_less(low, high) }
-
-  prove low.n() * middle.d() * high.d() <= middle.n() * low.d() * high.d()
-  prove middle.n() * high.d() * low.d() <= high.n() * middle.d() * low.d()
-}
-
-pub proof fn compares_in_any_terms(value: Fraction, top: Int, bottom: Int, limit: Fraction) {
-  require bottom > 0 and value.equals(top, bottom)
-  claim is_less(value, limit) == (top * limit.d() < limit.n() * bottom)
-
-  have_same_sign(
-    limit.n() * value.d() - value.n() * limit.d(),
-    bottom,
-    limit.n() * bottom - top * limit.d(),
-    value.d(),
-  )
-}
-
-pub proof fn have_same_sign(a: Int, a_factor: Int, b: Int, b_factor: Int) {
-  require a_factor > 0 and b_factor > 0 and a * a_factor == b * b_factor
-  claim (a > 0) == (b > 0)
-}
-
-proof fn digits_bound_the_value(value: Fraction, guess: Int) {
-  spec above = decimal(value.n()).size
-  spec below = decimal(value.d()).size
-
-  require guess == above - below
-
-  claim not is_under_power(value.n(), value.d(), guess - 1)
-    and is_under_power(value.n(), value.d(), guess + 1)
-
-  count_digits(value.n())
-  count_digits(value.d())
-  powers_divide(above, below - 1)
-  powers_divide(above - 1, below)
-}
-
-proof fn count_digits(number: Int) {
-  require number > 0
-  claim big.power(10, decimal(number).size - 1) <= number < big.power(10, decimal(number).size)
-
-  if number >= 10 { count_digits(number / 10) }
-}
-
-proof fn powers_divide(above: Int, below: Int) {
-  require above >= 0 and below >= 0
-  claim big.power(10, above) * big.power(10, below - above)
-    == big.power(10, above - below) * big.power(10, below)
-
-  if above >= below {
-    big.exponents_add(10, above - below, below)
-  } else {
-    big.exponents_add(10, below - above, above)
-  }
-}
-
-pub proof fn is_under_power_in_any_terms(value: Fraction, top: Int, bottom: Int, exponent: Int) {
-  require bottom > 0
-    and value.equals(top, bottom)
-    and is_under_power(value.n(), value.d(), exponent)
-  claim is_under_power(top, bottom, exponent)
-
-  (up, down) = (big.power(10, exponent), big.power(10, -exponent))
-  have_same_sign(up * value.d() - value.n() * down, bottom, up * bottom - top * down, value.d())
-}
-
-pub proof fn is_under_higher_power(top: Int, bottom: Int, low: Int, high: Int) {
-  about is_under_power(top, bottom, low), is_under_power(top, bottom, high)
-
-  require top > 0 and bottom > 0 and low <= high and is_under_power(top, bottom, low)
-
-  claim is_under_power(top, bottom, high)
-
-  powers_grow(low, high)
-  powers_grow(-high, -low)
-}
-
-proof fn powers_grow(low: Int, high: Int) {
-  require low <= high
-  decreases high
-  claim big.power(10, low) <= big.power(10, high)
-
-  if high > 0 { powers_grow(low - 1, high - 1) }
 }

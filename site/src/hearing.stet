@@ -59,7 +59,8 @@ pub proof fn faster_is_higher(
 
   (speed_gap, hertz_gap) =
     (b.n() * a.d() - a.n() * b.d(), at_b.n() * at_a.d() - at_a.n() * at_b.d())
-  prove hertz_gap * (rate.d() * a.d() * b.d()) == speed_gap * (rate.n() * at_a.d() * at_b.d())
+
+  // One gap is the other times a positive number.
   fraction.have_same_sign(
     hertz_gap,
     rate.d() * a.d() * b.d(),
@@ -82,9 +83,11 @@ pub proof fn speed_keeps_ratios(
   // The two sides are equal once both are multiplied by the speed's denominator.
   left = (a.n() * b.d()) * (first.d() * second.n())
   right = (a.d() * b.n()) * (first.n() * second.d())
+
+  // The prover needs only one of these halves, but a reader needs both.
   prove left * speed.d() == a.d() * b.d() * first.n() * second.n() * speed.n()
 
-  // The prover finds this half by itself, but a reader needs both.
+  // This is the other half.
   prove right * speed.d() == a.d() * b.d() * first.n() * second.n() * speed.n()
   fraction.cancel(left, right, speed.d())
 }

@@ -44,18 +44,13 @@ fn nearest_cycle(ratio: Fraction, slow: Int) -> Pattern {
 
   strikes = ratio.times(whole(slow))
   fast = strikes.nearest_whole() else panic("the ratio is at least 1")
+
+  // The miss is measured in the terms of `strikes`, and the claim measures it in those of `ratio`.
   spec miss = strikes.n() - fast.n() * strikes.d()
-  prove (ratio.n() * slow - fast.n() * ratio.d()) * strikes.d() == miss * ratio.d()
   proof fraction.have_same_sign(
     strikes.d() - 2 * miss,
     ratio.d(),
     ratio.d() - 2 * (ratio.n() * slow - fast.n() * ratio.d()),
-    strikes.d(),
-  )
-  proof fraction.have_same_sign(
-    -strikes.d() - 2 * miss,
-    ratio.d(),
-    -ratio.d() - 2 * (ratio.n() * slow - fast.n() * ratio.d()),
     strikes.d(),
   )
   Pattern { fast, slow: whole(slow), is_exact: strikes.is_whole() }

@@ -35,7 +35,6 @@ pub fn cues_for(mortar: Mortar, timeline: Timeline, now: Duration) -> List<Cue?>
 
   var cues = List<Cue?>.filled(most_voices, none)
   for at, heard in mortar.heard_at(timeline.speed) {
-    invariant cues.size == most_voices
     invariant every id in 0..most_voices { mortar.has(id) or cues[id] is none }
     invariant every i, voice in mortar.voices {
       if i < at {
