@@ -26,3 +26,12 @@ test "what's written reads back" (top: Positive, bottom: Positive) {
   squared = Fraction(top, bottom).times(Fraction(top, bottom))
   expect parse(squared.written()) == squared
 }
+
+// The proofs about cues take this conversion as given.
+test "a float is the nearest one to its fraction" (top: Small, bottom: Small) {
+  expect Fraction(top, bottom).to_float() == F64(top) / F64(bottom)
+
+  // Neither part of this fits in a float.
+  nudge = power_of_ten(400).plus(whole(1)).over(power_of_ten(400))
+  expect Fraction(top, bottom).times(nudge).to_float() == F64(top) / F64(bottom)
+}

@@ -15,8 +15,8 @@ pub type Mix { pub readonly total: Int, pub readonly weight: Int }
   claim -full_scale * @weight <= @total <= full_scale * @weight
 
 // Says that `output` is the average of some samples at this volume, with full scale at the ceiling.
-// `total` adds up each sample times its level, and `weight` adds up the levels. Rounding to whole
-// samples costs less than two steps of 32,768.
+// `total` adds up each sample times its level, and `weight` adds up the levels. It's rounded
+// toward zero, to a whole number of steps.
 pub spec fn is_average(output: F32, total: Int, weight: Int, volume: Int) -> Bool {
   steps = total / max(weight, 2000) * volume / 1000
   -32_767 <= steps <= 32_767 and (F64(output) - 0.8 * F64(steps) / 32_768.0).abs() <= 1e-6

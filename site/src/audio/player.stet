@@ -50,10 +50,13 @@ pub spec fn Player.has_faded_from(self, was: Player, samples: Int) -> Bool {
     and @level == if @is_on { min(was.level + samples, 1000) } else { max(was.level - samples, 0) }
 }
 
+// At level 0, the sample has no weight in the mix.
+pub spec fn Player.is_at_its_wave(self) -> Bool { @level == 0 or @sample == to_sample(@wave()) }
+
 // Moves on to the next sample.
 pub fn Player.advance(edit self) {
   claim @has_faded_from(old self, 1)
-  claim if @level > 0 { @sample == to_sample(@wave()) }
+  claim @is_at_its_wave()
 
   @level = step_toward(@level, if @is_on { full_level } else { 0 })
   if @level == 0 { return }

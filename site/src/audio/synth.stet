@@ -62,23 +62,35 @@ pub fn Synth.follow(edit self, cues: [Cue?]) {
   for id, cue in cues { @players[id].follow(cue) }
 }
 
-pub fn Synth.set_volume(edit self, volume: Level) { @wanted_volume = volume }
+pub fn Synth.set_volume(edit self, volume: Level) {
+  claim @wanted_volume == volume
+
+  @wanted_volume = volume
+}
 
 // Returns the loudest sample since the last call.
 pub fn Synth.take_peak(edit self) -> F32 { replace(edit @peak, 0.0) }
 
 spec fn Synth.is_mixed_into(self, output: F32) -> Bool {
-  is_average(
-    output,
-    @players.sum(it => it.sample * it.level),
-    @players.sum(it => it.level),
-    @volume,
-  )
+  (every player in @players { player.is_at_its_wave() })
+    and is_average(
+      output,
+      @players.sum(it => it.sample * it.level),
+      @players.sum(it => it.level),
+      @volume,
+    )
+}
+
+// Says that the volume has moved a step toward the one that's wanted for each sample.
+spec fn Synth.has_turned_from(self, was: Synth, samples: Int) -> Bool {
+  @wanted_volume == was.wanted_volume
+    and @volume == max(was.volume - samples, min(@wanted_volume, was.volume + samples))
 }
 
 pub fn Synth.fill(edit self, edit block: [F32]) {
   claim every sample in block { -0.8 <= sample <= 0.8 }
   claim if block.last() is some(latest) { @is_mixed_into(latest) }
+  claim @has_turned_from(old self, block.size)
 
   // A voice with a cue is fully in after 1,000 samples, and one without is fully out.
   claim every id, was in old @players { @players[id].has_faded_from(was, block.size) }
@@ -94,7 +106,7 @@ pub fn Synth.fill(edit self, edit block: [F32]) {
 
 fn Synth.next_sample(edit self) -> F32 {
   claim -ceiling <= result <= ceiling
-  claim @is_mixed_into(result)
+  claim @is_mixed_into(result) and @has_turned_from(old self, 1)
   claim every id, was in old @players { @players[id].has_faded_from(was, 1) }
   claim if every voice in @players { voice.level == 0 } { result == 0.0 }
 
