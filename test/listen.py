@@ -47,6 +47,14 @@ window.swap = (owner, name, replacement) => {
 }
 """
 
+# On a slow device, the audio thread takes longer than a frame to answer the page.
+SLOW_THREAD = """
+const post = MessagePort.prototype.postMessage
+MessagePort.prototype.postMessage = function (...message) {
+  setTimeout(() => post.apply(this, message), 50)
+}
+"""
+
 NO_SOUND = "This browser couldn’t start the sound."
 
 # The ways in which a browser can fail to start sound, each as the arguments for `swap`.
@@ -172,6 +180,14 @@ def listen(browser, url):
     browser.expect("peak() == 0")
 
 
+def listen_while_turning(browser, url):
+    open_page(browser, url)
+    browser.run(f"{SLOW_THREAD}; undefined")
+    browser.click("Sweep")
+    browser.click("Turn sound on")
+    browser.expect("peak() > 0.02 && Boolean(control('Stop'))")
+
+
 def main():
     program = os.environ.get("CHROME_PATH") or shutil.which("chromium")
     if not program:
@@ -187,6 +203,7 @@ def main():
         try:
             url = f"http://127.0.0.1:{server.server_port}/"
             listen(browser, url)
+            listen_while_turning(browser, url)
             for name, breakage in BREAKAGES.items():
                 print(f"Trying a browser where {name}.", flush=True)
                 fail_to_start(browser, url, breakage)
