@@ -55,6 +55,17 @@ MessagePort.prototype.postMessage = function (...message) {
 }
 """
 
+# Ways to change the speed on every frame.
+TURNINGS = {
+    "a sweep": "control('Sweep').click(); window.isTurning = () => Boolean(control('Stop'))",
+    "a hand on the dial": """
+      let turns = 0
+      setInterval(() => document.querySelector(".dial").dispatchEvent(new KeyboardEvent(
+        "keydown", { key: turns++ % 20 < 10 ? "ArrowUp" : "ArrowDown", bubbles: true })), 16)
+      window.isTurning = () => true
+    """,
+}
+
 NO_SOUND = "This browser couldn’t start the sound."
 
 # The ways in which a browser can fail to start sound, each as the arguments for `swap`.
@@ -180,12 +191,21 @@ def listen(browser, url):
     browser.expect("peak() == 0")
 
 
-def listen_while_turning(browser, url):
+def listen_while_turning(browser, url, turning):
+    def expect(condition):
+        browser.expect(f"({condition}) && isTurning()")
+
     open_page(browser, url)
-    browser.run(f"{SLOW_THREAD}; undefined")
-    browser.click("Sweep")
+    browser.run(f"{SLOW_THREAD}; {turning}; undefined")
     browser.click("Turn sound on")
-    browser.expect("peak() > 0.02 && Boolean(control('Stop'))")
+    expect("peak() > 0.02 && control('Output').value > 0.02")
+    browser.type("Volume", "0")
+    expect("peak() == 0 && control('Output').value == 0")
+    browser.type("Volume", "100")
+    expect("peak() > 0.02")
+    for name in ["heartbeats", "breaths", "meals", "full moon", "birthday"]:
+        browser.click(f"Mute {name}")
+    expect("peak() == 0")
 
 
 def main():
@@ -203,7 +223,9 @@ def main():
         try:
             url = f"http://127.0.0.1:{server.server_port}/"
             listen(browser, url)
-            listen_while_turning(browser, url)
+            for name, turning in TURNINGS.items():
+                print(f"Trying a slow device, with {name}.", flush=True)
+                listen_while_turning(browser, url, turning)
             for name, breakage in BREAKAGES.items():
                 print(f"Trying a browser where {name}.", flush=True)
                 fail_to_start(browser, url, breakage)
