@@ -1,10 +1,12 @@
 // Connects the synth to the browser's audio, and keeps it told of what the page is doing.
 import browser
 import sound
+import ../mortar { Mortar }
 import ../playback
 import ../session
+import ../timeline { Timeline }
 import ./mix { ceiling, full_level }
-import ./player { sample_rate }
+import ./player { Cue, sample_rate }
 import ./synth { Synth, cues_for }
 
 pub type Percent = Int where 0 <= it <= 100
@@ -68,24 +70,27 @@ task play {
     return
   }
 
+  // The dial may move again before each answer comes, so every message carries all that's due.
+  var cued: (Mortar, Timeline)? = none, cued_at = 0s
   loop {
-    (bowl, time, cued_at) = (session.bowl, playback.time, playback.now())
+    var new_cues: List<Cue?>? = none
+    if cued != (session.bowl, playback.time) or playback.now() - cued_at >= longest_without_cues {
+      cued = (session.bowl, playback.time)
+      cued_at = playback.now()
 
-    // What's made now is heard a moment later, so it's made for that moment.
-    cues = cues_for(bowl, time, cued_at + latency_of(audio))
-    await kept.run((edit it) => it.follow(cues))
-    while session.bowl == bowl
-        and playback.time == time
-        and playback.now() - cued_at < longest_without_cues {
-      level = @volume * full_level / 100
-      peak = await kept.run((edit it) => {
-        it.set_volume(level)
-        it.take_peak()
-      })
-
-      @loudness = max(F64(peak / ceiling), @loudness - 0.03)
-      _ = await Window.next_frame()
+      // What's made now is heard a moment later, so it's made for that moment.
+      new_cues = cues_for(session.bowl, playback.time, cued_at + latency_of(audio))
     }
+
+    level = @volume * full_level / 100
+    peak = await kept.run((edit it) => {
+      if new_cues is some(cues) { it.follow(cues) }
+      it.set_volume(level)
+      it.take_peak()
+    })
+
+    @loudness = max(F64(peak / ceiling), @loudness - 0.03)
+    _ = await Window.next_frame()
   }
 }
 
