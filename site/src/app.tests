@@ -15,6 +15,17 @@ test "a reload keeps what was set up, even an empty mortar" {
   expect tab.count(css(".phrase")) == 0 and readout(tab) == "2 seconds"
 }
 
+test "a reload keeps a rate that was added during a sweep" {
+  tab = open_tab("/")
+  tab.set_frame_rate(10)
+  tab.click("Sweep")
+  tab.type("New rate", "three teas a day")
+  tab.click("Add")
+  wait(5s)
+  tab.reload()
+  expect tab.is_visible("Remove teas")
+}
+
 test "a copied link shows a friend the same thing" {
   tab = open_tab("/")
   tab.type("New rate", "R&D #1 + 50%: twice a year")
@@ -33,6 +44,13 @@ test "a link that was cut short says so, and opens the usual rates" {
   tab = open_tab("/?mortar=%7B%22rates")
   expect tab.is_visible("That link couldn’t be read, so here are the usual rates.")
   expect tab.count(css(".phrase")) == 5
+}
+
+test "a link that can't be read stays in the address, where its rates can be rescued" {
+  address = "/?mortar={`{"rates":["70 bpm","bus 9 hourly"],"speed":"1"}`.percent_encode()}"
+  tab = open_tab(address)
+  wait(5s)
+  expect tab.address() == address
 }
 
 test "a link with a part of a second and a round count opens at their rates" {
