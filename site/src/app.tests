@@ -1,4 +1,4 @@
-import test_tabs { css, open_tab, wait }
+import test_tabs { BrowserTab, css, open_tab, wait }
 import ./views/comparison { choose, ratio }
 import ./views/time_panel { readout, type_speed }
 
@@ -24,6 +24,49 @@ test "a reload keeps a rate that was added during a sweep" {
   wait(5s)
   tab.reload()
   expect tab.is_visible("Remove teas")
+}
+
+type Step = add | mute | remove | clear | scene | double | sweep | undo
+type Steps = List<Step> where it.size <= 5
+
+fn take_step(tab: BrowserTab, step: Step) {
+  (has_voices, can_add) = (tab.count(css(".phrase")) > 0, tab.is_visible("New rate"))
+  match step {
+    :add if can_add => {
+      tab.type("New rate", "three teas a day")
+      tab.click("Add")
+    }
+    :mute if has_voices => tab.click(css(".rates li:first-child .buttons > :first-child"))
+    :remove if has_voices => tab.click(css(".rates li:last-child .buttons > :last-child"))
+    :clear if has_voices => tab.click("Clear")
+    :scene => tab.click("Deep time")
+    :double if not tab.is_disabled("× 2") => tab.click("× 2")
+    :sweep => tab.click(css(".sweep"))
+    :undo if not tab.is_disabled("Undo") => tab.click("Undo")
+    else => {}
+  }
+}
+
+fn rates_and_muting(tab: BrowserTab) -> List<Text> {
+  tab.texts(css(".phrase, .exact, .is-muted .band"))
+}
+
+test "the address is left alone until there's a change, and has it within a second" (steps: Steps) {
+  opened = each(
+    "/",
+    "/?mortar=cut-short",
+    "/?mortar={`{"rates":["1 Hz"],"speed":"2.5"}`.percent_encode()}",
+  )
+  tab = open_tab(opened)
+  tab.set_frame_rate(5)
+  wait(1s)
+  expect tab.address() == opened
+  for step in steps { take_step(tab, step) }
+  wait(1s)
+  (shown, speed, was_sweeping) = (rates_and_muting(tab), readout(tab), tab.is_visible("Stop"))
+  tab.reload()
+  expect rates_and_muting(tab) == shown
+  expect was_sweeping or readout(tab) == speed
 }
 
 test "a copied link shows a friend the same thing" {
