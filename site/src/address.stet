@@ -4,7 +4,13 @@ import router
 import widgets/toasts
 import ./session
 
-fn write_address() { router.replace("?mortar={session.current.encode()}") }
+// The setup that the address opens. A link that can't be read is left there until this is changed.
+var saved = session.current
+
+fn write_address() {
+  router.replace("?mortar={session.current.encode()}")
+  @saved = session.current
+}
 
 task report_a_broken_link {
   if session.was_link_broken {
@@ -13,11 +19,13 @@ task report_a_broken_link {
 }
 
 task follow_the_setup {
-  restart on session.current
+  run while @saved != session.current
 
-  // Browsers limit how often an address may change, so wait for the dial to rest.
-  await sleep(300ms)
-  if router.query("mortar") is not none or not session.is_as_new { write_address() }
+  // Browsers limit how often an address may change, and a sweep changes the speed on every frame.
+  loop {
+    await sleep(400ms)
+    write_address()
+  }
 }
 
 pub action copy_link() {

@@ -27,7 +27,6 @@ test "a reload keeps a rate that was added during a sweep" {
 }
 
 type Step = add | mute | remove | clear | scene | double | sweep | undo
-type Steps = List<Step> where it.size <= 5
 
 fn take_step(tab: BrowserTab, step: Step) {
   (has_voices, can_add) = (tab.count(css(".phrase")) > 0, tab.is_visible("New rate"))
@@ -51,17 +50,16 @@ fn rates_and_muting(tab: BrowserTab) -> List<Text> {
   tab.texts(css(".phrase, .exact, .is-muted .band"))
 }
 
-test "the address is left alone until there's a change, and has it within a second" (steps: Steps) {
-  opened = each(
-    "/",
-    "/?mortar=cut-short",
-    "/?mortar={`{"rates":["1 Hz"],"speed":"2.5"}`.percent_encode()}",
-  )
+test "the address is left alone until there's a change, and has it within a second" {
+  link = `{"rates":["1 Hz"],"speed":"2.5"}`.percent_encode()
+  opened = each("/", "/?mortar=cut-short", "/?mortar={link}")
   tab = open_tab(opened)
   tab.set_frame_rate(5)
   wait(1s)
   expect tab.address() == opened
-  for step in steps { take_step(tab, step) }
+
+  // Every step is tried at rest, and during a sweep.
+  for step in [each(Step.add, Step.sweep), each(Step.all)] { take_step(tab, step) }
   wait(1s)
   (shown, speed, was_sweeping) = (rates_and_muting(tab), readout(tab), tab.is_visible("Stop"))
   tab.reload()

@@ -23,7 +23,6 @@ pub live speed = @scale.limit(@current.speed)
 pub live heard = @bowl.heard_at(@speed)
 pub live pair = @bowl.pair()
 pub live can_undo = @history.can_undo()
-pub live is_as_new = @current == Scene.life.setup()
 
 fn linked_setup() -> setup.Setup? { setup.decode(try router.query("mortar")) }
 
