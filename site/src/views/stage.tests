@@ -52,3 +52,11 @@ test "the pestles keep still for someone who has asked for less motion" {
   tab.set_reduced_motion(true)
   expect count_strikes(tab, 0, 2) == 0
 }
+
+test "with less motion, the pestles keep still during a sweep too" {
+  tab = open_tab("/")
+  tab.set_reduced_motion(true)
+  wait(1s)
+  tab.click("Sweep")
+  expect count_strikes(tab, 0, 1) == 0
+}
