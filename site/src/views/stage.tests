@@ -60,3 +60,36 @@ test "with less motion, the pestles keep still during a sweep too" {
   tab.click("Sweep")
   expect count_strikes(tab, 0, 1) == 0
 }
+
+fn poses(tab: BrowserTab) -> List<Text?> {
+  moving: List<Text> = [".voice-0 .body", ".voice-1 .body", ".voice-2 .body", ".hand", ".fast"]
+  moving.map(part => tab.attribute(css(part), "transform"))
+}
+
+test "with less motion, no way of turning the dial moves a pestle or the wheel" {
+  tab = open_tab("/")
+  tab.set_reduced_motion(true)
+
+  // Against this, breaths make a near repeat, so the outer ring would slip.
+  tab.click("Edit seventy heartbeats a minute")
+  tab.type("Rate of heartbeats", "60.01 heartbeats a minute")
+  tab.click("Save")
+  wait(700ms)
+  (at_first, way) = (poses(tab), each("type", "double", "key", "sweep"))
+  match way {
+    "type" => type_speed(tab, "3 seconds")
+    "double" => tab.click("× 2")
+    "key" => tab.press_in(css(".dial"), "right")
+    else => tab.click("Sweep")
+  }
+
+  for _ in 0..5 {
+    wait(100ms)
+    expect poses(tab) == at_first
+  }
+
+  expect not tab.is_visible("That’s real time")
+  tab.set_reduced_motion(false)
+  wait(100ms)
+  expect poses(tab) != at_first
+}
