@@ -1,15 +1,20 @@
 // Runs the timeline at the dial's speed, for the drawings and the sound to follow.
 import ./session
-import ./timeline { Timeline }
+import ./timeline { Motion, Timeline }
 
 var opened_at = Clock.monotonic()
 
 pub var time = Timeline(session.speed)
 
-// The moment that the drawings show.
-pub var frame_time = 0s
+// The moment that the drawings show. It's none for someone who has asked for less motion.
+var frame_time: Duration? = none
 
 pub fn now() -> Duration { Clock.monotonic() - @opened_at }
+
+// A drawing that has to keep still shows a strike, whatever the dial does.
+pub fn drawn_phase(motion: Motion) -> F64 {
+  if @frame_time is some(moment) { motion.phase_at(moment) } else { 0.0 }
+}
 
 task follow_the_dial {
   restart on session.speed
@@ -20,6 +25,7 @@ task follow_the_dial {
 task animate {
   loop {
     _ = await Window.next_frame()
-    if not Window.matches_media("(prefers-reduced-motion: reduce)") { @frame_time = now() }
+    keeps_still = Window.matches_media("(prefers-reduced-motion: reduce)")
+    @frame_time = if keeps_still { none } else { now() }
   }
 }

@@ -53,7 +53,7 @@ pub view Pestle(heard: Heard, place: Int, count: Int) {
 
 view Pounding(heard: Heard) {
   live motion = playback.time.motion(heard.voice.rate.per_second)
-  live phase = @motion.phase_at(playback.frame_time)
+  live phase = playback.drawn_phase(@motion)
   live lift = height_at(@phase) * stroke_length(@motion.hertz)
 
   <g class="body" transform="translate(0 {-@lift.round_to(1)})">

@@ -75,14 +75,14 @@ view Ring(count: F64, radius: F64) {
 view MovingParts(pair: Pair, cycle: Pattern, marks: Marks) {
   live turning = playback.time.motion(pair.slow().rate.per_second.over(cycle.slow))
   live striking = playback.time.motion(pair.fast().rate.per_second)
-  live phase = @turning.phase_at(playback.frame_time)
+  live phase = playback.drawn_phase(@turning)
   live has_hand = @turning.hertz <= fastest_hand
 
   // In a near repeat the fast voice gains or loses a little on each turn. Its ring slips by that
   // part of a mark, so that the hand still meets every strike.
   live slips = @has_hand and not cycle.is_exact and cycle.strikes_per_mark() == whole(1)
   live slip = if @slips {
-    (@striking.phase_at(playback.frame_time) - @phase * marks.fast).floor_mod(1.0)
+    (playback.drawn_phase(@striking) - @phase * marks.fast).floor_mod(1.0)
   } else {
     0.0
   }
