@@ -87,3 +87,14 @@ test "no way of turning the dial changes a rate or a ratio" {
   expect readout(tab) != "1 second"
   expect tab.texts(shown) == at_first and at_first.size == 13
 }
+
+test "adding a rate leaves the dial where it is, even after Clear has shortened it" {
+  tab = open_tab("/")
+  tab.click("Deep time")
+  tab.click("Clear")
+  expect readout(tab) == "≈2.78 hours"
+  tab.type("New rate", "two meals a day")
+  tab.click("Add")
+  expect readout(tab) == "≈2.78 hours"
+  expect tab.texts(css(".becomes")) == ["Beats · one every 4.32 seconds"]
+}
