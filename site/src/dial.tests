@@ -28,6 +28,15 @@ test "the dial reaches every suggested speed" (a: Digit, b: Digit, exponent: Exp
   }
 }
 
+test "adding a voice never shortens the dial" (exponents: List<Exponent>) {
+  var bowl = Mortar()
+  for exponent in exponents {
+    before = Scale.covering(bowl)
+    bowl.add(rate.parse("{power_of_ten(exponent).written()} Hz"))
+    expect Scale.covering(bowl).low <= before.low and before.high <= Scale.covering(bowl).high
+  }
+}
+
 test "a position is rounded in its own unit" {
   scale = Scale { low: -2, high: 8 }
   expect scale.speed_at(0.2) == whole(1)

@@ -26,23 +26,24 @@ pub live can_undo = @history.can_undo()
 
 fn linked_setup() -> setup.Setup? { setup.decode(try router.query("mortar")) }
 
+// An edit leaves the speed that's shown and heard alone, unless the dial no longer reaches it.
 pub fn add(rate: Rate) {
   claim mortar.is_added(@current.mortar.voices, old @current.mortar.voices, rate)
-  claim @current.speed == old @current.speed
+  claim @current.speed == old @speed
 
   @history.change(edit @current, it => it.mortar.add(rate))
 }
 
 pub fn rewrite(id: VoiceId, rate: Rate) {
   claim mortar.is_rewritten(@current.mortar.voices, old @current.mortar.voices, id, rate)
-  claim @current.speed == old @current.speed
+  claim @current.speed == old @speed
 
   @history.change(edit @current, it => it.mortar.rewrite(id, rate))
 }
 
 pub fn remove(id: VoiceId) {
   claim mortar.is_removed(@current.mortar.voices, old @current.mortar.voices, id)
-  claim @current.speed == old @current.speed
+  claim @current.speed == old @speed
 
   @history.change(edit @current, it => it.mortar.remove(id))
 }
