@@ -31,6 +31,7 @@ pub fn add(rate: Rate) {
   claim mortar.is_added(@current.mortar.voices, old @current.mortar.voices, rate)
   claim @current.speed == old @speed
 
+  settle_speed()
   @history.change(edit @current, it => it.mortar.add(rate))
 }
 
@@ -38,6 +39,7 @@ pub fn rewrite(id: VoiceId, rate: Rate) {
   claim mortar.is_rewritten(@current.mortar.voices, old @current.mortar.voices, id, rate)
   claim @current.speed == old @speed
 
+  settle_speed()
   @history.change(edit @current, it => it.mortar.rewrite(id, rate))
 }
 
@@ -45,6 +47,7 @@ pub fn remove(id: VoiceId) {
   claim mortar.is_removed(@current.mortar.voices, old @current.mortar.voices, id)
   claim @current.speed == old @speed
 
+  settle_speed()
   @history.change(edit @current, it => it.mortar.remove(id))
 }
 
@@ -97,6 +100,9 @@ fn turn_dial(to: Fraction) {
 
   @current.speed = to
 }
+
+// A speed that's off the dial is shown as the dial's end, and mustn't come back if the dial grows.
+fn settle_speed() { turn_dial(@speed) }
 
 pub fn toggle_sweep() { @is_sweeping = not @is_sweeping }
 
