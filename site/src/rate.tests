@@ -178,6 +178,20 @@ test "a part of a unit doesn't make a name's number the count" {
   expect reading("bus 9: every tenth of an hour") == "bus 9 = 1/360"
 }
 
+test "the front of a span isn't taken for the count" {
+  typed = each(
+    "bus every 3/4 an hour",
+    "ice every 1/10 of a million years",
+    "a flip every third of a million years",
+    "a frame every 1 / 24 second",
+    "a bus every roughly half an hour",
+    "a bus in about half an hour",
+    "bus: half hourly",
+    "audit semi annually",
+  )
+  expect reading_or_advice(typed) == unclear_span_advice
+}
+
 test "an “of” elsewhere isn't part of the span" {
   expect reading("three cups of tea a day") == "cups of tea = 1/28800"
   expect reading("2 slices of a cake a day") == "slices of a cake = 1/43200"
