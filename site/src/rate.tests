@@ -436,6 +436,38 @@ test "a span that ends with “of a second” or the like is read whole or refus
   }
 }
 
+test "a span that opens with a part is read whole or refused, however it ends" (unit: Unit) {
+  opener = each("every", "each", "in", "per")
+  fronts: List<(Text, Fraction)> = [
+    ("half", Fraction(1, 2)), ("quarter", Fraction(1, 4)), ("3/4", Fraction(3, 4)),
+    ("0.1", Fraction(1, 10)), ("1/24", Fraction(1, 24)), ("third", Fraction(1, 3)),
+    ("a tenth", Fraction(1, 10)), ("two thirds", Fraction(2, 3)),
+    ("three-quarters", Fraction(3, 4)),
+  ]
+  ends: List<(Text, Fraction)> = [
+    ("a", whole(1)), ("of a", whole(1)), ("a hundred", whole(100)), ("of a dozen", whole(12)),
+    ("/ 24", Fraction(1, 24)),
+  ]
+  for hedge in ["", "about", "Roughly"] {
+    for (front, part) in fronts {
+      for (end, size) in ends {
+        typed = "a knock {opener} {hedge} {front} {end} {unit.name}"
+        meant = part.times(size).times(unit.seconds()).inverse()
+        expect is_refused(typed) or parse(typed).per_second == meant
+      }
+    }
+  }
+}
+
+test "a word that could open a span may still be in the name" {
+  expect reading("each cell divides twice a day") == "each cell divides = 1/43200"
+  expect reading("every adult takes 15 a minute") == "every adult takes = 1/4"
+  expect reading("we breathe in about 15 a minute") == "we breathe in about = 1/4"
+  expect reading("we water each twice a week") == "we water each = 1/302400"
+  expect reading("a quake every about a hundred years") == "quake every about = 1/3155760000"
+  expect reading("pills: two and a half daily") == "pills = 1/34560"
+}
+
 test "any jumble is refused or given a name" (picks: List<u8>, noise: Text) {
   vocabulary = "a and half every 2 1/3 hundred day /min Hz times : é {noise}".split(' ').list()
   typed = picks.map(pick => vocabulary[Int(pick) % vocabulary.size]).join(" ")
