@@ -71,6 +71,12 @@ pub fn looks_numeric(word: Str) -> Bool {
     or (not has_letter(word) and word.bytes.any(c => c.is_digit()))
 }
 
+// Whether a word is one such as "third", "tenths" or "three-quarters".
+pub fn names_part(word: Str) -> Bool {
+  name = word.cut_last('-').1 else word
+  name == "fraction" or Denominator.all.any(it => name == it.name or name == it.plural)
+}
+
 fn has_letter(word: Str) -> Bool { word.bytes.any(c => c is 'a'..='z') }
 
 fn split_at_hyphens(words: [Text]) -> List<Text> {

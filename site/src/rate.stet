@@ -71,8 +71,11 @@ pub fn parse(typed: Str) -> Rate {
     fail RateError.out_of_range
   }
 
-  // This is the last check, so that a phrase with another mistake gets the advice for that one.
+  // These checks come last, so that a phrase with another mistake gets the advice for that one.
   if not period.needs_count and could_be_in_name(count, words) { fail RateError.count_or_name }
+  if has_lost_its_front(words[..period.start], words[period.start..]) {
+    fail RateError.unclear_span
+  }
 
   name = if label.is_blank() {
     name_around(count, written[..period.start])
@@ -153,6 +156,25 @@ fn is_mid_span(at: Int, words: [Text]) -> Bool {
       before_number < at - 1 and is_plain_opener(words[before_number])
     }
   }
+}
+
+// Whether a span began in the words before it, as in "every 3/4 an hour" and "half hourly".
+fn has_lost_its_front(before: [Text], span: [Text]) -> Bool {
+  if span is [ending] and ending.ends_with("ly") {
+    return before is [.., "half" | "quarter" | "semi" | "bi"] and before is not [.., "a" | "one", _]
+  }
+
+  if span is not ["a" | "an", ..] | ["/", _, _, ..] { return false }
+  opener = before.find_last_where(word => is_plain_opener(word)) else return false
+  front = before[opener + 1..].filter(word => not hedges.has(word))
+  if front is [] | ["once" | "twice" | "thrice"] { return false }
+
+  // "In" may belong to a verb, as in "we breathe in 15 a minute".
+  is_count = numbers.parse(front) is some(number) and not number.is_below(whole(1))
+  if before[opener] == "in" and span[0] != "/" and is_count { return false }
+  front.all(
+    word => numbers.looks_numeric(word) or numbers.names_part(word) or word is "a" | "an" | "of"
+  )
 }
 
 fn find_count(words: [Text], is_needed: Bool) -> Count {
