@@ -84,6 +84,20 @@ test "a count that could be misread is refused" {
   expect parse(typed) fails RateError.unclear_count
 }
 
+test "a count is refused if only some of it can be read" {
+  typed = each(
+    "a meal and a half per day",
+    "two thirds of a pizza a day",
+    "a third of a million births a year",
+    "2 ⅓ pills a day",
+    "10 k steps a day",
+    "5 bn searches a day",
+    "2 quintillion bytes a day",
+    "3 kilo hertz",
+  )
+  expect reading_or_advice(typed) == RateError.unclear_count.advice
+}
+
 test "a number that could be the count or part of the name is refused" {
   typed = each(
     "a magnitude 8 earthquake every year",
