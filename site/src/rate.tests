@@ -482,6 +482,55 @@ test "a word that could open a span may still be in the name" {
   expect reading("pills: two and a half daily") == "pills = 1/34560"
 }
 
+fn is_read_as_or_refused(counted: Str, count: Fraction, unit: Unit) -> Bool {
+  openers: List<Text> = ["a", "per", "every"]
+  openers.all(opener => {
+    typed = "{counted} {opener} {unit.name}"
+    is_refused(typed) or parse(typed).per_second == count.over(unit.seconds())
+  })
+}
+
+test "a count with a part in it is read whole or refused" (top: Small, bottom: Small, unit: Unit) {
+  for (part, value) in parts(top, bottom).filter(((_, value)) => value.is_below(whole(1))) {
+    expect is_read_as_or_refused("{part} of a pizza", value, unit)
+    expect is_read_as_or_refused("{part} of a million births", value.times(whole(1_000_000)), unit)
+    expect is_read_as_or_refused("a meal and {part}", value.plus(whole(1)), unit)
+    expect is_read_as_or_refused("pills: two and {part}", value.plus(whole(2)), unit)
+  }
+}
+
+test "a count with a scale or a sign in it is read whole or refused" (count: Small, unit: Unit) {
+  scales: List<(Text, Int)> = [
+    ("K", 3), ("lakh", 5), ("million", 6), ("crore", 7), ("bn", 9), ("tn", 12), ("quadrillion", 15),
+    ("quintillion", 18), ("sextillion", 21),
+  ]
+  for (scale, zeros) in scales {
+    meant = whole(count).times(power_of_ten(zeros))
+    expect is_read_as_or_refused("{count} {scale} steps", meant, unit)
+  }
+
+  for at, sign in "½ ⅓ ¼ ⅕ ⅙ ⅐ ⅛ ⅑ ⅒".words().list() {
+    expect is_read_as_or_refused("{sign} pill", Fraction(1, at + 2), unit)
+    expect is_read_as_or_refused(
+      "{count} {sign} pills",
+      Fraction(1, at + 2).plus(whole(count)),
+      unit,
+    )
+  }
+
+  expect is_read_as_or_refused("３ meals", whole(3), unit)
+}
+
+test "a word that could be part of a count may still be in the name" {
+  expect reading("four quarters a year") == "quarters = 1/7889400"
+  expect reading("the Fourth of July every year") == "the Fourth of July = 1/31557600"
+  expect reading("a third party audit every year") == "third party audit = 1/31557600"
+  expect reading("a quarter of a pizza a day") == "of a pizza = 1/345600"
+  expect reading("vitamin K daily") == "vitamin K = 1/86400"
+  expect reading("one mega quake a century") == "mega quake = 1/3155760000"
+  expect reading("a CO₂ reading every hour") == "CO₂ reading = 1/3600"
+}
+
 test "any jumble is refused or given a name" (picks: List<u8>, noise: Text) {
   vocabulary = "a and half every 2 1/3 hundred day /min Hz times : é {noise}".split(' ').list()
   typed = picks.map(pick => vocabulary[Int(pick) % vocabulary.size]).join(" ")
