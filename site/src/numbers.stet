@@ -13,7 +13,8 @@ const tens: List<Text> = [
 // If these were taken as part of a name, "a few meals every day" would be read as one a day.
 const unusable_counts: List<Text> = [
   "zero", "no", "minus", "negative", "few", "several", "couple", "many", "some", "dozens",
-  "hundreds", "thousands", "millions", "billions", "trillions", "quadrillion", "½", "¼", "¾",
+  "hundreds", "thousands", "millions", "billions", "trillions", "quadrillion", "quintillion",
+  "sextillion", "bn", "tn", "lakh", "crore",
 ]
 
 // The largest comes first, since a number is split at its largest scale.
@@ -65,7 +66,7 @@ pub fn parse_share(words: [Text]) -> Fraction? {
 pub fn looks_numeric(word: Str) -> Bool {
   if word is "a" | "an" { return false }
   if unusable_counts.has(word) { return true }
-  starts_with_digit = word.bytes.first() is some('0'..='9')
+  starts_with_digit = word.chars.first() is some('0'..='9' | '０'..='９' | '¼'..='¾' | '⅐'..='⅞')
   starts_with_digit
     or parse([word]) is not none
     or (not has_letter(word) and word.bytes.any(c => c.is_digit()))
@@ -73,8 +74,24 @@ pub fn looks_numeric(word: Str) -> Bool {
 
 // Whether a word is one such as "third", "tenths" or "three-quarters".
 pub fn names_part(word: Str) -> Bool {
-  name = word.cut_last('-').1 else word
-  name == "fraction" or Denominator.all.any(it => name == it.name or name == it.plural)
+  word == "fraction" or denominator_called(word.cut_last('-').1 else word) is not none
+}
+
+// Whether these words end with a part such as "two thirds", going by those that follow. "Four
+// quarters", "a third party" and "the Fourth of July" aren't parts.
+pub fn ends_with_part(words: [Text], following: [Text]) -> Bool {
+  pieces = split_at_hyphens(words)
+  name = pieces.last() else return false
+  denominator = denominator_called(name) else return false
+  if following is ["of", "a" | "an", ..] { return true }
+  [.., above, _] = pieces else return false
+  top = (if above == "and" { whole(1) } else { parse_small([above]) }) else return false
+  if following is ["of", ..] { return true }
+  top.is_below(whole(denominator.size)) and (name == denominator.plural or following.is_empty())
+}
+
+fn denominator_called(word: Str) -> Denominator? {
+  Denominator.all.first_where(it => word == it.name or word == it.plural)
 }
 
 fn has_letter(word: Str) -> Bool { word.bytes.any(c => c is 'a'..='z') }

@@ -77,6 +77,8 @@ pub fn parse(typed: Str) -> Rate {
     fail RateError.unclear_span
   }
 
+  if spills_into_name(count, words, period.start) { fail RateError.unclear_count }
+
   name = if label.is_blank() {
     name_around(count, written[..period.start])
   } else {
@@ -205,6 +207,22 @@ fn could_be_in_name(count: Count, words: [Text]) -> Bool {
   says_times = bare[count.start..count.end] is ["once" | "twice" | "thrice"]
     or bare[count.end..] is ["time" | "times", ..]
   not (comes_first or says_times)
+}
+
+// Whether the name has some of the count in it, as in "a meal and a half", "10 k steps" or "two
+// thirds of a pizza".
+fn spills_into_name(count: Count, words: [Text], span_start: Int) -> Bool {
+  if words[..count.start] is [.., "and"] and count.value.is_below(whole(1)) { return true }
+  has_scale = words[count.end..] is ["k", ..] | ["kilo" | "mega" | "giga" | "milli", "hz" | "hertz"]
+  if has_scale and words[..count.end].any(word => numbers.looks_numeric(word)) { return true }
+  for at in 0..span_start {
+    is_in_name = not (count.start <= at < count.end)
+    if is_in_name and numbers.ends_with_part(words[..at + 1], words[at + 1..span_start]) {
+      return true
+    }
+  }
+
+  false
 }
 
 fn name_around(count: Count, words: [Text]) -> Text {
