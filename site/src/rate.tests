@@ -98,6 +98,14 @@ test "a count is refused if only some of it can be read" {
   expect reading_or_advice(typed) == RateError.unclear_count.advice
 }
 
+test "punctuation doesn't hide a count" {
+  expect reading("pills twice, daily") == "pills = 1/43200"
+  expect reading("visitors: 2 million, every year") == "visitors = 2500/39447"
+  expect reading("seventy\u{a0}beats every minute") == "beats = 7/6"
+  typed = each("pills (twice) daily", "pills:2 every day", "seventy–two beats every minute")
+  expect reading_or_advice(typed) == RateError.unclear_count.advice
+}
+
 test "a number that could be the count or part of the name is refused" {
   typed = each(
     "a magnitude 8 earthquake every year",
