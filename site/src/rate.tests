@@ -539,6 +539,34 @@ test "a word that could be part of a count may still be in the name" {
   expect reading("a CO₂ reading every hour") == "CO₂ reading = 1/3600"
 }
 
+test "a comma before the span, or an odd space, changes nothing" (
+  number: Small,
+  length: Small,
+  unit: Unit,
+) {
+  counts = numerals(number).map(numeral => numeral.0) + ["twice", "2 million", "3 times"]
+  for span in spans(length, unit) {
+    for count in counts {
+      plain = "knocks: {count} {span}"
+      expect reading_or_advice("knocks: {count}, {span}") == reading_or_advice(plain)
+      for space in ["\u{a0}", "\u{2009}", "\u{202f}"] {
+        expect reading_or_advice("knocks: {"{count} {span}".replace(" ", space)}")
+          == reading_or_advice(plain)
+      }
+    }
+  }
+}
+
+test "a count with marks round it is read or refused" (number: Small, unit: Unit) {
+  marked = each("(#)", "[#]", "“#”", "\"#\"", "*#*", "~#", "≈#", "#!", "#.", "#;", "#,", "door:#")
+  for (numeral, value) in numerals(number) + [("twice", whole(2)), ("seventy–two", whole(72))] {
+    expect is_read_as_or_refused("{marked.replace("#", numeral)} knocks", value, unit)
+  }
+
+  // A range has no one value.
+  for dash in ["-", "–"] { expect is_refused("two{dash}three knocks every {unit.name}") }
+}
+
 test "any jumble is refused or given a name" (picks: List<u8>, noise: Text) {
   vocabulary = "a and half every 2 1/3 hundred day /min Hz times : é {noise}".split(' ').list()
   typed = picks.map(pick => vocabulary[Int(pick) % vocabulary.size]).join(" ")
