@@ -62,8 +62,17 @@ pub fn parse_share(words: [Text]) -> Fraction? {
   }
 }
 
-// Whether a word was meant as a number, even one that can't be read, such as "-3" or "1,5".
+// Whether a word was meant as a number, even one that can't be read, such as "-3", "1,5", "(twice)"
+// or "two-three".
 pub fn looks_numeric(word: Str) -> Bool {
+  var bare = word.replace("–", "-")
+  for mark in "( ) [ ] \" ' “ ” ‘ ’ * ~ ≈ ! ? . ; ,".words() { bare = bare.replace(mark, "") }
+  bare.split(':').list().any(
+    piece => is_number_like(piece) or piece.split('-').list().all(half => is_number_like(half))
+  )
+}
+
+fn is_number_like(word: Str) -> Bool {
   if word is "a" | "an" { return false }
   if unusable_counts.has(word) { return true }
   starts_with_digit = word.chars.first() is some('0'..='9' | '０'..='９' | '¼'..='¾' | '⅐'..='⅞')

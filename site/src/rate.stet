@@ -56,9 +56,13 @@ pub fn parse(typed: Str) -> Rate {
   }
 
   written = split_words(body)
-  words = written.map(word => word.lower_ascii())
+  var words = written.map(word => word.lower_ascii())
 
   period = find_period(words) else fail RateError.no_period
+  if period.start > 0 {
+    words[period.start - 1] = without_comma(words[period.start - 1])
+  }
+
   if words is [.., "of", "a" | "an", _] and is_mid_span(period.start, words) {
     fail RateError.unclear_span
   }
@@ -96,7 +100,9 @@ pub fn parse_span(typed: Str) -> Fraction? {
 
 // The unit may be joined to what comes before it, as in "70/min" and "440Hz".
 fn split_words(text: Str) -> List<Text> {
-  var words = (text.strip_suffix(".") else text).words().list().map(word => "{word}")
+  // Pasted text often has a no-break or a thin space after a number.
+  spaced = text.replace("\u{a0}", " ").replace("\u{2009}", " ").replace("\u{202f}", " ")
+  var words = (spaced.strip_suffix(".") else spaced).words().list().map(word => "{word}")
   last = words.pop() else return words
   (counted, unit) = last.cut_last('/')
   first_letter = last.bytes.find_where(c => c is not '0'..='9' | '.' | ',' | '/') else 0
@@ -108,6 +114,8 @@ fn split_words(text: Str) -> List<Text> {
 
   words.filter(word => not word.is_empty())
 }
+
+fn without_comma(word: Str) -> Text { word.strip_suffix(",") else word }
 
 // Takes the longest period, so that "every half an hour" isn't cut down to "an hour".
 fn find_period(words: [Text]) -> Period? {
@@ -229,5 +237,5 @@ fn name_around(count: Count, words: [Text]) -> Text {
   rest = words[count.end..]
   has_times = rest.first()?.lower_ascii() is some("time" | "times")
   name = "{words[..count.start].join(" ")} {rest[if has_times { 1 } else { 0 }..].join(" ")}"
-  name.trim().strip_suffix(",") else name.trim()
+  without_comma(name.trim())
 }
