@@ -98,6 +98,16 @@ test "a count is refused if only some of it can be read" {
   expect reading_or_advice(typed) == RateError.unclear_count.advice
 }
 
+test "a phrase with two spans is refused" {
+  typed = each(
+    "two pills a day for a week",
+    "a pill every hour for a day",
+    "70 bpm for a year",
+    "70 beats a minute, all night, every day",
+  )
+  expect reading_or_advice(typed) == RateError.unclear_count.advice
+}
+
 test "punctuation doesn't hide a count" {
   expect reading("pills twice, daily") == "pills = 1/43200"
   expect reading("visitors: 2 million, every year") == "visitors = 2500/39447"
