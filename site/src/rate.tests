@@ -577,6 +577,24 @@ test "a count with marks round it is read or refused" (number: Small, unit: Unit
   for dash in ["-", "–"] { expect is_refused("two{dash}three knocks every {unit.name}") }
 }
 
+test "a second span never takes the place of the first" (length: Small, first: Unit, last: Unit) {
+  counted = each("a knock", "three knocks", "knocks: twice")
+  for span in spans(length, first) {
+    for link in [" ", ", ", " for ", " over ", " during ", " throughout ", ", all night, "] {
+      for ending in ["a {last.name}", "every {last.name}", "daily"] {
+        expect is_refused("{counted} {span}{link}{ending}")
+      }
+    }
+  }
+}
+
+test "words that could be a span may still be in the name" {
+  expect reading("a night bus every hour") == "night bus = 1/3600"
+  expect reading("we take a day trip every month") == "we take a day trip = 1/2629800"
+  expect reading("3 daily papers a week") == "daily papers = 1/201600"
+  expect reading("a walk in the morning, twice a week") == "a walk in the morning = 1/302400"
+}
+
 test "any jumble is refused or given a name" (picks: List<u8>, noise: Text) {
   vocabulary = "a and half every 2 1/3 hundred day /min Hz times : é {noise}".split(' ').list()
   typed = picks.map(pick => vocabulary[Int(pick) % vocabulary.size]).join(" ")
