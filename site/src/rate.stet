@@ -81,7 +81,9 @@ pub fn parse(typed: Str) -> Rate {
     fail RateError.unclear_span
   }
 
-  if spills_into_name(count, words, period.start) { fail RateError.unclear_count }
+  if spills_into_name(count, words, period.start) or has_earlier_span(words[..period.start]) {
+    fail RateError.unclear_count
+  }
 
   name = if label.is_blank() {
     name_around(count, written[..period.start])
@@ -226,6 +228,26 @@ fn spills_into_name(count: Count, words: [Text], span_start: Int) -> Bool {
   for at in 0..span_start {
     is_in_name = not (count.start <= at < count.end)
     if is_in_name and numbers.ends_with_part(words[..at + 1], words[at + 1..span_start]) {
+      return true
+    }
+  }
+
+  false
+}
+
+// Whether the words before a span have one of their own, as in "two pills a day for a week". "A day
+// trip" and "daily papers" are names.
+fn has_earlier_span(words: [Text]) -> Bool {
+  for end in 1..words.size {
+    earlier = split_words(without_comma(words[..end].join(" ")))
+    period = find_period(earlier) else continue
+    if earlier[period.start] is "every" | "each" | "per" { return true }
+    if period.needs_count {
+      if period.start == 0 { continue }
+      if earlier[..period.start].any(word => numbers.looks_numeric(word)) { return true }
+    }
+
+    if words[end - 1].ends_with(",") or words[end] is "for" | "over" | "during" | "throughout" {
       return true
     }
   }

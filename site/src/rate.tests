@@ -103,6 +103,7 @@ test "a phrase with two spans is refused" {
     "two pills a day for a week",
     "a pill every hour for a day",
     "70 bpm for a year",
+    "3 beats/min for a day",
     "70 beats a minute, all night, every day",
   )
   expect reading_or_advice(typed) == RateError.unclear_count.advice
@@ -596,9 +597,10 @@ test "words that could be a span may still be in the name" {
 }
 
 test "any jumble is refused or given a name" (picks: List<u8>, noise: Text) {
-  vocabulary = "a and half every 2 1/3 hundred day /min Hz times : é {noise}".split(' ').list()
+  words = "a and half every 2 1/3 hundred day /min Hz times : é , of thirds for {noise}"
+  vocabulary = words.split(' ').list()
   typed = picks.map(pick => vocabulary[Int(pick) % vocabulary.size]).join(" ")
-  rate = parse(typed) catch _ { return }
+  rate = parse("{typed}{each("", " daily", " a day")}") catch _ { return }
   expect not rate.name.is_blank()
   expect parse(rate.phrase) == rate
 }
