@@ -67,9 +67,12 @@ pub fn parse_share(words: [Text]) -> Fraction? {
 pub fn looks_numeric(word: Str) -> Bool {
   var bare = word.replace("–", "-")
   for mark in "( ) [ ] \" ' “ ” ‘ ’ * ~ ≈ ! ? . ; ,".words() { bare = bare.replace(mark, "") }
-  bare.split(':').list().any(
-    piece => is_number_like(piece) or piece.split('-').list().all(half => is_number_like(half))
-  )
+  for piece in bare.split(':') {
+    ends = piece.split('-').list()
+    if is_number_like(piece) or ends.all(end => is_number_like(end)) { return true }
+  }
+
+  false
 }
 
 fn is_number_like(word: Str) -> Bool {
