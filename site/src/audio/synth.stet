@@ -94,8 +94,10 @@ pub fn Synth.fill(edit self, edit block: [F32]) {
 
   // A voice with a cue is fully in after 1,000 samples, and one without is fully out.
   claim every id, was in old @players { @players[id].has_faded_from(was, block.size) }
-  claim if every was in old @players { not was.is_on } {
-    every at in 1000..block.size { block[at] == 0.0 }
+
+  // A browser's blocks have 128 samples, so a fade takes several, and this counts from its level.
+  claim every at, sample in block {
+    if every was in old @players { not was.is_on and was.level <= at + 1 } { sample == 0.0 }
   }
 
   for at in 0..block.size {
