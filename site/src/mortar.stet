@@ -53,6 +53,12 @@ pub spec fn Mortar.has(self, id: VoiceId) -> Bool {
   any voice in @voices { voice.id == id }
 }
 
+// A voice has its rate's name, with something after it only if another voice has that name.
+spec fn Voice.is_named_for_its_rate(self, voices: [Voice]) -> Bool {
+  is_taken = any other in voices { other.id != @id and other.name == @rate.name }
+  if is_taken { @name.starts_with(@rate.name) } else { @name == @rate.name }
+}
+
 // These say what each change does to the voices, both here and where the page makes it.
 pub spec fn is_added(now: [Voice], before: [Voice], rate: Rate) -> Bool {
   if before.size == most_voices { return now == before }
@@ -60,11 +66,16 @@ pub spec fn is_added(now: [Voice], before: [Voice], rate: Rate) -> Bool {
     and now[..before.size] == before
     and now[before.size].rate == rate
     and not now[before.size].is_muted
+    and now[before.size].is_named_for_its_rate(before)
 }
 
 pub spec fn is_rewritten(now: [Voice], before: [Voice], id: VoiceId, rate: Rate) -> Bool {
   now.size == before.size and every i, was in before {
-    now[i] == if was.id == id { Voice { ..was, name: now[i].name, rate } } else { was }
+    if was.id == id {
+      now[i] == Voice { ..was, name: now[i].name, rate } and now[i].is_named_for_its_rate(before)
+    } else {
+      now[i] == was
+    }
   }
 }
 
@@ -78,9 +89,35 @@ pub spec fn is_muting_set(now: [Voice], before: [Voice], id: VoiceId, is_muted: 
   }
 }
 
-pub spec fn differ_only_in_muting(now: [Voice], before: [Voice]) -> Bool {
+spec fn differ_only_in_muting(now: [Voice], before: [Voice]) -> Bool {
   now.size == before.size
     and every i, was in before { now[i] == Voice { ..was, is_muted: now[i].is_muted } }
+}
+
+pub spec fn is_pair_chosen(now: Mortar, before: Mortar, first: VoiceId, second: VoiceId) -> Bool {
+  differ_only_in_muting(now.voices, before.voices)
+    and (before.is_pair_alone() or now.voices == before.voices)
+    and if first != second and before.has(first) and before.has(second) {
+      now.pair() is some(shown) and shown.first.id == first and shown.second.id == second
+    }
+}
+
+pub spec fn is_pair_set_alone(now: Mortar, before: Mortar, is_alone: Bool) -> Bool {
+  differ_only_in_muting(now.voices, before.voices)
+    and now.chosen == before.chosen
+    and if before.pair() is some(kept) {
+      every voice in now.voices { voice.is_muted == (is_alone and not kept.has(voice.id)) }
+    }
+}
+
+pub spec fn is_pair_unmuted(now: Mortar, before: Mortar) -> Bool {
+  differ_only_in_muting(now.voices, before.voices)
+    and now.chosen == before.chosen
+    and if before.pair() is some(kept) {
+      every i, was in before.voices {
+        now.voices[i].is_muted == (was.is_muted and not kept.has(was.id))
+      }
+    }
 }
 
 pub fn Mortar.new() -> Mortar { Mortar { voices: [] } }
@@ -148,11 +185,7 @@ pub fn Mortar.pair(self) -> Pair? {
 
 // Choosing one voice for both sides swaps them.
 pub fn Mortar.choose_pair(edit self, first: VoiceId, second: VoiceId) {
-  claim differ_only_in_muting(@voices, old @voices)
-  claim if not (old self).is_pair_alone() { @voices == old @voices }
-  claim if first != second and (old self).has(first) and (old self).has(second) {
-    @pair() is some(now) and now.first.id == first and now.second.id == second
-  }
+  claim is_pair_chosen(self, old self, first, second)
 
   shown = @pair() else return
   was_alone = @is_pair_alone()
@@ -168,22 +201,14 @@ pub fn Mortar.is_pair_alone(self) -> Bool {
 }
 
 pub fn Mortar.set_pair_alone(edit self, is_alone: Bool) {
-  claim differ_only_in_muting(@voices, old @voices) and @chosen == old @chosen
-  claim if (old self).pair() is some(kept) {
-    every voice in @voices { voice.is_muted == (is_alone and not kept.has(voice.id)) }
-  }
+  claim is_pair_set_alone(self, old self, is_alone)
 
   shown = @pair() else return
   for id in 0..most_voices { @set_muted(id, is_alone and not shown.has(id)) }
 }
 
 pub fn Mortar.unmute_pair(edit self) {
-  claim differ_only_in_muting(@voices, old @voices) and @chosen == old @chosen
-  claim if (old self).pair() is some(kept) {
-    every i, was in old @voices {
-      @voices[i].is_muted == (was.is_muted and not kept.has(was.id))
-    }
-  }
+  claim is_pair_unmuted(self, old self)
 
   shown = @pair() else return
   @set_muted(shown.first.id, false)

@@ -59,19 +59,22 @@ pub fn set_muted(id: VoiceId, is_muted: Bool) {
 }
 
 pub fn choose_pair(first: VoiceId, second: VoiceId) {
-  claim mortar.differ_only_in_muting(@current.mortar.voices, old @current.mortar.voices)
+  claim mortar.is_pair_chosen(@current.mortar, old @current.mortar, first, second)
+  claim @current.speed == old @current.speed
 
   @history.change(edit @current, it => it.mortar.choose_pair(first, second))
 }
 
 pub fn set_pair_alone(is_alone: Bool) {
-  claim mortar.differ_only_in_muting(@current.mortar.voices, old @current.mortar.voices)
+  claim mortar.is_pair_set_alone(@current.mortar, old @current.mortar, is_alone)
+  claim @current.speed == old @current.speed
 
   @history.change(edit @current, it => it.mortar.set_pair_alone(is_alone))
 }
 
 pub fn unmute_pair() {
-  claim mortar.differ_only_in_muting(@current.mortar.voices, old @current.mortar.voices)
+  claim mortar.is_pair_unmuted(@current.mortar, old @current.mortar)
+  claim @current.speed == old @current.speed
 
   @history.change(edit @current, it => it.mortar.unmute_pair())
 }
@@ -90,6 +93,7 @@ pub fn take_back() {
 
 pub fn set_speed(to: Fraction) {
   claim @current.mortar == old @current.mortar
+  claim @current.speed == Scale.covering(@current.mortar).limit(to)
 
   @is_sweeping = false
   turn_dial(@scale.limit(to))
