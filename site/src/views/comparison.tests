@@ -1,5 +1,5 @@
 import test_tabs { BrowserTab, css, open_tab }
-import ./time_panel { readout }
+import ./time_panel { readout, type_speed }
 
 with test_tabs
 
@@ -34,8 +34,65 @@ test "a long cycle is shown by its near repeat, beside the exact ratio" {
   tab = open_tab("/")
   tab.click("Planets")
   expect ratio(tab) == "≈ 13 Venus : 8 Earth"
-  expect tab.texts(css(".repeat"))
-    == ["In real time, their pattern nearly repeats every 8 years. The exact ratio is 2435 : 1498."]
+  expect repeat(tab) == near_repeat("every 8 years", "21.6 hours", "2435 : 1498")
+}
+
+fn repeat(tab: BrowserTab) -> Text { tab.texts(css(".repeat")).join(" ") }
+
+fn near_repeat(how_often: Str, miss: Str, exact: Str) -> Text {
+  "In real time, their pattern nearly repeats {how_often}, and misses by {miss}. "
+    + "The exact ratio is {exact}."
+}
+
+fn only_a_start(length: Str, miss: Str, exact: Str) -> Text {
+  "The wheel shows only the start of a longer pattern: its first {length}, in real time. "
+    + "At the end of that, they miss by {miss}. The exact ratio is {exact}."
+}
+
+// The first two rates are the pair.
+fn open_with(phrases: [Str]) -> BrowserTab {
+  tab = open_tab("/")
+  tab.click("Clear")
+  for phrase in phrases {
+    tab.type("New rate", phrase)
+    tab.click("Add")
+  }
+
+  tab
+}
+
+test "moons and birthdays miss by 4.8 hours in 19 years, at any speed" {
+  tab = open_with(["a full moon every 29.53 days", "one birthday a year"])
+  for speed in ["1 second", "3 weeks", "100 years"] {
+    type_speed(tab, speed)
+    expect ratio(tab) == "≈ 235 full moon : 19 birthday"
+    expect repeat(tab) == near_repeat("every 19 years", "4.8 hours", "36525 : 2953")
+  }
+}
+
+test "a cycle that misses by much of a strike is only the start of a pattern" {
+  tones = open_with(["240.45 Hz", "1 Hz"])
+  expect ratio(tones) == "≈ 240 240.45 Hz : 1 1 Hz"
+  expect repeat(tones) == only_a_start("second", "≈1.87 milliseconds", "4809 : 20")
+
+  // This miss is 5.8128 hours.
+  days = open_with(["sunrise every day", "an orbit every 365.2422 days"])
+  expect ratio(days) == "≈ 365 sunrise : 1 orbit"
+  expect repeat(days) == only_a_start("≈365 days", "≈5.81 hours", "1826211 : 5000")
+}
+
+test "a miss of just a tenth of a strike is a near repeat, and one of more isn't" {
+  tenth = open_with(["100.45 Hz", "1 Hz"])
+  expect ratio(tenth) == "≈ 201 100.45 Hz : 2 1 Hz"
+  expect repeat(tenth) == near_repeat("every 2 seconds", "≈996 microseconds", "2009 : 20")
+  more = open_with(["100.44 Hz", "1 Hz"])
+  expect ratio(more) == "≈ 201 100.44 Hz : 2 1 Hz"
+  expect repeat(more) == only_a_start("2 seconds", "≈1.19 milliseconds", "2511 : 25")
+}
+
+test "the solar and the sidereal day miss by 3.93 minutes a day" {
+  tab = open_with(["solar day every 24 hours", "sidereal day every 23.9345 hours"])
+  expect repeat(tab) == near_repeat("every day", "3.93 minutes", "48000 : 47869")
 }
 
 test "a pair that's too far apart is heard in turn, or through a third voice" {
