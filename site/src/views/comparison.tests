@@ -1,4 +1,7 @@
 import test_tabs { BrowserTab, css, open_tab }
+import ../fraction { whole }
+import ../mortar { Mortar }
+import ../rate
 import ./time_panel { readout, type_speed }
 
 with test_tabs
@@ -93,6 +96,45 @@ test "a miss of just a tenth of a strike is a near repeat, and one of more isn't
 test "the solar and the sidereal day miss by 3.93 minutes a day" {
   tab = open_with(["solar day every 24 hours", "sidereal day every 23.9345 hours"])
   expect repeat(tab) == near_repeat("every day", "3.93 minutes", "48000 : 47869")
+}
+
+type Units = Int where 1 <= it <= 500
+type Thousandths = Int where 0 <= it < 1000
+type Seconds = Int where 1 <= it <= 100_000
+
+// Time is counted here in ticks, of which there are 1,000 between two fast strikes.
+test "the miss is to the nearest strike, and is near up to a tenth" (
+  units: Units,
+  thousandths: Thousandths,
+  seconds: Seconds,
+) {
+  slow_ticks = 1000 * units + thousandths
+  (slow, fast) = ("every {seconds} seconds", "{slow_ticks} every {1000 * seconds} seconds")
+  var bowl = Mortar()
+  for phrase in each([slow, fast], [fast, slow]) { bowl.add(rate.parse(phrase)) }
+  pair = bowl.pair() else panic("there are two voices")
+  cycle = Pattern(pair.ratio())
+  strikes = cycle.slow.written().to_int() else panic("a count is whole")
+
+  end = strikes * slow_ticks
+  var miss = end
+  for tick in 0..=end + 1000 by 1000 { miss = min(miss, (tick - end).abs()) }
+
+  (said, lasts) = (describe_repeat(pair, cycle), wording.span(whole(strikes * seconds)))
+  length = lasts.strip_prefix("1 ") else lasts
+  if miss == 0 {
+    expect said == "In real time, their pattern repeats every {length}."
+    return
+  }
+
+  span = wording.span(Fraction(miss * seconds, slow_ticks))
+  common = slow_ticks.gcd(1000)
+  exact = "{slow_ticks / common} : {1000 / common}"
+  if miss <= 100 {
+    expect said == near_repeat("every {length}", span, exact)
+  } else {
+    expect said == only_a_start(length, span, exact)
+  }
 }
 
 test "a pair that's too far apart is heard in turn, or through a third voice" {
