@@ -151,6 +151,19 @@ pub fn Fraction.nearest_whole(self) -> Fraction? {
   raised.split().0
 }
 
+// How far top/bottom is from the nearest whole number, in units of 1/bottom.
+pub spec fn gap_to_whole(top: Int, bottom: Int) -> Int { min(top % bottom, bottom - top % bottom) }
+
+// The distance to the nearest whole number. It's none if that's zero.
+pub fn Fraction.off_whole(self) -> Fraction? {
+  spec gap = gap_to_whole(@n(), @d())
+  claim if result is some(off) { off.equals(gap, @d()) } else { gap == 0 }
+
+  past = (@top.div_rem(@bottom) else panic("a denominator isn't zero")).remainder
+  short = @bottom.checked_sub(past) else panic("a remainder is less than its divisor")
+  from_parts(if past.compare(short) < 0 { past } else { short }, @bottom)
+}
+
 // The whole part and what's left over. Either is none if it's zero.
 pub fn Fraction.split(self) -> (Fraction?, Fraction?) {
   claim if result.0 is some(units) { units.is_integer(@n() / @d()) } else { @n() < @d() }

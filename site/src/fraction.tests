@@ -10,6 +10,9 @@ expect Fraction(3, 4).to_float() == 0.75
 expect whole(999).magnitude() == 2 and whole(1000).magnitude() == 3
 expect Fraction(1, 20).magnitude() == -2
 expect Fraction(2, 3).rounded(2) == Fraction(67, 100)
+expect Fraction(22, 7).off_whole() == Fraction(1, 7)
+expect Fraction(20, 7).off_whole() == Fraction(1, 7)
+expect Fraction(7, 2).off_whole() == Fraction(1, 2) and whole(3).off_whole() is none
 expect whole(9995).rounded(3) == whole(10_000)
 
 test "only a positive number is read" {

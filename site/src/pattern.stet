@@ -1,5 +1,6 @@
 // The cycle that two rates make together, in a form that's small enough to draw.
-import ./fraction { Fraction, whole }
+import ./fraction { Fraction, gap_to_whole, whole }
+import ./mortar { Pair }
 
 // More marks than this would run together on the wheel.
 const most_marks = 240
@@ -59,6 +60,72 @@ fn nearest_cycle(ratio: Fraction, slow: Int) -> Pattern {
 // The part of a fast strike by which the two miss each other after one cycle.
 fn Pattern.drift(self, ratio: Fraction) -> F64 {
   (ratio.times(@slow).to_float() - @fast.to_float()).abs()
+}
+
+// The real time, in seconds, from the cycle's start to its last slow strike.
+pub fn Pattern.length(self, pair: Pair) -> Fraction {
+  spec rate = pair.slow().rate.per_second
+  claim result.equals(@slow.n() * rate.d(), @slow.d() * rate.n())
+
+  @slow.over(pair.slow().rate.per_second)
+}
+
+// How a cycle ends. Its miss is the real time, in seconds, between its last slow strike and the
+// fast strike that's nearest to that.
+pub type Ending = together | near(miss: Fraction) | apart(miss: Fraction)
+
+// Says that the nearest strike of a voice is `miss` seconds from `time`, where none means zero.
+spec fn is_miss(miss: Fraction?, time: Fraction, rate: Fraction) -> Bool {
+  // By that time, the voice has made top/bottom strikes.
+  (top, bottom) = (time.n() * rate.n(), time.d() * rate.d())
+  gap = gap_to_whole(top, bottom)
+  if miss is some(span) { span.equals(gap * rate.d(), bottom * rate.n()) } else { gap == 0 }
+}
+
+// Says that a span is at most a tenth of the time between two strikes.
+spec fn is_within_a_tenth(span: Fraction, rate: Fraction) -> Bool {
+  span.n() * (10 * rate.n()) <= rate.d() * span.d()
+}
+
+pub fn Pattern.ending(self, pair: Pair) -> Ending {
+  spec end = @length(pair)
+  spec fast = pair.fast().rate.per_second
+  claim match result {
+    :together => is_miss(none, end, fast)
+    :near(miss) => is_miss(miss, end, fast) and is_within_a_tenth(miss, fast)
+    :apart(miss) => is_miss(miss, end, fast) and not is_within_a_tenth(miss, fast)
+  }
+
+  rate = pair.fast().rate.per_second
+  miss = miss_at(@length(pair), rate) else return :together
+  if is_near(miss, rate) { :near(miss) } else { :apart(miss) }
+}
+
+fn miss_at(time: Fraction, rate: Fraction) -> Fraction? {
+  claim is_miss(result, time, rate)
+
+  strikes = time.times(rate)
+  spec top = time.n() * rate.n()
+  spec bottom = time.d() * rate.d()
+  proof fraction.is_off_whole_in_any_terms(strikes, strikes.off_whole(), top, bottom)
+  off = try strikes.off_whole()
+  miss = off.over(rate)
+  proof fraction.divides_in_any_terms(
+    miss,
+    off,
+    rate,
+    (gap_to_whole(top, bottom), bottom),
+    (rate.n(), rate.d()),
+  )
+  miss
+}
+
+fn is_near(miss: Fraction, rate: Fraction) -> Bool {
+  claim result == is_within_a_tenth(miss, rate)
+
+  limit = rate.inverse().over(whole(10))
+  proof fraction.compares_in_any_terms(limit, rate.d(), 10 * rate.n(), miss)
+  not limit.is_below(miss)
 }
 
 // How many fast strikes each mark stands for, which is 1 or a power of ten.

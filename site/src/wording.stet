@@ -62,13 +62,13 @@ pub fn unit_for(seconds: Fraction) -> Unit {
   counting_units.last_where(unit => not seconds.is_below(unit.seconds())) else :nanosecond
 }
 
-// Writes "every 12 hours" or "every year".
-pub fn once_in(seconds: Fraction) -> Text {
+// Writes "12 hours" or "year", to follow a word such as "every" or "first".
+pub fn bare_span(seconds: Fraction) -> Text {
   unit = unit_for(seconds)
-  if seconds == unit.seconds() { "every {unit.name}" } else { "every {span(seconds)}" }
+  if seconds == unit.seconds() { unit.name } else { span(seconds) }
 }
 
-pub fn one_every(hertz: Fraction) -> Text { "one {once_in(hertz.inverse())}" }
+pub fn one_every(hertz: Fraction) -> Text { "one every {bare_span(hertz.inverse())}" }
 
 // Says how often something is heard, in the terms that suit its band.
 pub fn how_often(hertz: Fraction) -> Text {

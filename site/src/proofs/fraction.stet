@@ -8,8 +8,41 @@ proof fn equal_fractions_round_down_alike(value: Fraction, top: Int, bottom: Int
   claim units * bottom <= top < (units + 1) * bottom
 }
 
+// `off` is what `value.off_whole()` gives.
+pub proof fn is_off_whole_in_any_terms(value: Fraction, off: Fraction?, top: Int, bottom: Int) {
+  spec own_gap = gap_to_whole(value.n(), value.d())
+  spec gap = gap_to_whole(top, bottom)
+
+  require bottom > 0 and value.equals(top, bottom)
+  require if off is some(part) { part.equals(own_gap, value.d()) } else { own_gap == 0 }
+
+  claim if off is some(part) { part.equals(gap, bottom) } else { gap == 0 }
+
+  equal_fractions_round_down_alike(value, top, bottom)
+  prove top / bottom == value.n() / value.d()
+  prove (top % bottom) * value.d() == (value.n() % value.d()) * bottom
+  have_same_sign(
+    bottom - 2 * (top % bottom),
+    value.d(),
+    value.d() - 2 * (value.n() % value.d()),
+    bottom,
+  )
+  prove gap * value.d() == own_gap * bottom
+  if off is some(part) { cancel(part.n() * bottom, gap * part.d(), value.d()) }
+}
+
+// The gap is the distance to one of the two whole numbers on either side, and no other is nearer.
+pub proof fn gap_is_to_the_nearest_whole(top: Int, bottom: Int, other: Int) {
+  spec gap = gap_to_whole(top, bottom)
+
+  require top > 0 and bottom > 0
+
+  claim gap == top - top / bottom * bottom or gap == (top / bottom + 1) * bottom - top
+  claim 0 <= gap <= (top - other * bottom).abs()
+}
+
 // x and y are a and b before they were reduced.
-proof fn divides_in_any_terms(
+pub proof fn divides_in_any_terms(
   quotient: Fraction,
   a: Fraction,
   b: Fraction,

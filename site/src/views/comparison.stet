@@ -56,10 +56,17 @@ view PairDetails(pair: Pair) {
 }
 
 fn describe_repeat(pair: Pair, cycle: Pattern) -> Text {
-  how_often = wording.once_in(cycle.slow.over(pair.slow().rate.per_second))
-  if cycle.is_exact { return "In real time, their pattern repeats {how_often}." }
+  length = wording.bare_span(cycle.length(pair))
   ratio = pair.ratio()
-  "In real time, their pattern nearly repeats {how_often}. The exact ratio is {ratio.top} : {ratio.bottom}."
+  exact_ratio = "The exact ratio is {ratio.top} : {ratio.bottom}."
+  match cycle.ending(pair) {
+    :together => "In real time, their pattern repeats every {length}."
+    :near(miss) => "In real time, their pattern nearly repeats every {length}, "
+      + "and misses by {wording.span(miss)}. {exact_ratio}"
+    :apart(miss) =>
+      "The wheel shows only the start of a longer pattern: its first {length}, in real time. "
+        + "At the end of that, they miss by {wording.span(miss)}. {exact_ratio}"
+  }
 }
 
 view VoiceChoice(label: Str, chosen: VoiceId, on.choose: VoiceId) {

@@ -122,6 +122,7 @@ test "the miss is to the nearest strike, and is near up to a tenth" (
 
   (said, lasts) = (describe_repeat(pair, cycle), wording.span(whole(strikes * seconds)))
   length = lasts.strip_prefix("1 ") else lasts
+  expect cycle.is_exact == (miss == 0)
   if miss == 0 {
     expect said == "In real time, their pattern repeats every {length}."
     return

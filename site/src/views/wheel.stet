@@ -78,8 +78,8 @@ view MovingParts(pair: Pair, cycle: Pattern, marks: Marks) {
   live phase = playback.drawn_phase(@turning)
   live has_hand = @turning.hertz <= fastest_hand
 
-  // In a near repeat the fast voice gains or loses a little on each turn. Its ring slips by that
-  // part of a mark, so that the hand still meets every strike.
+  // Unless the cycle is exact, the fast voice gains or loses part of a mark on each turn. Its ring
+  // slips by that much, so that the hand still meets every strike.
   live slips = @has_hand and not cycle.is_exact and cycle.strikes_per_mark() == whole(1)
   live slip = if @slips {
     (playback.drawn_phase(@striking) - @phase * marks.fast).floor_mod(1.0)
