@@ -178,6 +178,61 @@ test "muting the other voices follows the pair when it changes" {
   expect muted_voices(tab) == []
 }
 
+const four_rates: List<Text> = ["1 Hz", "2 Hz", "3 Hz", "4 Hz"]
+
+fn turn_switch(tab: BrowserTab, is_on: Bool) {
+  tab.click("Mute the other voices")
+  expect tab.is_checked("Mute the other voices") == is_on
+}
+
+test "a voice that was muted by hand outlasts the switch, and Undo takes back either turn" {
+  tab = open_with(four_rates)
+  tab.click("Mute 4 Hz")
+  turn_switch(tab, true)
+  expect muted_voices(tab) == ["3 Hz", "4 Hz"]
+  turn_switch(tab, false)
+  expect muted_voices(tab) == ["4 Hz"]
+  tab.click("Undo")
+  expect muted_voices(tab) == ["3 Hz", "4 Hz"]
+  turn_switch(tab, false)
+  expect muted_voices(tab) == ["4 Hz"]
+  for _ in 0..2 { tab.click("Undo") }
+  expect muted_voices(tab) == ["4 Hz"] and not tab.is_checked("Mute the other voices")
+}
+
+test "muting by hand outlasts a change of pair" {
+  tab = open_with(four_rates)
+  tab.click("Mute 4 Hz")
+  turn_switch(tab, true)
+  tab.type("Second voice", "3 Hz")
+  expect muted_voices(tab) == ["2 Hz", "4 Hz"]
+  turn_switch(tab, false)
+  expect muted_voices(tab) == ["4 Hz"]
+}
+
+test "one of the pair that's muted by hand stays muted when the switch goes off" {
+  tab = open_with(four_rates)
+  turn_switch(tab, true)
+  tab.click("Mute 2 Hz")
+  turn_switch(tab, false)
+  expect muted_voices(tab) == ["2 Hz"]
+}
+
+test "the switch doesn't stick when the others came muted in a link" {
+  link = `{"rates":["1 Hz","2 Hz","3 Hz","4 Hz"],"speed":"1","muted":[2,3],"pair":[0,1]}`
+  tab = open_tab("/?mortar={link.percent_encode()}")
+  expect tab.is_checked("Mute the other voices")
+  turn_switch(tab, false)
+  expect muted_voices(tab) == []
+}
+
+test "the switch doesn't stick when the others were muted by hand, and leaves the pair" {
+  tab = open_with(four_rates)
+  for name in four_rates[1..] { tab.click("Mute {name}") }
+  turn_switch(tab, false)
+  expect muted_voices(tab) == ["2 Hz"]
+}
+
 test "playing a pair unmutes it, and a second press stops the sound" {
   tab = open_tab("/")
   tab.click("Mute breaths")
