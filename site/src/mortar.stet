@@ -207,6 +207,23 @@ pub fn Mortar.set_pair_alone(edit self, is_alone: Bool) {
   for id in 0..most_voices { @set_muted(id, is_alone and not shown.has(id)) }
 }
 
+spec fn switched(mortar: Mortar, is_on: Bool) -> Mortar {
+  var after = mortar
+  after.set_pair_alone(is_on)
+  after
+}
+
+// Turning the switch on and then off leaves each voice outside the pair muted or not, as it was.
+pub proof fn switch_puts_muting_back(before: Mortar) {
+  spec now = switched(switched(before, true), false)
+
+  require not before.is_pair_alone()
+
+  claim if before.pair() is some(kept) {
+    every i, was in before.voices { kept.has(was.id) or now.voices[i].is_muted == was.is_muted }
+  }
+}
+
 pub fn Mortar.unmute_pair(edit self) {
   claim is_pair_unmuted(self, old self)
 
