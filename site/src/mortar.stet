@@ -7,13 +7,19 @@ import ./rate { Rate }
 pub const most_voices = 8
 pub type VoiceId = Int where 0 <= it < most_voices
 
-pub data Voice { key id: VoiceId, name: Text, rate: Rate, is_muted: Bool = false }
+// The switch is "Mute the other voices". Muting that came in a link, or is from before the switch
+// was last turned on, counts as done by hand.
+pub type Muting = unmuted | by_hand | by_switch
+
+pub data Voice { key id: VoiceId, name: Text, rate: Rate, muting: Muting = :unmuted }
 pub data Heard { voice: Voice, hertz: Fraction, band: Band }
 
-pub fn Heard.is_sounding(self) -> Bool { @band.is_audible() and not @voice.is_muted }
+pub fn Voice.is_muted(self) -> Bool { @muting != :unmuted }
+
+pub fn Heard.is_sounding(self) -> Bool { @band.is_audible() and not @voice.is_muted() }
 
 pub fn Heard.label(self) -> Str {
-  if @voice.is_muted { "Muted" } else { @band.label }
+  if @voice.is_muted() { "Muted" } else { @band.label }
 }
 
 // Two different voices, in the order that they were chosen.
@@ -65,7 +71,7 @@ pub spec fn is_added(now: [Voice], before: [Voice], rate: Rate) -> Bool {
   now.size == before.size + 1
     and now[..before.size] == before
     and now[before.size].rate == rate
-    and not now[before.size].is_muted
+    and not now[before.size].is_muted()
     and now[before.size].is_named_for_its_rate(before)
 }
 
@@ -84,30 +90,63 @@ pub spec fn is_removed(now: [Voice], before: [Voice], id: VoiceId) -> Bool {
 }
 
 pub spec fn is_muting_set(now: [Voice], before: [Voice], id: VoiceId, is_muted: Bool) -> Bool {
+  muting: Muting = if is_muted { :by_hand } else { :unmuted }
   now.size == before.size and every i, was in before {
-    now[i] == if was.id == id { Voice { ..was, is_muted } } else { was }
+    now[i] == if was.id == id { Voice { ..was, muting } } else { was }
   }
 }
 
 spec fn differ_only_in_muting(now: [Voice], before: [Voice]) -> Bool {
   now.size == before.size
-    and every i, was in before { now[i] == Voice { ..was, is_muted: now[i].is_muted } }
+    and every i, was in before { now[i] == Voice { ..was, muting: now[i].muting } }
 }
 
 pub spec fn is_pair_chosen(now: Mortar, before: Mortar, first: VoiceId, second: VoiceId) -> Bool {
   differ_only_in_muting(now.voices, before.voices)
     and (before.is_pair_alone() or now.voices == before.voices)
+    and (if before.is_pair_alone() and now.pair() is some(next) {
+      is_all_muted_but(now.voices, before.voices, next)
+    })
     and if first != second and before.has(first) and before.has(second) {
       now.pair() is some(shown) and shown.first.id == first and shown.second.id == second
     }
+}
+
+// The pair is unmuted, and the switch mutes each other voice that isn't muted already.
+spec fn is_all_muted_but(now: [Voice], before: [Voice], pair: Pair) -> Bool {
+  every i, was in before {
+    muted = if was.is_muted() { was.muting } else { Muting.by_switch }
+    now[i].muting == if pair.has(was.id) { :unmuted } else { muted }
+  }
 }
 
 pub spec fn is_pair_set_alone(now: Mortar, before: Mortar, is_alone: Bool) -> Bool {
   differ_only_in_muting(now.voices, before.voices)
     and now.chosen == before.chosen
     and if before.pair() is some(kept) {
-      every voice in now.voices { voice.is_muted == (is_alone and not kept.has(voice.id)) }
+      if is_alone {
+        is_switched_on(now.voices, before.voices, kept)
+      } else {
+        is_switched_off(now.voices, before.voices, kept)
+      }
     }
+}
+
+// Just the pair is unmuted, and the switch answers for just the voices that it has now muted.
+spec fn is_switched_on(now: [Voice], before: [Voice], pair: Pair) -> Bool {
+  every i, was in before {
+    now[i].is_muted() == not pair.has(was.id)
+      and (now[i].muting == :by_switch) == (now[i].is_muted() and not was.is_muted())
+  }
+}
+
+// The switch unmutes just the voices that it muted, or just the others if it muted none of them.
+spec fn is_switched_off(now: [Voice], before: [Voice], pair: Pair) -> Bool {
+  has_muted_another = any was in before { was.muting == :by_switch and not pair.has(was.id) }
+  every i, was in before {
+    is_unmuted = if has_muted_another { was.muting == :by_switch } else { not pair.has(was.id) }
+    now[i].muting == if is_unmuted { :unmuted } else { was.muting }
+  }
 }
 
 pub spec fn is_pair_unmuted(now: Mortar, before: Mortar) -> Bool {
@@ -115,7 +154,7 @@ pub spec fn is_pair_unmuted(now: Mortar, before: Mortar) -> Bool {
     and now.chosen == before.chosen
     and if before.pair() is some(kept) {
       every i, was in before.voices {
-        now.voices[i].is_muted == (was.is_muted and not kept.has(was.id))
+        now.voices[i].muting == if kept.has(was.id) { :unmuted } else { was.muting }
       }
     }
 }
@@ -166,7 +205,7 @@ pub fn Mortar.set_muted(edit self, id: VoiceId, is_muted: Bool) {
   claim is_muting_set(@voices, old @voices, id, is_muted) and @chosen == old @chosen
 
   at = @voices.find_where(voice => voice.id == id) else return
-  @voices[at].is_muted = is_muted
+  @voices[at].muting = if is_muted { :by_hand } else { :unmuted }
 }
 
 // The voices being compared. If a chosen one is missing, the earliest other voice stands in.
@@ -191,20 +230,52 @@ pub fn Mortar.choose_pair(edit self, first: VoiceId, second: VoiceId) {
   was_alone = @is_pair_alone()
   @chosen = if first == second { (shown.second.id, shown.first.id) } else { (first, second) }
   @settle_pair()
-  if was_alone { @set_pair_alone(true) }
+  if was_alone and @pair() is some(next) {
+    @mute_all_but(next)
+    prove @pair()?.first.id == next.first.id and @pair()?.second.id == next.second.id
+  }
 }
 
 // Whether there are voices outside the pair, and all of them are muted.
 pub fn Mortar.is_pair_alone(self) -> Bool {
   shown = @pair() else return false
-  @voices.size > 2 and @voices.all(voice => shown.has(voice.id) or voice.is_muted)
+  @voices.size > 2 and @voices.all(voice => shown.has(voice.id) or voice.is_muted())
 }
 
 pub fn Mortar.set_pair_alone(edit self, is_alone: Bool) {
   claim is_pair_set_alone(self, old self, is_alone)
 
   shown = @pair() else return
-  for id in 0..most_voices { @set_muted(id, is_alone and not shown.has(id)) }
+  if is_alone {
+    // What the switch muted on an earlier turn is no longer its to take back.
+    for edit voice in @voices {
+      if voice.is_muted() { voice.muting = :by_hand }
+    }
+
+    @mute_all_but(shown)
+  } else if @voices.any(voice => voice.muting == :by_switch and not shown.has(voice.id)) {
+    for edit voice in @voices {
+      if voice.muting == :by_switch { voice.muting = :unmuted }
+    }
+  } else {
+    // With nothing of its own to take back, the switch would stick.
+    for edit voice in @voices {
+      if not shown.has(voice.id) { voice.muting = :unmuted }
+    }
+  }
+}
+
+fn Mortar.mute_all_but(edit self, pair: Pair) {
+  claim differ_only_in_muting(@voices, old @voices) and @chosen == old @chosen
+  claim is_all_muted_but(@voices, old @voices, pair)
+
+  for edit voice in @voices {
+    if pair.has(voice.id) {
+      voice.muting = :unmuted
+    } else if not voice.is_muted() {
+      voice.muting = :by_switch
+    }
+  }
 }
 
 spec fn switched(mortar: Mortar, is_on: Bool) -> Mortar {
@@ -220,7 +291,24 @@ pub proof fn switch_puts_muting_back(before: Mortar) {
   require not before.is_pair_alone()
 
   claim if before.pair() is some(kept) {
-    every i, was in before.voices { kept.has(was.id) or now.voices[i].is_muted == was.is_muted }
+    every i, was in before.voices {
+      kept.has(was.id) or now.voices[i].is_muted() == was.is_muted()
+    }
+  }
+}
+
+// Wherever there's a switch, it shows as on once it's turned on, and as off once it's turned off.
+pub proof fn switch_never_sticks(before: Mortar, is_on: Bool) {
+  spec now = switched(before, is_on)
+
+  require before.voices.size > 2
+
+  claim now.is_pair_alone() == is_on
+
+  prove now.pair()?.first.id == before.pair()?.first.id
+  prove now.pair()?.second.id == before.pair()?.second.id
+  if before.pair() is some(kept) {
+    prove any i in 0..3 { not kept.has(before.voices[i].id) }
   }
 }
 

@@ -137,6 +137,6 @@ test "the switch takes back its own muting, and only that" (presses: List<Press>
       else => {}
     }
 
-    for voice in mortar.voices { expect voice.is_muted == muted.all.has(voice.id) }
+    for voice in mortar.voices { expect voice.is_muted() == muted.all.has(voice.id) }
   }
 }

@@ -18,7 +18,7 @@ pub fn Setup.encode(self) -> Text {
   pair = @mortar.pair()
   for place, voice in @mortar.voices {
     link.rates.push(voice.rate.phrase)
-    if voice.is_muted { link.muted.push(place) }
+    if voice.is_muted() { link.muted.push(place) }
     if pair?.first.id == voice.id { link.pair.insert(0, place) }
     if pair?.second.id == voice.id { link.pair.push(place) }
   }

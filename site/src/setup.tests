@@ -13,8 +13,8 @@ test "a link brings back the rates, the muting, the pair and the speed" (changes
 
   opened = decode(Setup { mortar: bowl, speed: Fraction(22, 7) }.encode()) else panic("unreadable")
   expect opened.speed == Fraction(22, 7)
-  expect opened.mortar.voices.map(it => (it.rate, it.is_muted))
-    == bowl.voices.map(it => (it.rate, it.is_muted))
+  expect opened.mortar.voices.map(it => (it.rate, it.is_muted()))
+    == bowl.voices.map(it => (it.rate, it.is_muted()))
   expect opened.mortar.pair()?.first.rate == bowl.pair()?.first.rate
   expect opened.mortar.pair()?.second.rate == bowl.pair()?.second.rate
 }

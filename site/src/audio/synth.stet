@@ -22,7 +22,7 @@ pub fn Synth.new() -> Synth { Synth { players: ring_pitches.map(pitch => Player(
 // Only a voice that's audible and isn't muted has a cue, which is for its own band and frequency.
 spec fn is_cue_for(given: Cue?, voice: Voice, speed: Fraction) -> Bool {
   hertz = frequency(voice.rate.per_second, speed)
-  is_sounding = not voice.is_muted and (is_in(hertz, :beats) or is_in(hertz, :tone))
+  is_sounding = not voice.is_muted() and (is_in(hertz, :beats) or is_in(hertz, :tone))
   cue = given else return not is_sounding
   is_sounding and is_in(hertz, cue.band) and identical(cue.hertz, hertz.to_float())
 }

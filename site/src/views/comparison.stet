@@ -125,7 +125,7 @@ view Together(suggestion: Suggestion, slow: Voice, fast: Voice) {
 }
 
 view SpeedCard(title: Str, speed: Fraction, children: view()) {
-  live is_muted = session.pair is some(pair) and (pair.first.is_muted or pair.second.is_muted)
+  live is_muted = session.pair is some(pair) and (pair.first.is_muted() or pair.second.is_muted())
   live is_playing = session.speed == speed and speaker.is_on and not @is_muted
 
   fn play() {

@@ -218,6 +218,24 @@ test "one of the pair that's muted by hand stays muted when the switch goes off"
   expect muted_voices(tab) == ["2 Hz"]
 }
 
+test "the switch takes back only what it has muted since it was last turned on" {
+  tab = open_with(four_rates)
+  turn_switch(tab, true)
+  tab.click("Unmute 3 Hz")
+  turn_switch(tab, true)
+  turn_switch(tab, false)
+  expect muted_voices(tab) == ["4 Hz"]
+}
+
+test "a voice that the switch muted is unmuted even if it now stands in for one of the pair" {
+  tab = open_with(four_rates)
+  turn_switch(tab, true)
+  tab.click("Remove 2 Hz")
+  expect muted_voices(tab) == ["3 Hz", "4 Hz"]
+  turn_switch(tab, false)
+  expect muted_voices(tab) == []
+}
+
 test "the switch doesn't stick when the others came muted in a link" {
   link = `{"rates":["1 Hz","2 Hz","3 Hz","4 Hz"],"speed":"1","muted":[2,3],"pair":[0,1]}`
   tab = open_tab("/?mortar={link.percent_encode()}")

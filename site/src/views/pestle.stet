@@ -34,7 +34,7 @@ pub view Pestle(heard: Heard, place: Int, count: Int) {
 
   <g
     class="pestle voice-{heard.voice.id} {heard.band.name}"
-    class.is-muted={heard.voice.is_muted}
+    class.is-muted={heard.voice.is_muted()}
     transform="translate({lean * 130.0} {8.0 - 8.0 * lean * lean})"
   >
     <g transform="rotate({tilt})">

@@ -83,9 +83,9 @@ view RateRow(heard: Heard) {
 view MuteButton(voice: Voice) {
   <button
     class="ghost icon small"
-    aria-label="{if voice.is_muted { "Unmute" } else { "Mute" }} {voice.name}"
-    on.click={session.set_muted(voice.id, not voice.is_muted)}
+    aria-label="{if voice.is_muted() { "Unmute" } else { "Mute" }} {voice.name}"
+    on.click={session.set_muted(voice.id, not voice.is_muted())}
   >
-    <Icon name={if voice.is_muted { icons.volume_x } else { icons.volume_2 }}/>
+    <Icon name={if voice.is_muted() { icons.volume_x } else { icons.volume_2 }}/>
   </button>
 }
