@@ -255,6 +255,14 @@ test "“half an hour” is still a span where it can't be the count" {
   expect parse("bus every one and a half an hour") fails RateError.unclear_count
   expect parse("a meal and a half a day") fails RateError.unclear_count
   expect parse("bus in a half an hour") fails RateError.no_count
+  expect reading("a bus a half an hour") == "bus = 1/1800"
+  expect parse("we eat a half a day") fails RateError.no_count
+}
+
+test "a span that's a round number needs “per” or “every” after a round count" {
+  expect reading("births: half a million a hundred years") == "births = 1/63121511520000"
+  opening = each("per", "every")
+  expect reading("births: half a million {opening} hundred years") == "births = 25/157788"
 }
 
 test "any count in any span is read exactly" (count: Small, spans: Small, unit: Unit) {
