@@ -124,7 +124,6 @@ fn is_near(miss: Fraction, rate: Fraction) -> Bool {
   claim result == is_within_a_tenth(miss, rate)
 
   limit = rate.inverse().over(whole(10))
-  proof fraction.compares_in_any_terms(limit, rate.d(), 10 * rate.n(), miss)
   not limit.is_below(miss)
 }
 

@@ -18,17 +18,8 @@ pub proof fn is_off_whole_in_any_terms(value: Fraction, off: Fraction?, top: Int
 
   claim if off is some(part) { part.equals(gap, bottom) } else { gap == 0 }
 
-  equal_fractions_round_down_alike(value, top, bottom)
-  prove top / bottom == value.n() / value.d()
   prove (top % bottom) * value.d() == (value.n() % value.d()) * bottom
-  have_same_sign(
-    bottom - 2 * (top % bottom),
-    value.d(),
-    value.d() - 2 * (value.n() % value.d()),
-    bottom,
-  )
   prove gap * value.d() == own_gap * bottom
-  if off is some(part) { cancel(part.n() * bottom, gap * part.d(), value.d()) }
 }
 
 // The gap is the distance to one of the two whole numbers on either side, and no other is nearer.
