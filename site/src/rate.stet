@@ -5,7 +5,7 @@ import ./units { Unit }
 
 pub const longest_phrase = 100
 
-// A count still opens its phrase after one of these.
+// A count still opens its phrase after one of these, and they're no part of the name there.
 const hedges: List<Text> = [
   "about", "around", "roughly", "approximately", "nearly", "almost", "over",
 ]
@@ -91,7 +91,12 @@ pub fn parse(typed: Str) -> Rate {
     "{label.trim()}"
   }
 
-  Rate { phrase, name: if name.is_empty() { phrase } else { name }, per_second }
+  // With no other words, a rate is named by its phrase, from the count on.
+  Rate {
+    phrase,
+    name: if name.is_empty() { text_after(written[..count.start], phrase) } else { name },
+    per_second,
+  }
 }
 
 // Returns the seconds in a span such as "3 weeks".
@@ -258,6 +263,20 @@ fn has_earlier_span(words: [Text]) -> Bool {
 fn name_around(count: Count, words: [Text]) -> Text {
   rest = words[count.end..]
   has_times = rest.first()?.lower_ascii() is some("time" | "times")
-  name = "{words[..count.start].join(" ")} {rest[if has_times { 1 } else { 0 }..].join(" ")}"
+  var front = words[..count.start]
+  while front is [.., last] and hedges.has(without_comma(last.lower_ascii())) {
+    front = front[..front.size - 1]
+  }
+
+  name = "{front.join(" ")} {rest[if has_times { 1 } else { 0 }..].join(" ")}"
   without_comma(name.trim())
+}
+
+fn text_after(opening: [Text], phrase: Str) -> Text {
+  var rest = phrase
+  for word in opening {
+    rest = rest.cut_text(word).1 else panic("the word came from the phrase")
+  }
+
+  rest.trim()
 }

@@ -129,11 +129,30 @@ test "a number that could be the count or part of the name is refused" {
   expect reading_or_advice(typed) == count_or_name_advice
 }
 
+test "“about” and its like are left out of the name, just before the count" {
+  expect reading("About 15 blinks a minute") == "blinks = 1/4"
+  expect reading("Roughly, 15 blinks every minute") == "blinks = 1/4"
+  expect reading("blinks, roughly about 15 times a minute") == "blinks = 1/4"
+  expect reading("almost a dozen eggs a week") == "eggs = 1/50400"
+  expect reading("About 70/min") == "70/min = 7/6"
+  for hedge in "about Around roughly, APPROXIMATELY nearly almost over".words() {
+    expect reading("we blink {hedge} 15 times a minute") == "we blink = 1/4"
+  }
+}
+
+test "“about” and its like stay anywhere else in a name" {
+  expect reading("2 laps around the park a day") == "laps around the park = 1/43200"
+  expect reading("over easy eggs twice a day") == "over easy eggs = 1/43200"
+  expect reading("about town every day") == "about town = 1/86400"
+  expect reading("roll over: about twice a day") == "roll over = 1/43200"
+  expect reading("turnover 2 times a day") == "turnover = 1/43200"
+}
+
 test "a number that's plainly the count, or plainly in the name, is read" {
   expect reading("magnitude 8 earthquake: every year") == "magnitude 8 earthquake = 1/31557600"
   expect reading("magnitude 8 earthquake: once a year") == "magnitude 8 earthquake = 1/31557600"
   expect reading("searches: 99,000 every second") == "searches = 99000"
-  expect reading("About 15 blinks every minute") == "About blinks = 1/4"
+  expect reading("About 15 blinks every minute") == "blinks = 1/4"
   expect reading("97 leap days every 400 years") == "leap days = 97/12623040000"
   expect reading("a dozen eggs every week") == "eggs = 1/50400"
   expect reading("lightning strikes 100 times every second") == "lightning strikes = 100"
@@ -503,7 +522,7 @@ test "a span that opens with a part is read whole or refused, however it ends" (
 test "a word that could open a span may still be in the name" {
   expect reading("each cell divides twice a day") == "each cell divides = 1/43200"
   expect reading("every adult takes 15 a minute") == "every adult takes = 1/4"
-  expect reading("we breathe in about 15 a minute") == "we breathe in about = 1/4"
+  expect reading("we breathe in about 15 a minute") == "we breathe in = 1/4"
   expect reading("we water each twice a week") == "we water each = 1/302400"
   expect reading("a quake every about a hundred years") == "quake every about = 1/3155760000"
   expect reading("pills: two and a half daily") == "pills = 1/34560"
