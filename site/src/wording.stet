@@ -18,15 +18,13 @@ const counting_units: List<Unit> = [
 
 // Writes "730.5", "86,400", "≈1.17" or "≈31.6 million".
 pub fn number(value: Fraction) -> Text {
-  shown = if value.magnitude() < 6 and value.times(whole(100)).is_whole() {
-    value
-  } else if value.rounded(4) == value {
-    value
-  } else {
-    value.rounded(3)
-  }
+  if is_rounded(value) { "≈{digits(value.rounded(3))}" } else { digits(value) }
+}
 
-  if shown == value { digits(shown) } else { "≈{digits(shown)}" }
+// Whether a number has too many digits to be written in full.
+pub fn is_rounded(value: Fraction) -> Bool {
+  is_short = value.magnitude() < 6 and value.times(whole(100)).is_whole()
+  not is_short and value.rounded(4) != value
 }
 
 // The value has only a few digits, so the nearest float prints as just those.

@@ -41,7 +41,8 @@ view PairDetails(pair: Pair) {
       />
     </div>
     <p class="ratio">
-      if not @cycle.is_exact { <b>"≈"</b> }
+      // A figure that's rounded brings its own sign.
+      if not @cycle.is_exact and not wording.is_rounded(@cycle.fast) { <b>"≈"</b> }
       <Strikes voice={pair.fast()} count={@cycle.fast}/>
       <b>":"</b>
       <Strikes voice={pair.slow()} count={@cycle.slow}/>
@@ -60,6 +61,8 @@ fn describe_repeat(pair: Pair, cycle: Pattern) -> Text {
   ratio = pair.ratio()
   exact_ratio = "The exact ratio is {ratio.top} : {ratio.bottom}."
   match cycle.ending(pair) {
+    :together if wording.is_rounded(cycle.fast) =>
+      "In real time, their pattern repeats every {length}. {exact_ratio}"
     :together => "In real time, their pattern repeats every {length}."
     :near(miss) => "In real time, their pattern nearly repeats every {length}, "
       + "and misses by {wording.span(miss)}. {exact_ratio}"

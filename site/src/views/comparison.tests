@@ -98,6 +98,25 @@ test "the solar and the sidereal day miss by 3.93 minutes a day" {
   expect repeat(tab) == near_repeat("every day", "3.93 minutes", "48000 : 47869")
 }
 
+test "a ratio whose figure is rounded has one sign, and comes with the exact ratio" {
+  exact = open_with(["seventy heartbeats a minute", "one birthday a year"])
+  expect ratio(exact) == "≈36.8 million heartbeats : 1 birthday"
+  expect repeat(exact)
+    == "In real time, their pattern repeats every year. The exact ratio is 36817200 : 1."
+
+  // There are 36,816,413.76 heartbeats in an orbit, so the next comes 0.24 of one late.
+  inexact = open_with(["seventy heartbeats a minute", "an orbit every 365.2422 days"])
+  expect ratio(inexact) == "≈36.8 million heartbeats : 1 orbit"
+  expect repeat(inexact) == only_a_start("≈365 days", "≈206 milliseconds", "920410344 : 25")
+}
+
+test "a large figure that isn't rounded is marked only if its cycle isn't exact" {
+  exact = open_with(["hum: 2 MHz", "tick: 1 Hz"])
+  expect ratio(exact) == "2 million hum : 1 tick"
+  expect repeat(exact) == "In real time, their pattern repeats every second."
+  expect ratio(open_with(["hum: 2,000,000.01 Hz", "tick: 1 Hz"])) == "≈ 2 million hum : 1 tick"
+}
+
 type Units = Int where 1 <= it <= 500
 type Thousandths = Int where 0 <= it < 1000
 type Seconds = Int where 1 <= it <= 100_000
