@@ -7,8 +7,8 @@ import ./rate { Rate }
 pub const most_voices = 8
 pub type VoiceId = Int where 0 <= it < most_voices
 
-// The switch is "Mute the other voices". Muting that came in a link, or is from before the switch
-// was last turned on, counts as done by hand.
+// The switch is "Mute the other voices". Muting that came in a link or from a talk's step, or is
+// from before the switch was last turned on, counts as done by hand.
 pub type Muting = unmuted | by_hand | by_switch
 
 pub data Voice { key id: VoiceId, name: Text, rate: Rate, muting: Muting = :unmuted }
@@ -159,6 +159,15 @@ pub spec fn is_pair_unmuted(now: Mortar, before: Mortar) -> Bool {
     }
 }
 
+// The same voices are muted, and none of them by the switch.
+pub spec fn is_set_by_hand(now: Mortar, before: Mortar) -> Bool {
+  differ_only_in_muting(now.voices, before.voices)
+    and now.chosen == before.chosen
+    and every i, was in before.voices {
+      now.voices[i].muting == if was.is_muted() { :by_hand } else { :unmuted }
+    }
+}
+
 pub fn Mortar.new() -> Mortar { Mortar { voices: [] } }
 
 pub fn Mortar.is_full(self) -> Bool { @voices.size == most_voices }
@@ -248,10 +257,7 @@ pub fn Mortar.set_pair_alone(edit self, is_alone: Bool) {
   shown = @pair() else return
   if is_alone {
     // What the switch muted on an earlier turn is no longer its to take back.
-    for edit voice in @voices {
-      if voice.is_muted() { voice.muting = :by_hand }
-    }
-
+    @count_muting_as_by_hand()
     @mute_all_but(shown)
   } else if @voices.any(voice => voice.muting == :by_switch and not shown.has(voice.id)) {
     for edit voice in @voices {
@@ -262,6 +268,14 @@ pub fn Mortar.set_pair_alone(edit self, is_alone: Bool) {
     for edit voice in @voices {
       if not shown.has(voice.id) { voice.muting = :unmuted }
     }
+  }
+}
+
+pub fn Mortar.count_muting_as_by_hand(edit self) {
+  claim is_set_by_hand(self, old self)
+
+  for edit voice in @voices {
+    if voice.is_muted() { voice.muting = :by_hand }
   }
 }
 
