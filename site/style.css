@@ -38,7 +38,9 @@ h2 { font-size: 1.35rem; }
 main {
   display: grid;
   grid-template-columns: 21rem minmax(0, 1fr) 23rem;
-  grid-template-areas: "rates stage dial" "pair pair pair";
+  /* The talk takes up whatever room a long list of rates leaves under the mortar. */
+  grid-template-rows: auto 1fr;
+  grid-template-areas: "rates stage dial" "rates talk talk" "pair pair pair";
   gap: 1.5rem;
 }
 
@@ -47,12 +49,13 @@ main {
 @media (width < 75rem) {
   main {
     grid-template-columns: minmax(0, 1fr) 20rem;
-    grid-template-areas: "stage dial" "rates rates" "pair pair";
+    grid-template-rows: none;
+    grid-template-areas: "stage dial" "rates rates" "talk talk" "pair pair";
   }
 }
 
 @media (width < 46rem) {
-  main { grid-template-columns: minmax(0, 1fr); grid-template-areas: "stage" "dial" "rates" "pair"; gap: 1rem; }
+  main { grid-template-columns: minmax(0, 1fr); grid-template-areas: "stage" "dial" "rates" "talk" "pair"; gap: 1rem; }
   .scenes { flex-wrap: nowrap; overflow-x: auto; white-space: nowrap; }
   .toolbar button { flex: none; }
 }

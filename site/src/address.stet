@@ -8,7 +8,7 @@ import ./session
 var saved = session.current
 
 fn write_address() {
-  router.replace("?mortar={session.current.encode()}")
+  router.replace("?mortar={session.current.setup.encode()}")
   @saved = session.current
 }
 

@@ -7,6 +7,7 @@ import ./views/comparison { Comparison }
 import ./views/rate_list { RateList }
 import ./views/sound_controls { SoundControls }
 import ./views/stage { Stage }
+import ./views/talk_panel { TalkPanel }
 import ./views/time_panel { TimePanel }
 
 view Page() {
@@ -28,6 +29,7 @@ view Page() {
       <RateList/>
       <Stage/>
       <TimePanel/>
+      <TalkPanel/>
       <Comparison/>
     </main>
     <footer class="small-print">
@@ -43,7 +45,7 @@ view SceneButtons() {
   <div class="scenes" role="group" aria-label="Ready-made rates">
     <span>"Start from"</span>
     for scene in Scene.all {
-      <button class="small" on.click={session.open(scene)}>{scene.title}</button>
+      <button class="small" on.click={session.open(scene.setup())}>{scene.title}</button>
     }
   </div>
 }

@@ -1,4 +1,4 @@
-// What the person has set up: the mortar, the speed of time, and the steps that Undo takes back.
+// What the person has set up: the mortar, the speed of time, the talk, and what Undo takes back.
 import router
 import extra/undo
 import ./dial { Scale }
@@ -6,84 +6,141 @@ import ./fraction { Fraction, whole }
 import ./mortar { Mortar, VoiceId }
 import ./rate { Rate }
 import ./scenes { Scene }
-import ./setup
+import ./setup { Setup }
+import ./talk { Caption, Picture }
+import ./work { Work }
 
 const sweep_decades_a_second = 0.3
 
-pub var current = linked_setup() else Scene.life.setup()
+pub var current = Work { setup: linked_setup() else Scene.life.setup() }
 pub var was_link_broken = router.query("mortar") is not none and linked_setup() is none
-var history = undo.History<setup.Setup>.new(max_steps: 100)
+var history = undo.History<Work>.new(max_steps: 100)
 
 // Whether the dial is turning by itself.
 pub var is_sweeping = false
 
-pub live bowl = @current.mortar
+pub live bowl = @current.setup.mortar
 pub live scale = Scale.covering(@bowl)
-pub live speed = @scale.limit(@current.speed)
+pub live speed = @scale.limit(@current.setup.speed)
 pub live heard = @bowl.heard_at(@speed)
 pub live pair = @bowl.pair()
+pub live steps = @current.talk.steps
 pub live can_undo = @history.can_undo()
 
-fn linked_setup() -> setup.Setup? { setup.decode(try router.query("mortar")) }
+fn linked_setup() -> Setup? { setup.decode(try router.query("mortar")) }
 
 // An edit leaves the speed that's shown and heard alone, unless the dial no longer reaches it.
 pub fn add(rate: Rate) {
-  claim mortar.is_added(@current.mortar.voices, old @current.mortar.voices, rate)
-  claim @current.speed == old @speed
+  claim mortar.is_added(@bowl.voices, old @bowl.voices, rate)
+  claim @current.setup.speed == old @speed and @steps == old @steps
 
   settle_speed()
-  @history.change(edit @current, it => it.mortar.add(rate))
+  @history.change(edit @current, it => it.setup.mortar.add(rate))
 }
 
 pub fn rewrite(id: VoiceId, rate: Rate) {
-  claim mortar.is_rewritten(@current.mortar.voices, old @current.mortar.voices, id, rate)
-  claim @current.speed == old @speed
+  claim mortar.is_rewritten(@bowl.voices, old @bowl.voices, id, rate)
+  claim @current.setup.speed == old @speed and @steps == old @steps
 
   settle_speed()
-  @history.change(edit @current, it => it.mortar.rewrite(id, rate))
+  @history.change(edit @current, it => it.setup.mortar.rewrite(id, rate))
 }
 
 pub fn remove(id: VoiceId) {
-  claim mortar.is_removed(@current.mortar.voices, old @current.mortar.voices, id)
-  claim @current.speed == old @speed
+  claim mortar.is_removed(@bowl.voices, old @bowl.voices, id)
+  claim @current.setup.speed == old @speed and @steps == old @steps
 
   settle_speed()
-  @history.change(edit @current, it => it.mortar.remove(id))
+  @history.change(edit @current, it => it.setup.mortar.remove(id))
 }
 
 pub fn set_muted(id: VoiceId, is_muted: Bool) {
-  claim mortar.is_muting_set(@current.mortar.voices, old @current.mortar.voices, id, is_muted)
-  claim @current.speed == old @current.speed
+  claim mortar.is_muting_set(@bowl.voices, old @bowl.voices, id, is_muted)
+  claim @current.setup.speed == old @current.setup.speed and @steps == old @steps
 
-  @history.change(edit @current, it => it.mortar.set_muted(id, is_muted))
+  @history.change(edit @current, it => it.setup.mortar.set_muted(id, is_muted))
 }
 
 pub fn choose_pair(first: VoiceId, second: VoiceId) {
-  claim mortar.is_pair_chosen(@current.mortar, old @current.mortar, first, second)
-  claim @current.speed == old @current.speed
+  claim mortar.is_pair_chosen(@bowl, old @bowl, first, second)
+  claim @current.setup.speed == old @current.setup.speed and @steps == old @steps
 
-  @history.change(edit @current, it => it.mortar.choose_pair(first, second))
+  @history.change(edit @current, it => it.setup.mortar.choose_pair(first, second))
 }
 
 pub fn set_pair_alone(is_alone: Bool) {
-  claim mortar.is_pair_set_alone(@current.mortar, old @current.mortar, is_alone)
-  claim @current.speed == old @current.speed
+  claim mortar.is_pair_set_alone(@bowl, old @bowl, is_alone)
+  claim @current.setup.speed == old @current.setup.speed and @steps == old @steps
 
-  @history.change(edit @current, it => it.mortar.set_pair_alone(is_alone))
+  @history.change(edit @current, it => it.setup.mortar.set_pair_alone(is_alone))
 }
 
 pub fn unmute_pair() {
-  claim mortar.is_pair_unmuted(@current.mortar, old @current.mortar)
-  claim @current.speed == old @current.speed
+  claim mortar.is_pair_unmuted(@bowl, old @bowl)
+  claim @current.setup.speed == old @current.setup.speed and @steps == old @steps
 
-  @history.change(edit @current, it => it.mortar.unmute_pair())
+  @history.change(edit @current, it => it.setup.mortar.unmute_pair())
 }
 
-pub fn empty() { @history.change(edit @current, it => it.mortar = Mortar()) }
+pub fn empty() {
+  claim @steps == old @steps
 
-pub fn open(scene: Scene) {
+  @history.change(edit @current, it => it.setup.mortar = Mortar())
+}
+
+// Puts a scene or a step on the page.
+pub fn open(opened: Setup) {
+  claim @current == Work { ..old @current, setup: opened } and not @is_sweeping
+
   @is_sweeping = false
-  @history.change(edit @current, it => it = scene.setup())
+  @history.change(edit @current, it => it.setup = opened)
+}
+
+// What's set now, at the speed that's shown and heard.
+fn shown() -> Setup { Setup { mortar: @bowl, speed: @speed } }
+
+pub fn add_step(caption: Caption, picture: Picture) {
+  claim talk.is_added(@steps, old @steps, Setup { mortar: @bowl, speed: @speed }, caption, picture)
+  claim @current.setup == old @current.setup
+
+  saved = shown()
+  @history.change(edit @current, it => it.talk.add(saved, caption, picture))
+}
+
+pub fn save_over_step(place: Size) {
+  claim talk.is_saved_over(@steps, old @steps, place, Setup { mortar: @bowl, speed: @speed })
+  claim @current.setup == old @current.setup
+
+  saved = shown()
+  @history.change(edit @current, it => it.talk.save_over(place, saved))
+}
+
+pub fn recaption_step(place: Size, caption: Caption) {
+  claim talk.is_recaptioned(@steps, old @steps, place, caption)
+  claim @current.setup == old @current.setup
+
+  @history.change(edit @current, it => it.talk.recaption(place, caption))
+}
+
+pub fn switch_step(place: Size, picture: Picture) {
+  claim talk.is_switched(@steps, old @steps, place, picture)
+  claim @current.setup == old @current.setup
+
+  @history.change(edit @current, it => it.talk.switch(place, picture))
+}
+
+pub fn move_step(from: Size, to: Size) {
+  claim talk.is_moved(@steps, old @steps, from, to)
+  claim @current.setup == old @current.setup
+
+  @history.change(edit @current, it => it.talk.move(from, to))
+}
+
+pub fn remove_step(place: Size) {
+  claim talk.is_removed(@steps, old @steps, place)
+  claim @current.setup == old @current.setup
+
+  @history.change(edit @current, it => it.talk.remove(place))
 }
 
 pub fn take_back() {
@@ -92,17 +149,17 @@ pub fn take_back() {
 }
 
 pub fn set_speed(to: Fraction) {
-  claim @current.mortar == old @current.mortar
-  claim @current.speed == Scale.covering(@current.mortar).limit(to)
+  claim @bowl == old @bowl and @steps == old @steps
+  claim @current.setup.speed == Scale.covering(@bowl).limit(to)
 
   @is_sweeping = false
   turn_dial(@scale.limit(to))
 }
 
 fn turn_dial(to: Fraction) {
-  claim @current == setup.Setup { ..old @current, speed: to }
+  claim @current == Work { ..old @current, setup: Setup { mortar: old @bowl, speed: to } }
 
-  @current.speed = to
+  @current.setup.speed = to
 }
 
 // A speed that's off the dial is shown as the dial's end, and mustn't come back if the dial grows.

@@ -1,4 +1,4 @@
-// All that a person has set up, and its form in a link.
+// What's set on the page or saved in a step, and its form in a link.
 import json { Json }
 import ./fraction { Fraction }
 import ./mortar { Mortar, VoiceId, most_voices }
