@@ -1,24 +1,42 @@
-// Keeps the setup in the page's address, so that it can be reloaded, bookmarked or sent.
+// Keeps the setup and the talk in the page's address, to be reloaded, bookmarked or sent.
 import browser
 import router
 import widgets/toasts
 import ./session
 
-// The setup that the address opens. A link that can't be read is left there until this is changed.
+// What the address opens. A link that can't be read is left there until this is changed.
 var saved = session.current
 
 fn write_address() {
-  router.replace("?mortar={session.current.setup.encode()}")
+  if session.steps.is_empty() {
+    router.replace("?mortar={session.current.setup.encode()}")
+  } else {
+    // A server is never sent what follows the "#", so no talk is too long for one.
+    router.replace("/#talk={session.current.encode()}")
+  }
+
   @saved = session.current
 }
 
-task report_a_broken_link {
-  if session.was_link_broken {
+// A browser doesn't load the page again for a link that differs only after its "#".
+task follow_the_link {
+  restart on session.link()
+
+  match router.arrival {
+    :pushed | :replaced => return
+    :loaded => {}
+    :back_forward => {
+      session.open_link()
+      @saved = session.current
+    }
+  }
+
+  if session.linked_work() is none {
     toasts.show("That link couldn’t be read, so here are the usual rates.", kind: :warning)
   }
 }
 
-task follow_the_setup {
+task follow_the_work {
   run while @saved != session.current
 
   // Browsers limit how often an address may change, and a sweep changes the speed on every frame.
@@ -33,7 +51,8 @@ pub action copy_link() {
 
   write_address()
   if await Clipboard.write(window.location.href) {
-    toasts.show("Copied a link to these rates, at this speed.", kind: :success)
+    copied = if session.steps.is_empty() { "these rates, at this speed" } else { "this talk" }
+    toasts.show("Copied a link to {copied}.", kind: :success)
   } else {
     toasts.show("This browser wouldn’t copy it, but the address bar has the link.", kind: :warning)
   }

@@ -189,6 +189,19 @@ pub fn Mortar.add(edit self, rate: Rate) {
   proof pigeonhole(range_list(0, most_voices), id => id, @voices.map(voice => Int(voice.id)))
 }
 
+// Adds a voice in the color that a link gives it. Returns false if that color is taken.
+pub fn Mortar.add_in_color(edit self, id: VoiceId, rate: Rate) -> Bool {
+  claim if result {
+    is_added(@voices, old @voices, rate) and @voices[@voices.size - 1].id == id
+  } else {
+    self == old self and (@is_full() or @has(id))
+  }
+
+  if @is_full() or @voices.any(voice => voice.id == id) { return false }
+  @voices.push(Voice { id, name: @free_name(rate.name, id), rate })
+  true
+}
+
 pub fn Mortar.rewrite(edit self, id: VoiceId, rate: Rate) {
   claim is_rewritten(@voices, old @voices, id, rate) and @chosen == old @chosen
 

@@ -12,8 +12,7 @@ import ./work { Work }
 
 const sweep_decades_a_second = 0.3
 
-pub var current = Work { setup: linked_setup() else Scene.life.setup() }
-pub var was_link_broken = router.query("mortar") is not none and linked_setup() is none
+pub var current = linked_work() else usual_work()
 var history = undo.History<Work>.new(max_steps: 100)
 
 // Whether the dial is turning by itself.
@@ -27,7 +26,28 @@ pub live pair = @bowl.pair()
 pub live steps = @current.talk.steps
 pub live can_undo = @history.can_undo()
 
-fn linked_setup() -> Setup? { setup.decode(try router.query("mortar")) }
+fn usual_work() -> Work { Work { setup: Scene.life.setup() } }
+
+// The parts of the address that hold a talk, and a setup that has no talk.
+pub fn link() -> (Text?, Text?) {
+  (router.fragment().strip_prefix("talk=").map(it => "{it}"), router.query("mortar"))
+}
+
+// What the address opens. It's none if the link can't be read.
+pub fn linked_work() -> Work? {
+  match link() {
+    (some(text), _) => work.decode(text)
+    (none, some(text)) => Work { setup: try setup.decode(text) }
+    (none, none) => usual_work()
+  }
+}
+
+// This is for a link that the browser didn't load the page afresh for.
+pub fn open_link() {
+  @is_sweeping = false
+  opened = linked_work() else usual_work()
+  @history.change(edit @current, it => it = opened)
+}
 
 // An edit leaves the speed that's shown and heard alone, unless the dial no longer reaches it.
 pub fn add(rate: Rate) {

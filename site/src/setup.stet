@@ -9,11 +9,19 @@ const longest_speed = 1000
 
 pub data Setup { mortar: Mortar, speed: Fraction }
 
-// A voice is named by its place in `rates`, which becomes its id when the link is opened.
-data Link { rates: List<Text>, speed: Text, muted: List<VoiceId> = [], pair: List<VoiceId> = [] }
+// A voice is named by its place in `rates`.
+pub data Link {
+  rates: List<Text>,
+  speed: Text,
+  muted: List<VoiceId> = [],
+  pair: List<VoiceId> = [],
+}
+
 Link is Json
 
-pub fn Setup.encode(self) -> Text {
+pub fn Setup.encode(self) -> Text { json.encode(@link()) }
+
+pub fn Setup.link(self) -> Link {
   var link = Link { rates: [], speed: @speed.written() }
   pair = @mortar.pair()
   for place, voice in @mortar.voices {
@@ -23,19 +31,27 @@ pub fn Setup.encode(self) -> Text {
     if pair?.second.id == voice.id { link.pair.push(place) }
   }
 
-  json.encode(link)
+  link
 }
 
-// Returns none unless all of the link can be read.
+// Returns none unless all of the link can be read. The colors are dealt out afresh.
 pub fn decode(text: Str) -> Setup? {
-  link = try json.try_decode<Link>(text)
-  if link.rates.size > most_voices or link.speed.size > longest_speed { return none }
+  (try json.try_decode<Link>(text)).open(List<VoiceId>.filled_by(most_voices, place => place))
+}
+
+// The voice at each place gets the color at that place. Returns none if it has none of its own.
+pub fn Link.open(self, colors: [VoiceId]) -> Setup? {
+  if @rates.size > most_voices or @speed.size > longest_speed { return none }
   var filled = Mortar()
-  for phrase in link.rates {
-    filled.add(rate.parse(phrase) catch _ { return none })
+  for place, phrase in @rates {
+    found = rate.parse(phrase) catch _ { return none }
+    if not filled.add_in_color(try colors.get(place), found) { return none }
   }
 
-  if link.pair is [first, second] { filled.choose_pair(first, second) }
-  for id in link.muted { filled.set_muted(id, true) }
-  Setup { mortar: filled, speed: try fraction.parse(link.speed) }
+  if @pair is [first, second] {
+    filled.choose_pair(try colors.get(first), try colors.get(second))
+  }
+
+  for place in @muted { filled.set_muted(try colors.get(place), true) }
+  Setup { mortar: filled, speed: try fraction.parse(@speed) }
 }

@@ -1,0 +1,104 @@
+import test_tabs { BrowserTab, css, open_tab, wait }
+import ./views/talk_panel { add_rate, add_step, four_steps, listed, open_with_four_steps }
+import ./views/time_panel { readout }
+
+with test_tabs
+
+const broken_link_notice = "That link couldn’t be read, so here are the usual rates."
+
+fn copied_address(tab: BrowserTab) -> Text {
+  tab.click("Copy link")
+  link = tab.copied() else panic("nothing was copied")
+  expect link.ends_with(tab.address())
+  tab.address()
+}
+
+fn names(tab: BrowserTab) -> List<Text> { tab.texts(css(".stage .name")) }
+
+fn has_moons_and_four_steps(tab: BrowserTab) -> Bool {
+  names(tab) == ["Io", "Europa", "Ganymede", "Callisto"]
+    and readout(tab) == "1 week"
+    and listed(tab) == four_steps
+    and tab.value("View of step 4") == "comparison"
+}
+
+test "a talk comes back from a reload or a link, and none of it goes to the server" {
+  tab = open_with_four_steps()
+  wait(1s)
+  tab.reload()
+  expect has_moons_and_four_steps(tab)
+  link = copied_address(tab)
+  expect link.starts_with("/#talk=")
+  expect has_moons_and_four_steps(open_tab(link, browser: "friend"))
+}
+
+test "a link opens in a tab that's already in use" {
+  link = copied_address(open_with_four_steps())
+  tab = open_tab("/", browser: "friend")
+  match each("untouched", "moons", "talk", "sweeping") {
+    "moons" => tab.click("Jupiter’s moons")
+    "talk" => add_step(tab, "Another talk")
+    "sweeping" => tab.click("Sweep")
+    else => {}
+  }
+
+  wait(each(0s, 1s))
+  tab.visit(link)
+  expect has_moons_and_four_steps(tab)
+  wait(1s)
+  expect has_moons_and_four_steps(tab) and tab.address() == link
+}
+
+test "Back and Undo each bring back a talk that a link was pasted over" {
+  link = copied_address(open_with_four_steps())
+  tab = open_tab("/", browser: "friend")
+  add_step(tab, "Another talk")
+  wait(1s)
+  tab.visit(link)
+  if each(true, false) { tab.back() } else { tab.click("Undo") }
+  expect listed(tab) == ["1 | Another talk | 1 second"] and names(tab)[0] == "heartbeats"
+}
+
+test "a link with a step that can't be read says so, has no steps, and stays in the address" {
+  first = open_with_four_steps()
+  link = copied_address(first)
+  broken = each(
+    link.replace("one birthday a year".percent_encode(), "a few a day".percent_encode()),
+    "{link[..link.size - 1]}",
+  )
+  tab = if each(true, false) { first } else { open_tab("/?mortar=", browser: "friend") }
+  tab.visit(broken)
+  expect tab.is_visible(broken_link_notice) and listed(tab) == [] and names(tab).size == 5
+  wait(1s)
+  expect tab.address() == broken
+}
+
+test "with no steps, a link has the form that it had before there were talks" {
+  json = `{"rates":["1 Hz","2 Hz"],"speed":"3","muted":[1],"pair":[1,0]}`
+  link = "/?mortar={json.percent_encode()}"
+  tab = open_tab(link + each("", "#notes"))
+  expect names(tab) == ["1 Hz", "2 Hz"] and listed(tab) == []
+  expect not tab.is_visible(broken_link_notice)
+  add_step(tab, "")
+  expect copied_address(tab) != link
+  tab.click("Remove step 1")
+  expect copied_address(tab) == link
+}
+
+test "with a talk, the page's own voices keep their colors for the steps to come" {
+  tab = open_tab("/")
+  tab.click("Remove heartbeats")
+  add_step(tab, "")
+  wait(1s)
+  tab.reload()
+  expect tab.texts(css(".voice-1 .name")) == ["breaths"]
+}
+
+test "a caption comes back just as it was typed" {
+  caption = each(`<b>5 & "6"</b> #1 100% ♥`, `a+b %20 %zz \n talk=?/`)
+  tab = open_tab("/")
+  add_rate(tab, "R&D #1 + 50%: twice a year")
+  add_step(tab, caption)
+  friend = open_tab(copied_address(tab), browser: "friend")
+  expect listed(friend) == ["1 | {caption} | 1 second"] and names(friend)[5] == "R&D #1 + 50%"
+}
