@@ -38,10 +38,16 @@ h2 { font-size: 1.35rem; }
 main {
   display: grid;
   grid-template-columns: 21rem minmax(0, 1fr) 23rem;
-  /* The talk takes up whatever room a long list of rates leaves under the mortar. */
-  grid-template-rows: auto 1fr;
-  grid-template-areas: "rates stage dial" "rates talk talk" "pair pair pair";
+  grid-template-areas: "rates stage dial" "talk talk talk" "pair pair pair";
   gap: 1.5rem;
+}
+
+/* A long list of rates runs on past the mortar, so the talk moves up beside it. */
+@media (width >= 75rem) {
+  main.has-many-rates {
+    grid-template-rows: auto 1fr;
+    grid-template-areas: "rates stage dial" "rates talk talk" "pair pair pair";
+  }
 }
 
 .small-print { font-size: 0.78rem; text-align: center; color: var(--muted-foreground); }
@@ -49,7 +55,6 @@ main {
 @media (width < 75rem) {
   main {
     grid-template-columns: minmax(0, 1fr) 20rem;
-    grid-template-rows: none;
     grid-template-areas: "stage dial" "rates rates" "talk talk" "pair pair";
   }
 }

@@ -25,7 +25,7 @@ view Page() {
         <Icon name={icons.link}/>"Copy link"
       </button>
     </div>
-    <main>
+    <main class.has-many-rates={session.bowl.voices.size > 5}>
       <RateList/>
       <Stage/>
       <TimePanel/>

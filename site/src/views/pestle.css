@@ -5,19 +5,16 @@
 .is-muted > g { opacity: 0.35; }
 .ghost { opacity: 0.2; }
 .humming { opacity: 0.85; filter: blur(1.5px) drop-shadow(0 0 12px var(--voice)); }
-.trace, .ripple, .wave { fill: none; stroke: var(--voice); stroke-width: 2; stroke-linecap: round; stroke-linejoin: round; }
+.trace, .ripple, .wave, .tether { fill: none; stroke: var(--voice); stroke-width: 2; stroke-linecap: round; stroke-linejoin: round; }
 .trace { stroke-dasharray: 1 7; opacity: 0.7; }
+.tether { stroke-width: 1.5; opacity: 0.55; }
 
 text { text-anchor: middle; }
-.name { font-size: 18px; font-weight: 600; fill: var(--voice); }
-.band { font-size: 14px; fill: var(--muted-foreground); }
+.leans-left text { text-anchor: end; }
+.leans-right text { text-anchor: start; }
+.name { font-size: 22px; font-weight: 600; fill: var(--voice); }
+.band { font-size: 19px; fill: var(--muted-foreground); }
 .beats .band, .tone .band { fill: var(--chalk); }
-
-/* The drawing shrinks on a phone, so its words have to grow. */
-@media (width < 30rem) {
-  .name { font-size: 21px; }
-  .band { font-size: 18px; }
-}
 
 @media (prefers-reduced-motion: no-preference) {
   .humming { animation: hum 70ms linear infinite alternate; }

@@ -5,7 +5,13 @@ import ../playback
 import ./polar
 
 const outline = "M0,0 C-15,0 -22,-12 -21,-30 C-20,-70 -9,-120 -9,-178 C-17,-186 -14,-205 0,-205 C14,-205 17,-186 9,-178 C9,-120 20,-70 21,-30 C22,-12 15,0 0,0 Z"
-const highest_lift = 70.0
+const outline_length = 205.0
+const highest_lift = 44.0
+
+// The fan steps down from its middle by a label's height for each pestle. So a label can stand just
+// over its own pestle and run outward, over its neighbors' labels, however long it is.
+const tallest_tip = 292.0
+const label_height = 50.0
 
 // A pestle rises for most of its cycle, and then falls as a dropped weight does.
 fn height_at(phase: F64) -> F64 {
@@ -24,41 +30,50 @@ fn shortened(name: Str, longest: Int) -> Text {
 }
 
 pub view Pestle(heard: Heard, place: Int, count: Int) {
-  // This runs from -1 for the leftmost pestle of a full fan to 1 for the rightmost.
-  lean = F64(2 * place - (count - 1)) / F64(max(count - 1, 3))
-  tilt = lean * 23.0
+  from_middle = 2 * place - (count - 1)
 
-  // Every other label is raised, so that neighbors don't overlap.
-  above = polar.point(305.0, tilt)
-  label = polar.Point { x: above.x, y: if count > 3 and place % 2 == 1 { -354.0 } else { above.y } }
+  // This runs from -1 for the leftmost pestle of a full fan to 1 for the rightmost.
+  lean = F64(from_middle) / F64(max(count - 1, 4))
+  (tilt, foot_y) = (lean * max(20.0, 3.5 * F64(count)), 8.0 - 8.0 * lean * lean)
+  tip_height = foot_y + tallest_tip - label_height * F64(from_middle.abs() / 2)
+  length = tip_height / tilt.to_radians().cos()
+  label_x = polar.point(length + highest_lift, tilt).x - 18.0 * F64(from_middle.sign())
+  label_y = -tip_height - highest_lift - 9.0
 
   <g
     class="pestle voice-{heard.voice.id} {heard.band.name}"
     class.is-muted={heard.voice.is_muted()}
-    transform="translate({lean * 130.0} {8.0 - 8.0 * lean * lean})"
+    class.leans-left={from_middle < 0}
+    class.leans-right={from_middle > 0}
+    transform="translate({lean * 130.0} {foot_y})"
   >
     <g transform="rotate({tilt})">
+      if heard.band != :tone {
+        <path class="tether" d={polar.spoke(length, length + highest_lift, 0.0)}/>
+      }
       match heard.band {
-        :too_slow | :beats => <Pounding heard={heard}/>
-        :tone => <Blurred hertz={heard.hertz.to_float()}/>
-        :too_high => <path class="trace" d={outline}/>
+        :too_slow | :beats => <Pounding heard={heard} length={length}/>
+        :tone => <Blurred hertz={heard.hertz.to_float()} length={length}/>
+        :too_high => <path class="trace" d={outline} transform={stretched(length)}/>
       }
     </g>
-    <text class="name" x={label.x} y={label.y}>
+    <text class="name" x={label_x} y={label_y - 23.5}>
       {shortened(heard.voice.name, if count > 6 { 11 } else { 15 })}
     </text>
-    <text class="band" x={label.x} y={label.y + 19.0}>{heard.label()}</text>
+    <text class="band" x={label_x} y={label_y}>{heard.label()}</text>
   </g>
 }
 
-view Pounding(heard: Heard) {
+fn stretched(length: F64) -> Text { "scale(1 {(length / outline_length).round_to(3)})" }
+
+view Pounding(heard: Heard, length: F64) {
   live motion = playback.time.motion(heard.voice.rate.per_second)
   live phase = playback.drawn_phase(@motion)
   live lift = height_at(@phase) * stroke_length(@motion.hertz)
 
   <g class="body" transform="translate(0 {-@lift.round_to(1)})">
-    <path class="paint" d={outline}/>
-    <path class="shading" d={outline}/>
+    <path class="paint" d={outline} transform={stretched(length)}/>
+    <path class="shading" d={outline} transform={stretched(length)}/>
   </g>
   if heard.band == :beats {
     <Dust settled={min(1.0, @phase / min(1.0, 0.5 * @motion.hertz))}/>
@@ -76,20 +91,22 @@ view Dust(settled: F64) {
   </g>
 }
 
-view Blurred(hertz: F64) {
-  for ghost in 1..=3 {
-    <path class="paint ghost" d={outline} transform="translate(0 {-7 * ghost})"/>
-  }
-  <path class="paint humming" d={outline}/>
-  <path class="wave" d={wave(hertz)}/>
+view Blurred(hertz: F64, length: F64) {
+  <g transform={stretched(length)}>
+    for ghost in 1..=3 {
+      <path class="paint ghost" d={outline} transform="translate(0 {-4 * ghost})"/>
+    }
+    <path class="paint humming" d={outline}/>
+  </g>
+  <path class="wave" d={wave(hertz)} transform="translate(0 {-length - 29.0})"/>
 }
 
 // A squiggle that gains a crest for each octave.
 fn wave(hertz: F64) -> Text {
   crests = (hertz / 10.0).log2()
   points = List.filled_by(81, x => polar.Point {
-    x: F64(x - 40),
-    y: -256.0 + 9.0 * (F64(x - 40) / 80.0 * crests * 360.0).to_radians().sin(),
+    x: 0.55 * F64(x - 40),
+    y: 7.0 * (F64(x - 40) / 80.0 * crests * 360.0).to_radians().sin(),
   })
 
   "M{points.map(it => it.in_path()).join(" ")}"

@@ -1,6 +1,6 @@
 .stage {
   grid-area: stage;
-  align-self: start;
+  align-self: center;
   margin: 0;
   background: radial-gradient(closest-side, #36291f, transparent);
 }

@@ -22,7 +22,7 @@ fn caption() -> Str {
 pub view Stage() {
   <figure class="stage">
     <svg
-      viewBox="-330 -385 660 590"
+      viewBox="-345 -392 690 597"
       role="img"
       aria-label="A mortar with {session.heard.size.with_noun("pestle", "pestles")}"
     >

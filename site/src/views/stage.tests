@@ -1,4 +1,5 @@
-import test_tabs { BrowserTab, css, open_tab, wait }
+import test_tabs { BoundingBox, BrowserTab, css, open_tab, wait }
+import ./talk_panel { add_rate }
 import ./time_panel { type_speed }
 
 with test_tabs
@@ -13,7 +14,7 @@ fn count_strikes(tab: BrowserTab, voice: Int, seconds: Int) -> Int {
   var strikes = 0, was_high = false
   for _ in 0..seconds * 10 {
     wait(100ms)
-    is_high = lift_of(tab, voice) > 35.0
+    is_high = lift_of(tab, voice) > 22.0
     if was_high and not is_high { strikes += 1 }
     was_high = is_high
   }
@@ -92,4 +93,40 @@ test "with less motion, no way of turning the dial moves a pestle or the wheel" 
   tab.set_reduced_motion(false)
   wait(100ms)
   expect poses(tab) != at_first
+}
+
+pub fn are_apart(boxes: [BoundingBox]) -> Bool {
+  for later, box in boxes {
+    if boxes[..later].any(earlier => earlier.overlaps(box)) { return false }
+  }
+
+  true
+}
+
+test "each label stands just over its own pestle, and clear of the others" {
+  set_time_limit(120s)
+  tab = open_tab("/")
+  tab.set_reduced_motion(true)
+  tab.click("Clear")
+  for count in 1..=8 {
+    add_rate(tab, "wide names {count}: daily")
+    expect are_apart(tab.bounding_boxes(css(".pestle text")))
+    pestles = tab.bounding_boxes(css(".pestle .paint"))
+    for place, label in tab.bounding_boxes(css(".pestle .band")) {
+      pestle = pestles[place]
+      expect 0.0 < pestle.y - (label.y + label.height) < 36.0
+      expect label.x < pestle.x + pestle.width and pestle.x < label.x + label.width
+    }
+  }
+}
+
+test "eight voices leave no hole under the mortar" {
+  set_time_limit(120s)
+  tab = open_tab("/")
+  for _ in 0..3 { add_rate(tab, "hum: 50 Hz") }
+  for width in [1280, 1600] {
+    tab.resize(width, 720)
+    (stage, below) = (tab.bounding_box(css(".stage")), tab.bounding_box(css(".talk")))
+    expect below.y - (stage.y + stage.height) < 64.0
+  }
 }
