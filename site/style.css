@@ -26,6 +26,8 @@ h1 { font-size: clamp(1.8rem, 4vw, 2.4rem); }
 h2 { font-size: 1.35rem; }
 
 .page { display: grid; grid-template-columns: minmax(0, 1fr); gap: 1rem; max-width: 92rem; margin: 0 auto; padding: 1.25rem clamp(1rem, 2.5vw, 2rem) 2.5rem; }
+.page.is-covered { visibility: hidden; }
+:root:has(.is-covered) { overflow: hidden; }
 .masthead { display: flex; flex-wrap: wrap; align-items: center; gap: 0.75rem 1.5rem; }
 .masthead hgroup { flex: 1 1 22rem; }
 .masthead p { margin: 0; color: var(--muted-foreground); }

@@ -2,6 +2,7 @@
 import browser
 import router
 import widgets/toasts
+import ./presenter
 import ./session
 
 // What the address opens. A link that can't be read is left there until this is changed.
@@ -26,6 +27,7 @@ task follow_the_link {
     :pushed | :replaced => return
     :loaded => {}
     :back_forward => {
+      presenter.leave()
       session.open_link()
       @saved = session.current
     }

@@ -1,17 +1,19 @@
 import icons { Icon }
 import widgets/toasts
 import ./address
+import ./presenter
 import ./scenes { Scene }
 import ./session
 import ./views/comparison { Comparison }
 import ./views/rate_list { RateList }
+import ./views/slide { Slide }
 import ./views/sound_controls { SoundControls }
 import ./views/stage { Stage }
 import ./views/talk_panel { TalkPanel }
 import ./views/time_panel { TimePanel }
 
 view Page() {
-  <div class="page dark">
+  <div class="page dark" class.is-covered={presenter.is_on}>
     <header class="masthead">
       <hgroup>
         <h1>"How Often It Happens"</h1>
@@ -38,6 +40,7 @@ view Page() {
       "Many ears and speakers give out before 20,000 Hz."
     </footer>
     <toasts.ToastList/>
+    if presenter.is_on { <Slide/> }
   </div>
 }
 

@@ -1,10 +1,10 @@
-// Runs the timeline at the dial's speed, for the drawings and the sound to follow.
-import ./session
+// Runs the timeline at the speed that's heard, for the drawings and the sound to follow.
+import ./presenter
 import ./timeline { Motion, Timeline }
 
 var opened_at = Clock.monotonic()
 
-pub var time = Timeline(session.speed)
+pub var time = Timeline(presenter.speed)
 
 // The moment that the drawings show. It's none for someone who has asked for less motion.
 var frame_time: Duration? = none
@@ -16,10 +16,10 @@ pub fn drawn_phase(motion: Motion) -> F64 {
   if @frame_time is some(moment) { motion.phase_at(moment) } else { 0.0 }
 }
 
-task follow_the_dial {
-  restart on session.speed
+task follow_the_speed {
+  restart on presenter.speed
 
-  @time.change_speed(session.speed, now())
+  @time.change_speed(presenter.speed, now())
 }
 
 task animate {

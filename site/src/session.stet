@@ -185,6 +185,8 @@ fn turn_dial(to: Fraction) {
 // A speed that's off the dial is shown as the dial's end, and mustn't come back if the dial grows.
 fn settle_speed() { turn_dial(@speed) }
 
+pub fn stop_sweep() { @is_sweeping = false }
+
 pub fn toggle_sweep() { @is_sweeping = not @is_sweeping }
 
 task sweep {

@@ -3,7 +3,7 @@ import browser
 import sound
 import ../mortar { Mortar }
 import ../playback
-import ../session
+import ../presenter
 import ../timeline { Timeline }
 import ./mix { ceiling, full_level }
 import ./player { Cue, sample_rate }
@@ -48,6 +48,10 @@ pub action turn_off() {
   await finished.close() catch _ {}
 }
 
+pub fn toggle() {
+  if @is_on { turn_off() } else { turn_on() }
+}
+
 fn give_up() {
   @has_failed = true
   turn_off()
@@ -74,12 +78,12 @@ task play {
   var cued: (Mortar, Timeline)? = none, cued_at = 0s
   loop {
     var new_cues: List<Cue?>? = none
-    if cued != (session.bowl, playback.time) or playback.now() - cued_at >= longest_without_cues {
-      cued = (session.bowl, playback.time)
+    if cued != (presenter.bowl, playback.time) or playback.now() - cued_at >= longest_without_cues {
+      cued = (presenter.bowl, playback.time)
       cued_at = playback.now()
 
       // What's made now is heard a moment later, so it's made for that moment.
-      new_cues = cues_for(session.bowl, playback.time, cued_at + latency_of(audio))
+      new_cues = cues_for(presenter.bowl, playback.time, cued_at + latency_of(audio))
     }
 
     level = @volume * full_level / 100

@@ -7,6 +7,7 @@ import ../mortar { Pair, Voice, VoiceId }
 import ../pattern { Pattern }
 import ../session
 import ../wording
+import ./pestle { projected_name }
 import ./wheel { Wheel }
 
 pub view Comparison() {
@@ -40,13 +41,7 @@ view PairDetails(pair: Pair) {
         on.choose={session.choose_pair(pair.first.id, value)}
       />
     </div>
-    <p class="ratio">
-      // A figure that's rounded brings its own sign.
-      if not @cycle.is_exact and not wording.is_rounded(@cycle.fast) { <b>"≈"</b> }
-      <Strikes voice={pair.fast()} count={@cycle.fast}/>
-      <b>":"</b>
-      <Strikes voice={pair.slow()} count={@cycle.slow}/>
-    </p>
+    <Ratio pair={pair} cycle={@cycle}/>
     <p class="repeat">{describe_repeat(pair, @cycle)}</p>
     <p class="interval muted">
       "No speed changes that ratio. The nearest musical interval is {wording.interval(pair.ratio())}."
@@ -56,7 +51,17 @@ view PairDetails(pair: Pair) {
   <Speeds slow={pair.slow()} fast={pair.fast()}/>
 }
 
-fn describe_repeat(pair: Pair, cycle: Pattern) -> Text {
+pub view Ratio(pair: Pair, cycle: Pattern, is_projected: Bool = false) {
+  <p class="ratio">
+    // A figure that's rounded brings its own sign.
+    if not cycle.is_exact and not wording.is_rounded(cycle.fast) { <b>"≈"</b> }
+    <Strikes voice={pair.fast()} count={cycle.fast} is_projected={is_projected}/>
+    <b>":"</b>
+    <Strikes voice={pair.slow()} count={cycle.slow} is_projected={is_projected}/>
+  </p>
+}
+
+pub fn describe_repeat(pair: Pair, cycle: Pattern) -> Text {
   length = wording.bare_span(cycle.length(pair))
   ratio = pair.ratio()
   exact_ratio = "The exact ratio is {ratio.top} : {ratio.bottom}."
@@ -78,8 +83,10 @@ view VoiceChoice(label: Str, chosen: VoiceId, on.choose: VoiceId) {
   </select>
 }
 
-view Strikes(voice: Voice, count: Fraction) {
-  <span class="voice-{voice.id}"><b>{wording.number(count)}</b>" "<small>{voice.name}</small></span>
+view Strikes(voice: Voice, count: Fraction, is_projected: Bool) {
+  name = if is_projected { projected_name(voice.name) } else { voice.name }
+
+  <span class="voice-{voice.id}"><b>{wording.number(count)}</b>" "<small>{name}</small></span>
 }
 
 view Speeds(slow: Voice, fast: Voice) {

@@ -2,6 +2,7 @@
 // fades to an outline once it's too high.
 import ../mortar { Heard }
 import ../playback
+import ../wording
 import ./polar
 
 const outline = "M0,0 C-15,0 -22,-12 -21,-30 C-20,-70 -9,-120 -9,-178 C-17,-186 -14,-205 0,-205 C14,-205 17,-186 9,-178 C9,-120 20,-70 21,-30 C22,-12 15,0 0,0 Z"
@@ -10,8 +11,8 @@ const highest_lift = 44.0
 
 // The fan steps down from its middle by a label's height for each pestle. So a label can stand just
 // over its own pestle and run outward, over its neighbors' labels, however long it is.
-const tallest_tip = 292.0
-const label_height = 50.0
+const top_of_labels = 386.0
+const label_height = 52.0
 
 // A pestle rises for most of its cycle, and then falls as a dropped weight does.
 fn height_at(phase: F64) -> F64 {
@@ -29,16 +30,29 @@ fn shortened(name: Str, longest: Int) -> Text {
   if name.char_count() <= longest { name } else { "{name.first_bytes(longest - 1).trim()}…" }
 }
 
-pub view Pestle(heard: Heard, place: Int, count: Int) {
+// An audience sees the whole of a name of up to 16 letters, not counting its spaces.
+pub fn projected_name(name: Str) -> Text {
+  if name.replace(" ", "").char_count() <= 16 { name } else { shortened(name, 17) }
+}
+
+// Fewer voices leave room for larger labels.
+table projected_zoom(count: Int) -> F64 {
+  0..=2 => 1.4
+  3..=4 => 1.2
+  else  => 1.0
+}
+
+pub view Pestle(heard: Heard, place: Int, count: Int, is_projected: Bool) {
   from_middle = 2 * place - (count - 1)
+  zoom = if is_projected { projected_zoom(count) } else { 1.0 }
 
   // This runs from -1 for the leftmost pestle of a full fan to 1 for the rightmost.
   lean = F64(from_middle) / F64(max(count - 1, 4))
   (tilt, foot_y) = (lean * max(20.0, 3.5 * F64(count)), 8.0 - 8.0 * lean * lean)
-  tip_height = foot_y + tallest_tip - label_height * F64(from_middle.abs() / 2)
+  tip_height =
+    foot_y + top_of_labels - highest_lift - zoom * label_height * F64(1 + from_middle.abs() / 2)
   length = tip_height / tilt.to_radians().cos()
   label_x = polar.point(length + highest_lift, tilt).x - 18.0 * F64(from_middle.sign())
-  label_y = -tip_height - highest_lift - 9.0
 
   <g
     class="pestle voice-{heard.voice.id} {heard.band.name}"
@@ -57,10 +71,19 @@ pub view Pestle(heard: Heard, place: Int, count: Int) {
         :too_high => <path class="trace" d={outline} transform={stretched(length)}/>
       }
     </g>
-    <text class="name" x={label_x} y={label_y - 23.5}>
-      {shortened(heard.voice.name, if count > 6 { 11 } else { 15 })}
-    </text>
-    <text class="band" x={label_x} y={label_y}>{heard.label()}</text>
+    <g class="label" transform="translate({label_x} {-tip_height - highest_lift}) scale({zoom})">
+      <text class="name" y="-33.5">
+        if is_projected {
+          "{projected_name(heard.voice.name)}"
+        } else {
+          "{shortened(heard.voice.name, if count > 6 { 11 } else { 15 })}"
+        }
+      </text>
+      <text class="band" y="-9">
+        {heard.label()}
+        if is_projected and heard.is_sounding() { " · {wording.how_often(heard.hertz)}" }
+      </text>
+    </g>
   </g>
 }
 

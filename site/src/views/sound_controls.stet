@@ -18,10 +18,7 @@ pub view SoundControls() {
       <meter id="output" value={speaker.loudness}></meter>
       <span>"ceiling"</span>
     </div>
-    <button
-      class.primary={not speaker.is_on}
-      on.click={if speaker.is_on { speaker.turn_off() } else { speaker.turn_on() }}
-    >
+    <button class.primary={not speaker.is_on} on.click={speaker.toggle()}>
       if speaker.is_on {
         <Icon name={icons.volume_x}/>"Turn sound off"
       } else {

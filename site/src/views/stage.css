@@ -6,6 +6,7 @@
 }
 
 svg { display: block; overflow: visible; width: 100%; max-height: 35rem; }
+svg.is-projected { height: 100%; max-height: none; }
 figcaption { min-height: 2.8em; margin-top: 0.5rem; text-align: center; font: italic 1.05rem/1.4 var(--font-heading); color: var(--muted-foreground); }
 .stone { fill: url(#stone); }
 .shadow { fill: rgb(0 0 0 / 0.35); }

@@ -1,5 +1,7 @@
 // The mortar, with a pestle for each voice fanned out above it.
 import ../hearing { Band }
+import ../mortar { Heard }
+import ../presenter
 import ../session
 import ./pestle { Pestle }
 
@@ -21,19 +23,25 @@ fn caption() -> Str {
 
 pub view Stage() {
   <figure class="stage">
-    <svg
-      viewBox="-345 -392 690 597"
-      role="img"
-      aria-label="A mortar with {session.heard.size.with_noun("pestle", "pestles")}"
-    >
-      <BackOfBowl/>
-      for place, heard in session.heard key heard.voice.id {
-        <Pestle heard={heard} place={place} count={session.heard.size}/>
-      }
-      <FrontOfBowl/>
-    </svg>
+    // Behind a presentation, the drawing only keeps its place.
+    <Bowl heard={if presenter.is_on { [] } else { session.heard }}/>
     <figcaption>{caption()}</figcaption>
   </figure>
+}
+
+pub view Bowl(heard: [Heard], is_projected: Bool = false) {
+  <svg
+    class.is-projected={is_projected}
+    viewBox="-345 -392 690 597"
+    role="img"
+    aria-label="A mortar with {heard.size.with_noun("pestle", "pestles")}"
+  >
+    <BackOfBowl/>
+    for place, one in heard key one.voice.id {
+      <Pestle heard={one} place={place} count={heard.size} is_projected={is_projected}/>
+    }
+    <FrontOfBowl/>
+  </svg>
 }
 
 view BackOfBowl() {

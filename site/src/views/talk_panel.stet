@@ -1,5 +1,6 @@
 // The steps of the talk, and the ways to add and change them.
 import icons { Icon }
+import ../presenter
 import ../session
 import ../talk { Caption, Picture, Step, longest_caption, most_steps }
 import ../wording
@@ -8,6 +9,9 @@ pub view TalkPanel() {
   <section class="talk" aria-label="Talk" tabindex="-1">
     <header>
       <h2>"Talk"</h2>
+      <button disabled={session.steps.is_empty()} on.click={presenter.start()}>
+        <Icon name={icons.presentation}/>"Present"
+      </button>
     </header>
     if session.steps.is_empty() {
       <p class="hint">"Save what’s set now as a step. Then present your steps with a clicker."</p>

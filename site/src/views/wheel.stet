@@ -36,7 +36,7 @@ fn flower(marks: Marks) -> Text {
   "M{List.filled_by(steps + 1, step => pen_at(marks, F64(step) / F64(steps)).in_path()).join(" ")}"
 }
 
-pub view Wheel(pair: Pair, cycle: Pattern) {
+pub view Wheel(pair: Pair, cycle: Pattern, is_projected: Bool = false) {
   live per_mark = cycle.strikes_per_mark()
   live marks = Marks { slow: cycle.slow.to_float(), fast: cycle.fast.over(@per_mark).to_float() }
 
@@ -58,7 +58,9 @@ pub view Wheel(pair: Pair, cycle: Pattern) {
       } else {
         "Each outer mark is {wording.number(@per_mark)} strikes. "
       }
-      "The curve is traced by two joined arms, each turning once for every mark of its color."
+      if not is_projected {
+        "The curve is traced by two joined arms, each turning once for every mark of its color."
+      }
     </figcaption>
   </figure>
 }

@@ -1,0 +1,26 @@
+// The talk that's being presented. It's a copy, so the page's own setup waits untouched behind it.
+import ./session
+import ./show { Show, Way }
+
+pub var current: Show? = none
+
+pub live is_on = @current is not none
+pub live step = @current.map(it => it.step())
+
+// What's heard, which is the page's own setup unless a step is showing.
+pub live bowl = @step?.setup.mortar else session.bowl
+pub live speed = @current?.speed else session.speed
+
+pub fn start() {
+  claim session.current == old session.current and not session.is_sweeping
+  claim @current == show.start(session.steps)
+
+  session.stop_sweep()
+  @current = show.start(session.steps)
+}
+
+pub fn go(way: Way) {
+  if edit @current is some(shown) { shown.go(way) }
+}
+
+pub fn leave() { @current = none }
