@@ -72,12 +72,16 @@ pub fn Scale.position_of(self, speed: Fraction) -> F64 {
   (speed.to_float().log10() - F64(@low)) / @decades()
 }
 
-// The speed has three digits in its everyday unit, so what the readout says is exact.
-pub fn Scale.speed_at(self, position: F64) -> Fraction {
-  exponent = F64(@low) + position.clamp(0.0, 1.0) * @decades()
+// This is rounded to seven digits, so that sums of such speeds stay short.
+pub fn ten_to_the(exponent: F64) -> Fraction {
   decade = exponent.floor().to_int_clamped()
   millionths = (10.0.pow(exponent - F64(decade)) * 1e6).round().to_int_clamped(1, 10_000_000)
-  seconds = Fraction(millionths, 1_000_000).times(power_of_ten(decade))
+  Fraction(millionths, 1_000_000).times(power_of_ten(decade))
+}
+
+// The speed has three digits in its everyday unit, so what the readout says is exact.
+pub fn Scale.speed_at(self, position: F64) -> Fraction {
+  seconds = ten_to_the(F64(@low) + position.clamp(0.0, 1.0) * @decades())
   unit = wording.unit_for(seconds).seconds()
   @limit(seconds.over(unit).rounded(3).times(unit))
 }

@@ -3,6 +3,7 @@ import ./session
 import ./show { Show, Way }
 
 pub var current: Show? = none
+var opened_at = Clock.monotonic()
 
 pub live is_on = @current is not none
 pub live step = @current.map(it => it.step())
@@ -10,6 +11,8 @@ pub live step = @current.map(it => it.step())
 // What's heard, which is the page's own setup unless a step is showing.
 pub live bowl = @step?.setup.mortar else session.bowl
 pub live speed = @current?.speed else session.speed
+
+fn now() -> Duration { Clock.monotonic() - @opened_at }
 
 pub fn start() {
   claim session.current == old session.current and not session.is_sweeping
@@ -20,7 +23,17 @@ pub fn start() {
 }
 
 pub fn go(way: Way) {
-  if edit @current is some(shown) { shown.go(way) }
+  if edit @current is some(shown) { shown.go(way, now()) }
 }
 
 pub fn leave() { @current = none }
+
+// This goes on with reduced motion too, since it's the sound that glides.
+task glide {
+  run while @current?.glide is not none
+
+  loop {
+    _ = await Window.next_frame()
+    if edit @current is some(shown) { shown.advance(now()) }
+  }
+}

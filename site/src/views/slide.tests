@@ -54,6 +54,57 @@ test "a talk is shown step by step, and stops at both ends" {
   }
 }
 
+// The seconds in a speed that's shown to three digits.
+fn seconds_heard(tab: BrowserTab) -> F64 {
+  (rate.parse_span(pace(tab).replace("≈", "")) else panic("a speed is a span")).to_float()
+}
+
+test "the speed glides by equal factors, and everything else changes at once" {
+  set_time_limit(120s)
+  tab = open_tab(link_to(heart_steps()))
+  tab.set_frame_rate(20)
+  if each(false, true) { tab.set_reduced_motion(true) }
+  tab.click("Present")
+  tab.press("right")
+  expect (caption(tab), count(tab), pace(tab)) == ("Now a pitch", "2 of 2", "1 second")
+
+  // What's shown may be a frame old, which is 7% here.
+  wait(1.5s)
+  expect 7.2 <= seconds_heard(tab) <= 7.75 and labels(tab)[1].starts_with("Beats")
+  tab.press("right")
+  wait(1.4s)
+  expect 48.5 <= seconds_heard(tab) <= 52.4 and labels(tab)[1].starts_with("Tone")
+  wait(200ms)
+  expect pace(tab) == "1 minute" and labels(tab)[1] == "Tone · 70 Hz, near C♯2"
+}
+
+fn heart_steps() -> List<(Setup, Caption, Picture)> {
+  heart = setup_of(["seventy heartbeats a minute"])
+  [(heart, "Your heart", :mortar), (Setup { ..heart, speed: whole(60) }, "Now a pitch", :mortar)]
+}
+
+test "a glide starts from the dial's end, or from the middle of another" {
+  tab = present_four_steps()
+  tab.press("right")
+  go_and_settle(tab, "right")
+  expect pace(tab) == "1 year"
+  tab.press("left")
+  expect pace(tab) == "≈1.16 days" and labels(tab) == ["heartbeats", "Too high to hear"]
+  wait(1s)
+  midway = seconds_heard(tab)
+  expect 8400.0 < midway < 10_900.0
+  tab.press("left")
+  expect seconds_heard(tab) == midway and caption(tab) == "Your heart"
+  wait(2.8s)
+  expect 1.8 < seconds_heard(tab) < 2.6
+  wait(400ms)
+  expect pace(tab) == "1 second"
+  tab.press("escape")
+  expect readout(tab) == "1 week" and tab.texts(css(".stage .name"))[0] == "Io"
+  tab.click("Undo")
+  expect listed(tab) == four_steps[..3]
+}
+
 test "each key and button goes its own way, wherever the focus is" {
   tab = present_four_steps()
   for (key, shown) in [("space", 2), ("pagedown", 3), ("pageup", 2), ("ctrl+right", 2)] {
