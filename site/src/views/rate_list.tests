@@ -1,4 +1,4 @@
-import test_tabs { BrowserTab, css, open_tab }
+import test_tabs { BrowserTab, css, open_tab, role }
 import ../rate { count_or_name_advice, unclear_span_advice }
 
 with test_tabs
@@ -118,9 +118,9 @@ test "a rewrite whose number may be part of its name changes nothing" {
 test "a half-finished edit doesn't carry over to another scene's voice" {
   tab = open_tab("/")
   tab.click("Edit two meals a day")
-  expect tab.is_visible("Save")
+  expect tab.is_visible(role(:button, "Save"))
   tab.click("Planets")
-  expect not tab.is_visible("Save")
+  expect not tab.is_visible(role(:button, "Save"))
 }
 
 test "Undo takes back a scene, a clearing and a removal in turn" {
