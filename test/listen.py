@@ -3,6 +3,7 @@
 
 A page test doesn't run the audio thread, so this is the one check of the whole path. It also
 breaks the browser's audio in several ways, which a page test can't do, and reads what the page says.
+And it opens the link to the largest talk, from a server that refuses long requests.
 """
 import functools
 import http.server
@@ -16,6 +17,7 @@ import threading
 import time
 
 CEILING = 0.8
+LONGEST_REQUEST = 8000
 
 # Whatever the page connects to the speaker is connected to an analyser too.
 EAR = """
@@ -37,6 +39,7 @@ window.pitch = () => {
 }
 window.control = label => [...document.querySelectorAll("button, input, meter")]
   .find(it => (it.ariaLabel ?? (it.labels[0] ?? it).textContent) == label)
+window.texts = selector => [...document.querySelectorAll(selector)].map(it => it.textContent)
 window.alerts = () => [...document.querySelectorAll("[role=alert]")]
   .map(it => it.textContent).join("")
 window.swap = (owner, name, replacement) => {
@@ -120,6 +123,11 @@ class Browser:
         self.run(f"control({label!r}).value = {text!r};"
                  f"control({label!r}).dispatchEvent(new Event('input', {{ bubbles: true }}))")
 
+    def press_space(self):
+        for kind in ["keyDown", "keyUp"]:
+            self.call("Input.dispatchKeyEvent", type=kind, key=" ", code="Space", text=" ",
+                      windowsVirtualKeyCode=32)
+
     def expect(self, condition):
         deadline = time.monotonic() + 30
         while not self.run(condition):
@@ -132,6 +140,12 @@ class Browser:
 
 
 class QuietFiles(http.server.SimpleHTTPRequestHandler):
+    def do_GET(self):
+        if len(self.raw_requestline) + len(bytes(self.headers)) > LONGEST_REQUEST:
+            self.send_error(414)
+        else:
+            super().do_GET()
+
     def log_message(self, *_):
         pass
 
@@ -208,6 +222,66 @@ def listen_while_turning(browser, url, turning):
     expect("peak() == 0")
 
 
+def listen_to_a_talk(browser, url):
+    open_page(browser, url)
+    browser.click("Clear")
+    add_hum(browser, "hum")
+    browser.click("Add step")
+    for _ in range(2):
+        browser.click("× 2")
+    browser.click("Add step")
+    browser.click("Mute hum")
+    browser.click("Add step")
+    browser.click("Unmute hum")
+    browser.click("÷ 2")
+    browser.click("Turn sound on")
+    browser.expect("Math.abs(pitch() - 600) < 3")
+    browser.click("Present")
+    browser.expect("Math.abs(pitch() - 300) < 3")
+
+    # Space goes on, and doesn't press the button that has the focus.
+    browser.run("document.querySelector('.slide [aria-label=Leave]').focus()")
+    browser.run("window.pitches = []; setInterval(() => pitches.push(pitch()), 50)")
+    browser.press_space()
+    browser.expect("Math.abs(pitch() - 1200) < 3")
+    browser.expect("pitches.some(it => it > 320 && it < 590)")
+    browser.press_space()
+    browser.expect("peak() == 0 && texts('.slide .band') == 'Muted'")
+    browser.click("Leave")
+    browser.expect("Math.abs(pitch() - 600) < 3")
+
+
+def open_the_largest_talk(browser, url):
+    # Each of these characters takes 12 bytes in an address.
+    captions = [chr(0x1F600 + step) * 140 for step in range(12)]
+    open_page(browser, url)
+    for step, caption in enumerate(captions):
+        browser.click("Clear")
+        phrases = [f"{chr(0x1F400 + 8 * step + voice) * 94}: {voice + 1} Hz" for voice in range(8)]
+        for phrase in phrases:
+            browser.type("New rate", phrase)
+            browser.click("Add")
+        browser.type("Caption", caption)
+        browser.click("Add step")
+    browser.expect(f"decodeURIComponent(location.hash).includes({caption!r})")
+    link = browser.run("location.href")
+
+    has_talk = f"texts('.step .caption') == {','.join(captions)!r}"
+    has_last_step = f"texts('.phrase') == {','.join(phrases)!r}"
+    open_page(browser, f"{url}?afresh")
+    open_page(browser, link)
+    browser.expect(f"{has_talk} && {has_last_step}")
+
+    # Here the link differs only after its "#", so the page isn't loaded again.
+    open_page(browser, url)
+    browser.run("window.isOld = true")
+    browser.call("Page.navigate", url=link)
+    browser.expect(f"{has_talk} && isOld")
+    browser.click("Clear")
+    browser.click("Open step 12")
+    browser.expect(has_last_step)
+
+
 def main():
     program = os.environ.get("CHROME_PATH") or shutil.which("chromium")
     if not program:
@@ -223,6 +297,9 @@ def main():
         try:
             url = f"http://127.0.0.1:{server.server_port}/"
             listen(browser, url)
+            print("Trying a talk.", flush=True)
+            listen_to_a_talk(browser, url)
+            open_the_largest_talk(browser, url)
             for name, turning in TURNINGS.items():
                 print(f"Trying a slow device, with {name}.", flush=True)
                 listen_while_turning(browser, url, turning)
