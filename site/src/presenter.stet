@@ -1,4 +1,5 @@
 // The talk that's being presented. It's a copy, so the page's own setup waits untouched behind it.
+import extra/undo { History }
 import ./session
 import ./show { Show, Way }
 
@@ -17,16 +18,32 @@ fn now() -> Duration { Clock.monotonic() - @opened_at }
 pub fn start() {
   claim session.current == old session.current and not session.is_sweeping
   claim @current == show.start(session.steps)
+  claim never uses History.change
+  claim never uses History.undo
 
   session.stop_sweep()
   @current = show.start(session.steps)
 }
 
 pub fn go(way: Way) {
+  claim session.current == old session.current
+
   if edit @current is some(shown) { shown.go(way, now()) }
 }
 
-pub fn leave() { @current = none }
+pub fn leave() {
+  claim session.current == old session.current
+
+  @current = none
+}
+
+fn advance() {
+  claim session.current == old session.current
+  claim never uses History.change
+  claim never uses History.undo
+
+  if edit @current is some(shown) { shown.advance(now()) }
+}
 
 // This goes on with reduced motion too, since it's the sound that glides.
 task glide {
@@ -34,6 +51,6 @@ task glide {
 
   loop {
     _ = await Window.next_frame()
-    if edit @current is some(shown) { shown.advance(now()) }
+    advance()
   }
 }

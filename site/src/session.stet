@@ -26,6 +26,9 @@ pub live pair = @bowl.pair()
 pub live steps = @current.talk.steps
 pub live can_undo = @history.can_undo()
 
+// What a step saves, which has the speed that's shown and heard.
+pub live shown = Setup { mortar: @bowl, speed: @speed }
+
 fn usual_work() -> Work { Work { setup: Scene.life.setup() } }
 
 // The parts of the address that hold a talk, and a setup that has no talk.
@@ -51,59 +54,69 @@ pub fn open_link() {
 
 // An edit leaves the speed that's shown and heard alone, unless the dial no longer reaches it.
 pub fn add(rate: Rate) {
-  claim mortar.is_added(@bowl.voices, old @bowl.voices, rate)
-  claim @current.setup.speed == old @speed and @steps == old @steps
+  claim mortar.is_added(@current.setup.mortar.voices, old @current.setup.mortar.voices, rate)
+  claim @current.setup.speed == old @speed and @current.talk == old @current.talk
 
   settle_speed()
   @history.change(edit @current, it => it.setup.mortar.add(rate))
 }
 
 pub fn rewrite(id: VoiceId, rate: Rate) {
-  claim mortar.is_rewritten(@bowl.voices, old @bowl.voices, id, rate)
-  claim @current.setup.speed == old @speed and @steps == old @steps
+  claim mortar.is_rewritten(
+    @current.setup.mortar.voices,
+    old @current.setup.mortar.voices,
+    id,
+    rate,
+  )
+  claim @current.setup.speed == old @speed and @current.talk == old @current.talk
 
   settle_speed()
   @history.change(edit @current, it => it.setup.mortar.rewrite(id, rate))
 }
 
 pub fn remove(id: VoiceId) {
-  claim mortar.is_removed(@bowl.voices, old @bowl.voices, id)
-  claim @current.setup.speed == old @speed and @steps == old @steps
+  claim mortar.is_removed(@current.setup.mortar.voices, old @current.setup.mortar.voices, id)
+  claim @current.setup.speed == old @speed and @current.talk == old @current.talk
 
   settle_speed()
   @history.change(edit @current, it => it.setup.mortar.remove(id))
 }
 
 pub fn set_muted(id: VoiceId, is_muted: Bool) {
-  claim mortar.is_muting_set(@bowl.voices, old @bowl.voices, id, is_muted)
-  claim @current.setup.speed == old @current.setup.speed and @steps == old @steps
+  claim mortar.is_muting_set(
+    @current.setup.mortar.voices,
+    old @current.setup.mortar.voices,
+    id,
+    is_muted,
+  )
+  claim @current.setup.speed == old @current.setup.speed and @current.talk == old @current.talk
 
   @history.change(edit @current, it => it.setup.mortar.set_muted(id, is_muted))
 }
 
 pub fn choose_pair(first: VoiceId, second: VoiceId) {
-  claim mortar.is_pair_chosen(@bowl, old @bowl, first, second)
-  claim @current.setup.speed == old @current.setup.speed and @steps == old @steps
+  claim mortar.is_pair_chosen(@current.setup.mortar, old @current.setup.mortar, first, second)
+  claim @current.setup.speed == old @current.setup.speed and @current.talk == old @current.talk
 
   @history.change(edit @current, it => it.setup.mortar.choose_pair(first, second))
 }
 
 pub fn set_pair_alone(is_alone: Bool) {
-  claim mortar.is_pair_set_alone(@bowl, old @bowl, is_alone)
-  claim @current.setup.speed == old @current.setup.speed and @steps == old @steps
+  claim mortar.is_pair_set_alone(@current.setup.mortar, old @current.setup.mortar, is_alone)
+  claim @current.setup.speed == old @current.setup.speed and @current.talk == old @current.talk
 
   @history.change(edit @current, it => it.setup.mortar.set_pair_alone(is_alone))
 }
 
 pub fn unmute_pair() {
-  claim mortar.is_pair_unmuted(@bowl, old @bowl)
-  claim @current.setup.speed == old @current.setup.speed and @steps == old @steps
+  claim mortar.is_pair_unmuted(@current.setup.mortar, old @current.setup.mortar)
+  claim @current.setup.speed == old @current.setup.speed and @current.talk == old @current.talk
 
   @history.change(edit @current, it => it.setup.mortar.unmute_pair())
 }
 
 pub fn empty() {
-  claim @steps == old @steps
+  claim @current.talk == old @current.talk
 
   @history.change(edit @current, it => it.setup.mortar = Mortar())
 }
@@ -116,48 +129,43 @@ pub fn open(opened: Setup) {
   @history.change(edit @current, it => it.setup = opened)
 }
 
-// What's set now, at the speed that's shown and heard.
-fn shown() -> Setup { Setup { mortar: @bowl, speed: @speed } }
-
-pub fn add_step(caption: Caption, picture: Picture) {
-  claim talk.is_added(@steps, old @steps, Setup { mortar: @bowl, speed: @speed }, caption, picture)
+pub fn add_step(saved: Setup, caption: Caption, picture: Picture) {
+  claim talk.is_added(@current.talk.steps, old @current.talk.steps, saved, caption, picture)
   claim @current.setup == old @current.setup
 
-  saved = shown()
   @history.change(edit @current, it => it.talk.add(saved, caption, picture))
 }
 
-pub fn save_over_step(place: Size) {
-  claim talk.is_saved_over(@steps, old @steps, place, Setup { mortar: @bowl, speed: @speed })
+pub fn save_over_step(place: Size, saved: Setup) {
+  claim talk.is_saved_over(@current.talk.steps, old @current.talk.steps, place, saved)
   claim @current.setup == old @current.setup
 
-  saved = shown()
   @history.change(edit @current, it => it.talk.save_over(place, saved))
 }
 
 pub fn recaption_step(place: Size, caption: Caption) {
-  claim talk.is_recaptioned(@steps, old @steps, place, caption)
+  claim talk.is_recaptioned(@current.talk.steps, old @current.talk.steps, place, caption)
   claim @current.setup == old @current.setup
 
   @history.change(edit @current, it => it.talk.recaption(place, caption))
 }
 
 pub fn switch_step(place: Size, picture: Picture) {
-  claim talk.is_switched(@steps, old @steps, place, picture)
+  claim talk.is_switched(@current.talk.steps, old @current.talk.steps, place, picture)
   claim @current.setup == old @current.setup
 
   @history.change(edit @current, it => it.talk.switch(place, picture))
 }
 
 pub fn move_step(from: Size, to: Size) {
-  claim talk.is_moved(@steps, old @steps, from, to)
+  claim talk.is_moved(@current.talk.steps, old @current.talk.steps, from, to)
   claim @current.setup == old @current.setup
 
   @history.change(edit @current, it => it.talk.move(from, to))
 }
 
 pub fn remove_step(place: Size) {
-  claim talk.is_removed(@steps, old @steps, place)
+  claim talk.is_removed(@current.talk.steps, old @current.talk.steps, place)
   claim @current.setup == old @current.setup
 
   @history.change(edit @current, it => it.talk.remove(place))
@@ -169,15 +177,16 @@ pub fn take_back() {
 }
 
 pub fn set_speed(to: Fraction) {
-  claim @bowl == old @bowl and @steps == old @steps
-  claim @current.setup.speed == Scale.covering(@bowl).limit(to)
+  claim @current.setup.mortar == old @current.setup.mortar and @current.talk == old @current.talk
+  claim @current.setup.speed == Scale.covering(@current.setup.mortar).limit(to)
 
   @is_sweeping = false
   turn_dial(@scale.limit(to))
 }
 
 fn turn_dial(to: Fraction) {
-  claim @current == Work { ..old @current, setup: Setup { mortar: old @bowl, speed: to } }
+  claim @current
+    == Work { ..old @current, setup: Setup { mortar: old @current.setup.mortar, speed: to } }
 
   @current.setup.speed = to
 }

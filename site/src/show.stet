@@ -32,11 +32,7 @@ pub fn start(steps: [Step]) -> Show? {
   Show { steps, place: 0, speed: (try steps.first()).setup.speed }
 }
 
-pub fn Show.step(self) -> Step {
-  claim result == @steps[@place]
-
-  @steps[@place]
-}
+pub fn Show.step(self) -> Step { @steps[@place] }
 
 pub fn Show.can_go(self, way: Way) -> Bool {
   if way == :on { @place + 1 < @steps.size } else { @place > 0 }

@@ -27,12 +27,8 @@ pub type Talk { pub readonly steps: List<Step>, next_id: Int = 0 }
   claim @steps.size <= most_steps
 
 // A step's setup is the one that was saved, but all of its muting counts as done by hand.
-spec fn is_saved(kept: Setup, given: Setup) -> Bool {
-  kept.speed == given.speed and is_set_by_hand(kept.mortar, given.mortar)
-}
-
 fn saved(take given: Setup) -> Setup {
-  claim is_saved(result, old given)
+  claim result.speed == old given.speed and is_set_by_hand(result.mortar, old given.mortar)
 
   given.mortar.count_muting_as_by_hand()
   given
@@ -52,7 +48,7 @@ pub spec fn is_added(
     and now[..before.size] == before
     and now[before.size].caption == caption
     and now[before.size].picture == picture
-    and is_saved(now[before.size].setup, setup)
+    and now[before.size].setup == saved(setup)
 }
 
 pub spec fn is_recaptioned(now: [Step], before: [Step], place: Size, caption: Caption) -> Bool {
@@ -69,11 +65,7 @@ pub spec fn is_switched(now: [Step], before: [Step], place: Size, picture: Pictu
 
 pub spec fn is_saved_over(now: [Step], before: [Step], place: Size, setup: Setup) -> Bool {
   now.size == before.size and every i, was in before {
-    if i == place {
-      now[i] == Step { ..was, setup: now[i].setup } and is_saved(now[i].setup, setup)
-    } else {
-      now[i] == was
-    }
+    now[i] == if i == place { Step { ..was, setup: saved(setup) } } else { was }
   }
 }
 

@@ -38,7 +38,7 @@ view NewStep() {
     label="Caption"
     button="Add step"
     on.caption={
-      session.add_step(value, @picture)
+      session.add_step(session.shown, value, @picture)
       @wanted = :mortar
     }
   >
@@ -110,7 +110,7 @@ view StepControls(step: Step, place: Size, name: Str) {
     <button
       class="ghost small"
       aria-label="Save over {name}"
-      on.click={session.save_over_step(place)}
+      on.click={session.save_over_step(place, session.shown)}
     >
       "Save over"
     </button>
