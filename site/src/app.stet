@@ -39,8 +39,8 @@ view Page() {
       "A year is 365.25 days, and a month is a twelfth of that. "
       "Many ears and speakers give out before 20,000 Hz."
     </footer>
-    <toasts.ToastList/>
-    if presenter.is_on { <Slide/> }
+    // A toast would cover the presentation's buttons.
+    if presenter.is_on { <Slide/> } else { <toasts.ToastList/> }
   </div>
 }
 

@@ -121,6 +121,8 @@ test "a full mortar with long names fits a phone, a tablet and a laptop" {
   }
 
   tab.type("Second voice", "w".repeat(80))
+  tab.type("Caption", "w".repeat(140))
+  tab.click("Add step")
   for width in [340, 800, 1280] {
     tab.resize(width, 800)
     expect not tab.overflows_horizontally(css("html"))

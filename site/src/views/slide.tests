@@ -223,6 +223,17 @@ test "a link that's pasted in while presenting opens on the ordinary page" {
   expect count(tab) == "" and listed(tab) == ["1 | A clock | 1 minute"]
 }
 
+test "a notice doesn't cover a presentation, but a broken link that ends it is reported" {
+  tab = open_tab(link_to(heart_steps()))
+  tab.click("Copy link")
+  expect tab.is_visible("Copied a link to this talk.")
+  tab.click("Present")
+  expect not tab.is_visible("Copied a link to this talk.")
+  tab.visit("/#talk=cut-short")
+  expect tab.is_visible("That link couldn’t be read, so here are the usual rates.")
+  expect count(tab) == "" and tab.is_disabled("Present")
+}
+
 // W is the widest letter, and the longest sentences come from rates with many digits.
 fn crowded_steps() -> List<(Setup, Caption, Picture)> {
   wide = "W".repeat(15)

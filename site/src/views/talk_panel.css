@@ -19,3 +19,10 @@ form { display: flex; flex-direction: row; flex-wrap: wrap; gap: 0.4rem; max-wid
 form input { flex: 1 1 12rem; min-width: 0; }
 form p { flex-basis: 100%; font-size: 0.78rem; }
 select { width: auto; }
+
+@media (width < 30rem) {
+  .talk { padding-inline: 0.75rem; }
+  .controls { flex: 1; justify-content: space-between; }
+  .controls select { margin-right: 0; }
+  .controls button:not(.icon) { padding-inline: 0.3rem; }
+}
