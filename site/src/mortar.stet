@@ -11,7 +11,19 @@ pub type VoiceId = Int where 0 <= it < most_voices
 // from before the switch was last turned on, counts as done by hand.
 pub type Muting = unmuted | by_hand | by_switch
 
-pub data Voice { key id: VoiceId, name: Text, rate: Rate, muting: Muting = :unmuted }
+// How high a voice's wave stands beside the others', in percent.
+pub type Loudness = Int where it is 50 | 100 | 200 | 400
+pub const loudness_settings: List<Loudness> = [50, 100, 200, 400]
+pub const usual_loudness: Loudness = 100
+
+pub data Voice {
+  key id: VoiceId,
+  name: Text,
+  rate: Rate,
+  muting: Muting = :unmuted,
+  loudness: Loudness = usual_loudness,
+}
+
 pub data Heard { voice: Voice, hertz: Fraction, band: Band }
 
 pub fn Voice.is_muted(self) -> Bool { @muting != :unmuted }
@@ -72,6 +84,7 @@ pub spec fn is_added(now: [Voice], before: [Voice], rate: Rate) -> Bool {
     and now[..before.size] == before
     and now[before.size].rate == rate
     and not now[before.size].is_muted()
+    and now[before.size].loudness == 100
     and now[before.size].is_named_for_its_rate(before)
 }
 
@@ -94,6 +107,14 @@ pub spec fn is_muting_set(now: [Voice], before: [Voice], id: VoiceId, is_muted: 
   now.size == before.size and every i, was in before {
     now[i] == if was.id == id { Voice { ..was, muting } } else { was }
   }
+}
+
+pub spec fn is_loudness_set(now: Mortar, before: Mortar, id: VoiceId, loudness: Loudness) -> Bool {
+  now.chosen == before.chosen
+    and now.voices.size == before.voices.size
+    and every i, was in before.voices {
+      now.voices[i] == if was.id == id { Voice { ..was, loudness } } else { was }
+    }
 }
 
 spec fn differ_only_in_muting(now: [Voice], before: [Voice]) -> Bool {
@@ -228,6 +249,13 @@ pub fn Mortar.set_muted(edit self, id: VoiceId, is_muted: Bool) {
 
   at = @voices.find_where(voice => voice.id == id) else return
   @voices[at].muting = if is_muted { :by_hand } else { :unmuted }
+}
+
+pub fn Mortar.set_loudness(edit self, id: VoiceId, loudness: Loudness) {
+  claim is_loudness_set(self, old self, id, loudness)
+
+  at = @voices.find_where(voice => voice.id == id) else return
+  @voices[at].loudness = loudness
 }
 
 // The voices being compared. If a chosen one is missing, the earliest other voice stands in.

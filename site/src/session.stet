@@ -3,7 +3,7 @@ import router
 import extra/undo
 import ./dial { Scale }
 import ./fraction { Fraction, whole }
-import ./mortar { Mortar, VoiceId }
+import ./mortar { Loudness, Mortar, VoiceId }
 import ./rate { Rate }
 import ./scenes { Scene }
 import ./setup { Setup }
@@ -92,6 +92,13 @@ pub fn set_muted(id: VoiceId, is_muted: Bool) {
   claim @current.setup.speed == old @current.setup.speed and @current.talk == old @current.talk
 
   @history.change(edit @current, it => it.setup.mortar.set_muted(id, is_muted))
+}
+
+pub fn set_loudness(id: VoiceId, loudness: Loudness) {
+  claim mortar.is_loudness_set(@current.setup.mortar, old @current.setup.mortar, id, loudness)
+  claim @current.setup.speed == old @current.setup.speed and @current.talk == old @current.talk
+
+  @history.change(edit @current, it => it.setup.mortar.set_loudness(id, loudness))
 }
 
 pub fn choose_pair(first: VoiceId, second: VoiceId) {

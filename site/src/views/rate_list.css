@@ -20,9 +20,13 @@ li.is-quiet { background: var(--panel); }
 .phrase :global(svg) { display: inline; width: 0.75em; margin-left: 0.5em; opacity: 0.45; }
 .phrase:hover :global(svg) { opacity: 1; }
 .buttons { display: flex; }
-.editor, .becomes, .exact { grid-column: 1 / -1; }
+.editor, .becomes, .last-line { grid-column: 1 / -1; }
 .editor { padding-top: 0.3rem; }
 .becomes { font-size: 0.83rem; }
-.is-quiet .becomes, .exact, .full { color: var(--muted-foreground); }
-.exact { font-size: 0.72rem; }
+.is-quiet .becomes, .exact, .loudness, .full { color: var(--muted-foreground); }
+.last-line { display: flex; justify-content: space-between; align-items: center; gap: 0.5rem; }
+.exact, .loudness { font-size: 0.72rem; }
+.loudness { display: flex; flex: none; align-items: center; gap: 0.35rem; font-weight: 400; }
+.loudness select { width: auto; min-height: 1.5rem; padding-block: 0; font-size: inherit; }
+.loudness.is-changed select { border-color: var(--voice); color: var(--voice); }
 .full { font-size: 0.83rem; }

@@ -1,6 +1,6 @@
 // The rates that have been typed, and what each one has become.
 import icons { Icon }
-import ../mortar { Heard, Voice, most_voices }
+import ../mortar { Heard, Voice, loudness_settings, most_voices, usual_loudness }
 import ../session
 import ../wording
 import ./rate_form { RateForm }
@@ -75,7 +75,10 @@ view RateRow(heard: Heard) {
         </button>
       </div>
       <p class="becomes"><b>{heard.label()}</b>" · {wording.how_often(heard.hertz)}"</p>
-      <p class="exact">"{@voice.rate.per_second.written()} per real second"</p>
+      <div class="last-line">
+        <p class="exact">"{@voice.rate.per_second.written()} per real second"</p>
+        <LoudnessChoice voice={@voice}/>
+      </div>
     }
   </li>
 }
@@ -88,4 +91,17 @@ view MuteButton(voice: Voice) {
   >
     <Icon name={if voice.is_muted() { icons.volume_x } else { icons.volume_2 }}/>
   </button>
+}
+
+view LoudnessChoice(voice: Voice) {
+  <label class="loudness" class.is-changed={voice.loudness != usual_loudness}>
+    "Loudness"
+    <select
+      aria-label="Loudness of {voice.name}"
+      value={voice.loudness}
+      on.change={session.set_loudness(voice.id, value)}
+    >
+      for percent in loudness_settings { <option value="{percent}">"{percent}%"</option> }
+    </select>
+  </label>
 }

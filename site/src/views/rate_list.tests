@@ -1,11 +1,20 @@
 import test_tabs { BrowserTab, css, open_tab, role }
 import ../rate { count_or_name_advice, unclear_span_advice }
+import ./comparison { ratio }
+import ./time_panel { readout }
 
 with test_tabs
 
 fn add(tab: BrowserTab, phrase: Str) {
   tab.type("New rate", phrase)
   tab.click("Add")
+}
+
+// The loudness that each card shows, in order.
+pub fn settings(tab: BrowserTab) -> List<Text> {
+  List.filled_by(tab.count(css(".rates li")), at => {
+    tab.value(css(".rates li:nth-child({at + 1}) select"))
+  })
 }
 
 test "the page opens on a life in real time" {
@@ -135,4 +144,66 @@ test "Undo takes back a scene, a clearing and a removal in turn" {
   }
 
   expect tab.texts(css(".becomes")) == at_first and tab.is_disabled("Undo")
+}
+
+test "each card has four settings of loudness, and starts at 100%" {
+  tab = open_tab("/")
+  expect tab.texts(css(".rates li:first-child option")) == ["50%", "100%", "200%", "400%"]
+  expect settings(tab) == ["100", "100", "100", "100", "100"]
+  tab.type("Loudness of breaths", "400%")
+  tab.type("Loudness of birthday", "50%")
+  expect settings(tab) == ["100", "400", "100", "100", "50"]
+  tab.click("A life")
+  expect settings(tab) == ["100", "100", "100", "100", "100"]
+}
+
+test "a voice's loudness changes no pitch, speed or ratio, and no other voice's setting" {
+  tab = open_tab("/")
+  tab.click("Clear")
+  add(tab, "300 Hz")
+  add(tab, "470 Hz")
+  heard = tab.texts(css(".becomes, .exact"))
+  tab.type("Loudness of 470 Hz", "50%")
+  expect settings(tab) == ["100", "50"] and ratio(tab) == "47 470 Hz : 30 300 Hz"
+  expect tab.texts(css(".becomes, .exact")) == heard and readout(tab) == "1 second"
+}
+
+test "a voice that's out of hearing or muted stays so, and keeps its loudness" {
+  tab = open_tab("/")
+  tab.type("Loudness of birthday", "400%")
+  expect tab.texts(css(".becomes b"))[4] == "Too slow to hear"
+  tab.click("Mute heartbeats")
+  tab.type("Loudness of heartbeats", "50%")
+  expect tab.texts(css(".becomes b"))[0] == "Muted"
+  tab.click("Unmute heartbeats")
+  expect tab.texts(css(".becomes b"))[0] == "Beats"
+  for _ in 0..2 { tab.click("Mute the other voices") }
+  expect settings(tab) == ["50", "100", "100", "100", "400"]
+}
+
+test "a rewritten voice keeps its loudness, and Undo takes back each change" {
+  tab = open_tab("/")
+  tab.type("Loudness of heartbeats", "200%")
+  tab.click("Edit seventy heartbeats a minute")
+  tab.type("Rate of heartbeats", "80 heartbeats a minute")
+  tab.click("Save")
+  tab.type("Loudness of heartbeats", "50%")
+  for (phrase, setting) in [
+    ("80 heartbeats a minute", "200"),
+    ("seventy heartbeats a minute", "200"),
+    ("seventy heartbeats a minute", "100"),
+  ] {
+    tab.click("Undo")
+    expect tab.texts(css(".phrase"))[0] == phrase and settings(tab)[0] == setting
+  }
+
+  expect tab.is_disabled("Undo")
+}
+
+test "a new voice doesn't take the loudness of one that was removed" {
+  tab = open_tab("/")
+  tab.type("Loudness of breaths", "50%")
+  tab.click("Remove breaths")
+  add(tab, "12 breaths a minute")
+  expect settings(tab) == ["100", "100", "100", "100", "100"]
 }
