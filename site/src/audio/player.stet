@@ -2,18 +2,22 @@
 // run together.
 import math { tau }
 import ../hearing { Band }
-import ./mix { Level, Sample, full_level, full_scale }
+import ../mortar { Loudness }
+import ./mix { Level, Sample, Weight, full_level, full_scale }
 
 pub const sample_rate = 48_000.0
 
 // What a voice that's sounding should be doing right now.
-pub data Cue { band: Band, hertz: F64, phase: F64 }
+pub data Cue { band: Band, hertz: F64, phase: F64, loudness: Loudness }
 
 pub type Player {
   // The pitch that a single thump rings at, which tells one pestle from another.
   ring_hertz: F64,
   pub readonly is_on: Bool = false,
   pub readonly level: Level = 0,
+  // The weight that it has at full level, which follows the voice's loudness a step at a time.
+  pub readonly gain: Weight = full_level,
+  pub readonly wanted_gain: Weight = full_level,
   pub readonly sample: Sample = 0,
   pub readonly hertz: F64 = 1.0,
   phase: F64 = 0.0,
@@ -23,17 +27,24 @@ pub type Player {
 pub fn Player.new(ring_hertz: F64) -> Player { Player { ring_hertz } }
 
 pub spec fn Player.follows(self, next: Cue?) -> Bool {
-  if next is some(cue) { @is_on and identical(@hertz, cue.hertz) } else { not @is_on }
+  cue = next else return not @is_on
+  @is_on and identical(@hertz, cue.hertz) and @wanted_gain == 10 * cue.loudness
 }
 
 // With no cue, the player fades out at the last frequency that could be heard.
 pub fn Player.follow(edit self, next: Cue?) {
   claim @follows(next) and @level == old @level
 
+  // A cue never makes the sound jump, and a voice that was silent comes in at its own loudness.
+  claim @weight() == (old self).weight()
+  claim if @level == 0 and @is_on { @gain == @wanted_gain }
+
   @is_on = next is not none
   cue = next else return
   @hertz = cue.hertz
+  @wanted_gain = cue.loudness * full_level / 100
   if @level == 0 {
+    @gain = @wanted_gain
     @phase = cue.phase
     @seconds_since_strike = cue.phase / cue.hertz
   } else if cue.band == :beats {
@@ -43,11 +54,22 @@ pub fn Player.follow(edit self, next: Cue?) {
   }
 }
 
-// Says that the level has moved a step for each sample, and that the cue is still being followed.
+// Says that the level and the gain have each moved a step for each sample, and that the cue is
+// still being followed.
 pub spec fn Player.has_faded_from(self, was: Player, samples: Int) -> Bool {
   @is_on == was.is_on
     and identical(@hertz, was.hertz)
+    and @wanted_gain == was.wanted_gain
+    and @gain == max(was.gain - samples, min(@wanted_gain, was.gain + samples))
     and @level == if @is_on { min(was.level + samples, 1000) } else { max(was.level - samples, 0) }
+}
+
+pub fn Player.weight(self) -> Weight {
+  claim if @level == 0 { result == 0 }
+  claim if @level == 1000 { result == @gain }
+  claim if @gain == 1000 { result == @level }
+
+  @level * @gain / full_level
 }
 
 // At level 0, the sample has no weight in the mix.
@@ -58,6 +80,10 @@ pub fn Player.advance(edit self) {
   claim @has_faded_from(old self, 1)
   claim @is_at_its_wave()
 
+  // A sudden change of weight would click.
+  claim (@weight() - (old self).weight()).abs() <= 5
+
+  @gain = step_toward(@gain, @wanted_gain)
   @level = step_toward(@level, if @is_on { full_level } else { 0 })
   if @level == 0 { return }
   @phase += @hertz / sample_rate
@@ -80,8 +106,8 @@ fn to_sample(wave: F64) -> Sample {
   (wave * F64(full_scale)).to_int_clamped(-full_scale, full_scale)
 }
 
-// A level moves one step for each sample, which is a fade of about 20 ms.
-pub fn step_toward(level: Level, goal: Level) -> Level { level + (goal - level).sign() }
+// A level or a gain moves one step for each sample, so a fade from silence takes about 20 ms.
+pub fn step_toward(from: Int, goal: Int) -> Int { from + (goal - from).sign() }
 
 // Between 40 and 120 Hz a thump runs out of time to ring, so it gives way to a smooth pulse.
 fn Player.wave(self) -> F64 {

@@ -5,7 +5,7 @@ type Samples = Int where 0 <= it <= 300
 type Step = cue(place: Thousandths, phase: Thousandths) | silence | play(Samples)
 
 fn cue_at(hertz: F64, phase: F64) -> Cue {
-  Cue { band: if hertz < 20.0 { :beats } else { :tone }, hertz, phase }
+  Cue { band: if hertz < 20.0 { :beats } else { :tone }, hertz, phase, loudness: 100 }
 }
 
 // Returns the height of the wave at its highest, before anything has clamped it.

@@ -20,7 +20,7 @@ pub var volume: Percent = 70
 pub var has_failed = false
 
 // How near the latest sound came to the ceiling, from 0 to 1.
-pub var loudness = 0.0
+pub var output = 0.0
 pub live is_on = @context is not none
 
 pub fn set_volume(percent: Percent) { @volume = percent }
@@ -41,7 +41,7 @@ pub action turn_off() {
   overlap if running
 
   finished = @context.take() else return
-  @loudness = 0.0
+  @output = 0.0
 
   // The task below has to stop before its context closes.
   await next_draw()
@@ -93,7 +93,7 @@ task play {
       it.take_peak()
     })
 
-    @loudness = max(F64(peak / ceiling), @loudness - 0.03)
+    @output = max(F64(peak / ceiling), @output - 0.03)
     _ = await Window.next_frame()
   }
 }

@@ -19,12 +19,16 @@ pub type Synth {
 
 pub fn Synth.new() -> Synth { Synth { players: ring_pitches.map(pitch => Player(pitch)) } }
 
-// Only a voice that's audible and isn't muted has a cue, which is for its own band and frequency.
+// Only a voice that's audible and isn't muted has a cue, which is for its own band, frequency and
+// loudness.
 spec fn is_cue_for(given: Cue?, voice: Voice, speed: Fraction) -> Bool {
   hertz = frequency(voice.rate.per_second, speed)
   is_sounding = not voice.is_muted() and (is_in(hertz, :beats) or is_in(hertz, :tone))
   cue = given else return not is_sounding
-  is_sounding and is_in(hertz, cue.band) and identical(cue.hertz, hertz.to_float())
+  is_sounding
+    and is_in(hertz, cue.band)
+    and identical(cue.hertz, hertz.to_float())
+    and cue.loudness == voice.loudness
 }
 
 // A cue for each voice id, or none where there's nothing to hear.
@@ -50,6 +54,7 @@ pub fn cues_for(mortar: Mortar, timeline: Timeline, now: Duration) -> List<Cue?>
       band: heard.band,
       hertz: motion.hertz,
       phase: motion.phase_at(now),
+      loudness: heard.voice.loudness,
     }
   }
 
@@ -75,8 +80,8 @@ spec fn Synth.is_mixed_into(self, output: F32) -> Bool {
   (every player in @players { player.is_at_its_wave() })
     and is_average(
       output,
-      @players.sum(it => it.sample * it.level),
-      @players.sum(it => it.level),
+      @players.sum(it => it.sample * it.weight()),
+      @players.sum(it => it.weight()),
       @volume,
     )
 }
@@ -92,7 +97,8 @@ pub fn Synth.fill(edit self, edit block: [F32]) {
   claim if block.last() is some(latest) { @is_mixed_into(latest) }
   claim @has_turned_from(old self, block.size)
 
-  // A voice with a cue is fully in after 1,000 samples, and one without is fully out.
+  // A voice with a cue is fully in after 1,000 samples, and one without is fully out. Its
+  // loudness takes at most 3,500, from 50% to 400%.
   claim every id, was in old @players { @players[id].has_faded_from(was, block.size) }
 
   // A browser's blocks have 128 samples, so a fade takes several, and this counts from its level.
@@ -115,10 +121,10 @@ fn Synth.next_sample(edit self) -> F32 {
   for edit voice in @players { voice.advance() }
   var together = Mix()
   for at, voice in @players {
-    invariant together.total == @players[..at].sum(it => it.sample * it.level)
-    invariant together.weight == @players[..at].sum(it => it.level)
+    invariant together.total == @players[..at].sum(it => it.sample * it.weight())
+    invariant together.weight == @players[..at].sum(it => it.weight())
 
-    together.add(voice.sample, voice.level)
+    together.add(voice.sample, voice.weight())
   }
 
   @volume = step_toward(@volume, @wanted_volume)

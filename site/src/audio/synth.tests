@@ -1,5 +1,6 @@
 import math { tau }
 import ../fraction { whole }
+import ../mortar { Loudness }
 import ../rate
 
 fn mortar_of(phrases: [Str]) -> Mortar {
@@ -79,9 +80,10 @@ test "a cue goes to its voice's own player, at the phase of its pestle" {
   var bowl = mortar_of(["1 Hz", "2 Hz", "300 Hz", "4 Hz"])
   bowl.remove(0)
   bowl.set_muted(3, true)
+  bowl.set_loudness(2, 400)
   cues = cues_for(bowl, Timeline(whole(2)), 62_500us)
-  expect cues[1] == Cue { band: :beats, hertz: 4.0, phase: 0.25 }
-  expect cues[2] == Cue { band: :tone, hertz: 600.0, phase: 0.5 }
+  expect cues[1] == Cue { band: :beats, hertz: 4.0, phase: 0.25, loudness: 100 }
+  expect cues[2] == Cue { band: :tone, hertz: 600.0, phase: 0.5, loudness: 400 }
   expect cues.count(cue => cue is not none) == 2
 }
 
@@ -130,4 +132,100 @@ test "the sound is the average of what each voice makes alone" (chord: Chord) {
   for at, sample in listen(edit together, 2ms) {
     expect F64(sample).is_near(total[at] / F64(max(chord.size, 2)), 1e-4)
   }
+}
+
+fn with_loudness(take bowl: Mortar, id: Int, loudness: Loudness) -> Mortar {
+  bowl.set_loudness(id, loudness)
+  bowl
+}
+
+fn height(samples: [F32]) -> F64 {
+  F64(samples.map(it => it.abs()).max() else panic("no samples"))
+}
+
+test "a lone tone or beat is half as high at 50%, and twice as high from 200%" {
+  (loudness, factor) = each((50, 0.5), (200, 2.0), (400, 2.0))
+  bowl = mortar_of([each("440 Hz", "2 Hz")])
+  var usual = playing(bowl), changed = playing(with_loudness(bowl, 0, loudness))
+  expected = listen(edit usual, 600ms)
+  expect height(expected) > 0.2
+  for at, sample in listen(edit changed, 600ms) {
+    expect F64(sample).is_near(factor * F64(expected[at]), 1e-4)
+  }
+}
+
+// How strong 470 Hz is next to 300 Hz.
+fn balance(edit synth: Synth) -> F64 {
+  samples = listen(edit synth, 100ms)
+  strength_at(samples, 470.0) / strength_at(samples, 300.0)
+}
+
+test "a change of loudness sets a voice's strength next to another's within 73 ms" {
+  (from, to) = (each(50, 100, 200, 400), each(50, 100, 200, 400))
+  bowl = mortar_of(["300 Hz", "470 Hz"])
+  var usual = playing(bowl), synth = playing(with_loudness(bowl, 1, from))
+  synth.follow(cues_for(with_loudness(bowl, 1, to), Timeline(whole(1)), 50ms))
+  _ = listen(edit synth, 73ms)
+  expect (balance(edit synth) / balance(edit usual)).is_near(F64(to) / 100.0, 0.001)
+}
+
+test "a change of loudness doesn't click, wherever in the wave it comes" {
+  (from, to) = each((50, 400), (400, 50), (100, 200))
+  bowl = mortar_of(["130 Hz"])
+  var synth = playing(with_loudness(bowl, 0, from))
+  var samples = listen(edit synth, 1ms * each(1..=8))
+  synth.follow(cues_for(with_loudness(bowl, 0, to), Timeline(whole(1)), 60ms))
+  samples.append(listen(edit synth, 100ms))
+  var loudest = playing(with_loudness(bowl, 0, 400))
+  expect sharpest_bend(samples) < sharpest_bend(listen(edit loudest, 100ms)) + 0.001
+}
+
+fn sharpest_bend(samples: [F32]) -> F64 {
+  height(List.filled_by(samples.size - 2, at => {
+    samples[at] - 2.0 * samples[at + 1] + samples[at + 2]
+  }))
+}
+
+test "the loudness of a voice that isn't sounding makes no difference" {
+  var bowl = mortar_of(["7 Hz", "300 Hz", "one birthday a year", "20 kHz", "440 Hz"])
+  bowl.set_muted(4, true)
+  var usual = playing(bowl), changed = playing(with_loudness(bowl, each(2, 3, 4), 400))
+  expect listen(edit changed, 200ms) == listen(edit usual, 200ms)
+}
+
+test "a voice at 400% is muted as quickly as any, and leaves nothing to the next in its color" {
+  bowl = mortar_of(["440 Hz"])
+  var usual = playing(bowl), loud = playing(with_loudness(bowl, 0, 400))
+  for cues in [
+    cues_for(Mortar(), Timeline(whole(1)), 50ms),
+    cues_for(bowl, Timeline(whole(1)), 1s),
+  ] {
+    usual.follow(cues)
+    loud.follow(cues)
+    _ = (listen(edit usual, 21ms), listen(edit loud, 21ms))
+    expect listen(edit loud, 20ms) == listen(edit usual, 20ms)
+  }
+}
+
+type Choir = List<(Hertz, Loudness)> where 1 <= it.size <= 8
+
+test "each voice is as high as its setting, and all give way together past 200%" (choir: Choir) {
+  var bowl = Mortar(), total = List.filled(96, 0.0)
+  for id, (hertz, loudness) in choir {
+    bowl.add(rate.parse("{hertz} Hz"))
+    bowl.set_loudness(id, loudness)
+  }
+
+  for voice in bowl.voices {
+    var solo = with_loudness(bowl, voice.id, 100)
+    for other in bowl.voices { solo.set_muted(other.id, other.id != voice.id) }
+    var alone = playing(solo)
+    for at, sample in listen(edit alone, 2ms) {
+      total[at] += F64(voice.loudness) / 100.0 * F64(sample)
+    }
+  }
+
+  var together = playing(bowl)
+  fit = min(1.0, 200.0 / F64(choir.sum(it => Int(it.1))))
+  for at, sample in listen(edit together, 2ms) { expect F64(sample).is_near(fit * total[at], 1e-4) }
 }

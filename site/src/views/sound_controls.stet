@@ -15,7 +15,7 @@ pub view SoundControls() {
         on.input={speaker.set_volume(value)}
       />
       <label for="output">"Output"</label>
-      <meter id="output" value={speaker.loudness}></meter>
+      <meter id="output" value={speaker.output}></meter>
       <span>"ceiling"</span>
     </div>
     <button class.primary={not speaker.is_on} on.click={speaker.toggle()}>
