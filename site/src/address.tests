@@ -1,4 +1,5 @@
 import test_tabs { BrowserTab, css, open_tab, wait }
+import ./views/rate_list { settings }
 import ./views/talk_panel { add_rate, add_step, four_steps, listed, open_with_four_steps }
 import ./views/time_panel { readout }
 
@@ -101,4 +102,56 @@ test "a caption comes back just as it was typed" {
   add_step(tab, caption)
   friend = open_tab(copied_address(tab), browser: "friend")
   expect listed(friend) == ["1 | {caption} | 1 second"] and names(friend)[5] == "R&D #1 + 50%"
+}
+
+test "a link keeps each voice's loudness when one before it has gone, and 75% can't be read" {
+  tab = open_tab("/")
+  tab.click("Jupiter’s moons")
+  tab.type("Loudness of Europa", "50%")
+  tab.click("Remove Io")
+  link = copied_address(tab)
+  friend = open_tab(link, browser: "friend")
+  expect names(friend) == ["Europa", "Ganymede", "Callisto"]
+  expect settings(friend) == ["50", "100", "100"] and not friend.is_visible(broken_link_notice)
+  friend.visit(link.replace("[50,".percent_encode(), "[75,".percent_encode()))
+  expect friend.is_visible(broken_link_notice) and names(friend)[0] == "heartbeats"
+}
+
+test "an older link opens at 100%, and is the same link whenever every voice is back there" {
+  setup = `{"rates":["1 Hz","2 Hz"],"speed":"3","muted":[],"pair":[0,1]}`
+  colored = `{"setup":#,"colors":[0,1]}`.replace("#", setup)
+  talk = `{"page":#,"steps":[{"caption":"","shows":"mortar","saved":#}]}`.replace("#", colored)
+  link = each("/?mortar={setup.percent_encode()}", "/#talk={talk.percent_encode()}")
+  tab = open_tab(link)
+  expect names(tab) == ["1 Hz", "2 Hz"] and settings(tab) == ["100", "100"]
+  tab.type("Loudness of 2 Hz", "200%")
+  expect copied_address(tab) != link
+  tab.type("Loudness of 2 Hz", "100%")
+  expect copied_address(tab) == link
+}
+
+test "the page and each step keep their own loudness through a reload and a presentation" {
+  tab = open_tab("/")
+  tab.click("Clear")
+  add_rate(tab, "440 Hz")
+  for next in ["50%", "200%"] {
+    add_step(tab, "")
+    tab.type("Loudness of 440 Hz", next)
+  }
+
+  wait(1s)
+  tab.reload()
+  tab.click("Present")
+  tab.press("right")
+  tab.press("escape")
+  expect settings(tab) == ["200"]
+  for (step, setting) in [(1, "100"), (2, "50")] {
+    tab.click("Open step {step}")
+    expect settings(tab) == [setting]
+  }
+
+  tab.click("Save over step 1")
+  tab.click("Clear")
+  tab.click("Open step 1")
+  expect settings(tab) == ["50"]
 }

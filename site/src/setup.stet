@@ -1,7 +1,7 @@
 // What's set on the page or saved in a step, and its form in a link.
 import json { Json }
 import ./fraction { Fraction }
-import ./mortar { Mortar, VoiceId, most_voices }
+import ./mortar { Loudness, Mortar, VoiceId, most_voices, usual_loudness }
 import ./rate
 
 // Anyone can write a link, and arithmetic on an endless fraction would hang the page.
@@ -15,6 +15,8 @@ pub data Link {
   speed: Text,
   muted: List<VoiceId> = [],
   pair: List<VoiceId> = [],
+  // There's one for each rate. It's left out if they're all 100%, as it is in an older link.
+  loudness: List<Loudness>? = none,
 }
 
 Link is Json
@@ -31,6 +33,10 @@ pub fn Setup.link(self) -> Link {
     if pair?.second.id == voice.id { link.pair.push(place) }
   }
 
+  if @mortar.voices.any(voice => voice.loudness != usual_loudness) {
+    link.loudness = @mortar.voices.map(voice => voice.loudness)
+  }
+
   link
 }
 
@@ -42,10 +48,14 @@ pub fn decode(text: Str) -> Setup? {
 // The voice at each place gets the color at that place. Returns none if it has none of its own.
 pub fn Link.open(self, colors: [VoiceId]) -> Setup? {
   if @rates.size > most_voices or @speed.size > longest_speed { return none }
+  settings = @loudness else List.filled(@rates.size, usual_loudness)
+  if settings.size != @rates.size { return none }
   var filled = Mortar()
   for place, phrase in @rates {
     found = rate.parse(phrase) catch _ { return none }
-    if not filled.add_in_color(try colors.get(place), found) { return none }
+    id = try colors.get(place)
+    if not filled.add_in_color(id, found) { return none }
+    filled.set_loudness(id, settings[place])
   }
 
   if @pair is [first, second] {

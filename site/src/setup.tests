@@ -1,6 +1,11 @@
-type Change = add(u8) | remove(VoiceId) | mute(VoiceId) | choose(VoiceId, VoiceId)
+type Change =
+  | add(u8)
+  | remove(VoiceId)
+  | mute(VoiceId)
+  | choose(VoiceId, VoiceId)
+  | set_loudness(VoiceId, Loudness)
 
-test "a link brings back the rates, the muting, the pair and the speed" (changes: List<Change>) {
+test "a link brings back the rates, loudness, muting, pair and speed" (changes: List<Change>) {
   var bowl = Mortar()
   for change in changes {
     match change {
@@ -8,13 +13,14 @@ test "a link brings back the rates, the muting, the pair and the speed" (changes
       :remove(id) => bowl.remove(id)
       :mute(id) => bowl.set_muted(id, true)
       :choose(first, second) => bowl.choose_pair(first, second)
+      :set_loudness(id, loudness) => bowl.set_loudness(id, loudness)
     }
   }
 
   opened = decode(Setup { mortar: bowl, speed: Fraction(22, 7) }.encode()) else panic("unreadable")
   expect opened.speed == Fraction(22, 7)
-  expect opened.mortar.voices.map(it => (it.rate, it.is_muted()))
-    == bowl.voices.map(it => (it.rate, it.is_muted()))
+  expect opened.mortar.voices.map(it => (it.rate, it.loudness, it.is_muted()))
+    == bowl.voices.map(it => (it.rate, it.loudness, it.is_muted()))
   expect opened.mortar.pair()?.first.rate == bowl.pair()?.first.rate
   expect opened.mortar.pair()?.second.rate == bowl.pair()?.second.rate
 }
@@ -32,3 +38,14 @@ expect decode(`{"rates":["1 Hz"],"speed":"0"}`) is none
 expect decode(`{"rates":["often"],"speed":"1"}`) is none
 expect decode(`{"rates":["1 Hz"],"speed":"1","muted":[99]}`) is none
 expect decode(json.encode(Link { rates: [], speed: "1".repeat(1001) })) is none
+
+test "a link can't be read unless it has one of the four settings for each rate" {
+  link = `{"rates":["1 Hz","2 Hz"],"speed":"1","loudness":#}`
+  expect decode(link.replace("#", "[50,400]"))?.mortar.voices.map(it => Int(it.loudness))
+    == [50, 400]
+  for setting in ["75", "0", "-100", "300", "800", "50.5", "null", `"50"`, "1".repeat(30)] {
+    expect decode(link.replace("#", "[100,{setting}]")) is none
+  }
+
+  for list in ["[]", "[50]", "[50,50,50]", "50"] { expect decode(link.replace("#", list)) is none }
+}

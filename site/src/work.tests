@@ -1,5 +1,5 @@
 import ./fraction { Fraction }
-import ./mortar { Mortar }
+import ./mortar { Loudness, Mortar }
 import ./rate
 import ./scenes { Scene }
 
@@ -7,6 +7,7 @@ type Change =
   | add(u8)
   | remove(VoiceId)
   | mute(VoiceId)
+  | set_loudness(VoiceId, Loudness)
   | choose(VoiceId, VoiceId)
   | switch(Bool)
   | turn(u16)
@@ -15,7 +16,7 @@ type Change =
 // All of a setup that's heard or seen, apart from the numbers that tell twins apart.
 fn described(given: Setup) -> List<Text> {
   pair = given.mortar.pair()
-  given.mortar.voices.map(it => "{it.id} {it.rate.phrase} {it.is_muted()}")
+  given.mortar.voices.map(it => "{it.id} {it.rate.phrase} {it.is_muted()} {it.loudness}%")
     + given.mortar.voices.map(it => it.rate.per_second.written())
     + ["{pair?.first.id else 9} {pair?.second.id else 9}", given.speed.written()]
 }
@@ -27,6 +28,7 @@ test "a link brings back the page and each step just as they were" (changes: Lis
       :add(count) => made.setup.mortar.add(rate.parse("{Int(count) + 1} \"knocks\" a day"))
       :remove(id) => made.setup.mortar.remove(id)
       :mute(id) => made.setup.mortar.set_muted(id, true)
+      :set_loudness(id, loudness) => made.setup.mortar.set_loudness(id, loudness)
       :choose(first, second) => made.setup.mortar.choose_pair(first, second)
       :switch(is_on) => made.setup.mortar.set_pair_alone(is_on)
       :turn(sevenths) => made.setup.speed = Fraction(Int(sevenths) + 1, 7)
@@ -54,7 +56,15 @@ fn talk_link(steps: [Text]) -> Text { "\{\"page\":{good_setup},\"steps\":[{steps
 test "a link names each voice by its place, whatever its color" {
   opened = decode(talk_link([step_link()])) else panic("unreadable")
   expect described(opened.talk.steps[0].setup)
-    == ["4 1 Hz false", "2 2 Hz true", "1", "2", "2 4", "3"]
+    == ["4 1 Hz false 100%", "2 2 Hz true 100%", "1", "2", "2 4", "3"]
+  louder = decode(talk_link([step_link().replace("[1,0]", `[1,0],"loudness":[50,400]`)]))
+    else panic("unreadable")
+  expect described(louder.talk.steps[0].setup)[..2] == ["4 1 Hz false 50%", "2 2 Hz true 400%"]
+}
+
+test "with every voice at 100%, a talk's link is as it was before there was a choice" {
+  link = talk_link([step_link()])
+  expect decode(link)?.encode() == link
 }
 
 test "a link with a step that can't be read can't be read at all" {
@@ -66,6 +76,7 @@ test "a link with a step that can't be read can't be read at all" {
     ("[4,2]", "[4,8]"),
     ("[1]", "[2]"),
     ("[1,0]", "[1,2]"),
+    ("[1,0]", `[1,0],"loudness":[100,75]`),
     ("comparison", "wheel"),
     ("Hi", "i".repeat(141)),
   )
