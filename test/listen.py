@@ -19,6 +19,9 @@ import time
 CEILING = 0.8
 LONGEST_REQUEST = 8000
 
+# How high 440 Hz stands alone at 100%, at the volume that the page opens with.
+USUAL_PEAK = 0.1515
+
 # Whatever the page connects to the speaker is connected to an analyser too.
 EAR = """
 const connect = AudioNode.prototype.connect
@@ -37,7 +40,7 @@ window.pitch = () => {
   window.ear?.getFloatFrequencyData(bins)
   return bins.indexOf(Math.max(...bins)) * (window.ear?.context.sampleRate ?? 0) / 16384
 }
-window.control = label => [...document.querySelectorAll("button, input, meter")]
+window.control = label => [...document.querySelectorAll("button, input, meter, select")]
   .find(it => (it.ariaLabel ?? (it.labels[0] ?? it).textContent) == label)
 window.texts = selector => [...document.querySelectorAll(selector)].map(it => it.textContent)
 window.alerts = () => [...document.querySelectorAll("[role=alert]")]
@@ -123,6 +126,11 @@ class Browser:
         self.run(f"control({label!r}).value = {text!r};"
                  f"control({label!r}).dispatchEvent(new Event('input', {{ bubbles: true }}))")
 
+    def set_loudness(self, name, percent):
+        choice = f"control({f'Loudness of {name}'!r})"
+        self.run(f"{choice}.value = {percent};"
+                 f"{choice}.dispatchEvent(new Event('change', {{ bubbles: true }}))")
+
     def press_space(self):
         for kind in ["keyDown", "keyUp"]:
             self.call("Input.dispatchKeyEvent", type=kind, key=" ", code="Space", text=" ",
@@ -201,6 +209,10 @@ def listen(browser, url):
         time.sleep(0.3)
         assert browser.run("peak()") <= CEILING
     browser.expect(f"peak() > 0 && Math.abs(control('Output').value - peak() / {CEILING}) < 0.02")
+    for number in range(2, 9):
+        browser.set_loudness(f"hum {number}", 400)
+        time.sleep(0.1)
+        assert browser.run("peak()") <= CEILING
     browser.type("Volume", "0")
     browser.expect("peak() == 0")
 
@@ -251,6 +263,43 @@ def listen_to_a_talk(browser, url):
     browser.expect("Math.abs(pitch() - 600) < 3")
 
 
+def listen_to_loudness(browser, url):
+    def expect_height(factor):
+        browser.expect(f"Math.abs(peak() / {USUAL_PEAK} - {factor}) < 0.01"
+                       " && Math.abs(pitch() - 440) < 3")
+
+    open_page(browser, url)
+    browser.click("Clear")
+    browser.type("New rate", "440 Hz")
+    browser.click("Add")
+    browser.click("Turn sound on")
+    for percent in [100, 50, 200]:
+        browser.set_loudness("440 Hz", percent)
+        expect_height(percent / 100)
+        if percent == 200:
+            browser.click("× 2")
+        browser.click("Add step")
+    browser.click("Real time")
+    browser.click("Copy link")
+    link = browser.run("location.href")
+
+    open_page(browser, f"{url}?afresh")
+    open_page(browser, link)
+    browser.click("Turn sound on")
+    expect_height(2)
+    browser.click("Present")
+    expect_height(1)
+    browser.press_space()
+    expect_height(0.5)
+
+    # The last step is at its own loudness long before it has glided up an octave.
+    browser.run("window.heard = []; setInterval(() => heard.push([pitch(), peak()]), 50)")
+    browser.press_space()
+    browser.expect(f"heard.some(([hertz, high]) => hertz < 600 && high > 1.8 * {USUAL_PEAK})")
+    browser.click("Leave")
+    expect_height(2)
+
+
 def open_the_largest_talk(browser, url):
     # Each of these characters takes 12 bytes in an address.
     captions = [chr(0x1F600 + step) * 140 for step in range(12)]
@@ -261,13 +310,15 @@ def open_the_largest_talk(browser, url):
         for phrase in phrases:
             browser.type("New rate", phrase)
             browser.click("Add")
+            browser.set_loudness(phrase.split(":")[0], 400)
         browser.type("Caption", caption)
         browser.click("Add step")
     browser.expect(f"decodeURIComponent(location.hash).includes({caption!r})")
     link = browser.run("location.href")
 
     has_talk = f"texts('.step .caption') == {','.join(captions)!r}"
-    has_last_step = f"texts('.phrase') == {','.join(phrases)!r}"
+    has_last_step = (f"texts('.phrase') == {','.join(phrases)!r}"
+                     f" && texts('.loudness :checked') == {','.join(['400%'] * 8)!r}")
     open_page(browser, f"{url}?afresh")
     open_page(browser, link)
     browser.expect(f"{has_talk} && {has_last_step}")
@@ -299,6 +350,7 @@ def main():
             listen(browser, url)
             print("Trying a talk.", flush=True)
             listen_to_a_talk(browser, url)
+            listen_to_loudness(browser, url)
             open_the_largest_talk(browser, url)
             for name, turning in TURNINGS.items():
                 print(f"Trying a slow device, with {name}.", flush=True)
