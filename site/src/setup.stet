@@ -1,7 +1,7 @@
 // What's set on the page or saved in a step, and its form in a link.
 import json { Json }
 import ./fraction { Fraction }
-import ./mortar { Loudness, Mortar, VoiceId, most_voices, usual_loudness }
+import ./mortar { Loudness, Mortar, Voice, VoiceId, most_voices, usual_loudness }
 import ./rate
 
 // Anyone can write a link, and arithmetic on an endless fraction would hang the page.
@@ -21,9 +21,23 @@ pub data Link {
 
 Link is Json
 
+// Says that the link gives each of these voices, in order, just the loudness that it has.
+spec fn Link.has_loudness_of(self, voices: [Voice]) -> Bool {
+  @rates.size == voices.size
+    and if @loudness is some(listed) {
+      listed.size == voices.size
+        and every place, voice in voices { voice.loudness == listed[place] }
+    } else {
+      every voice in voices { voice.loudness == 100 }
+    }
+}
+
 pub fn Setup.encode(self) -> Text { json.encode(@link()) }
 
 pub fn Setup.link(self) -> Link {
+  claim result.has_loudness_of(@mortar.voices)
+  claim (result.loudness is none) == every voice in @mortar.voices { voice.loudness == 100 }
+
   var link = Link { rates: [], speed: @speed.written() }
   pair = @mortar.pair()
   for place, voice in @mortar.voices {
@@ -47,6 +61,8 @@ pub fn decode(text: Str) -> Setup? {
 
 // The voice at each place gets the color at that place. Returns none if it has none of its own.
 pub fn Link.open(self, colors: [VoiceId]) -> Setup? {
+  claim if result is some(opened) { @has_loudness_of(opened.mortar.voices) }
+
   if @rates.size > most_voices or @speed.size > longest_speed { return none }
   settings = @loudness else List.filled(@rates.size, usual_loudness)
   if settings.size != @rates.size { return none }
@@ -64,4 +80,14 @@ pub fn Link.open(self, colors: [VoiceId]) -> Setup? {
 
   for place in @muted { filled.set_muted(try colors.get(place), true) }
   Setup { mortar: filled, speed: try fraction.parse(@speed) }
+}
+
+// If a setup's link opens, each voice comes back at the loudness that it had.
+pub proof fn link_keeps_loudness(given: Setup) {
+  claim if decode(given.encode()) is some(opened) {
+    opened.mortar.voices.size == given.mortar.voices.size
+      and every place, was in given.mortar.voices {
+        opened.mortar.voices[place].loudness == was.loudness
+      }
+  }
 }
