@@ -1,4 +1,4 @@
-import test_tabs { BrowserTab, css, open_tab, role }
+import test_tabs { BrowserTab, css, open_tab, role, wait }
 import ../rate { count_or_name_advice, unclear_span_advice }
 import ./comparison { ratio }
 import ./time_panel { readout }
@@ -206,4 +206,13 @@ test "a new voice doesn't take the loudness of one that was removed" {
   tab.click("Remove breaths")
   add(tab, "12 breaths a minute")
   expect settings(tab) == ["100", "100", "100", "100", "100"]
+}
+
+test "a sweep goes on through a change of loudness" {
+  tab = open_tab("/")
+  tab.set_frame_rate(5)
+  tab.click("Sweep")
+  tab.type("Loudness of meals", "400%")
+  wait(1s)
+  expect tab.is_visible("Stop") and settings(tab) == ["100", "100", "400", "100", "100"]
 }
