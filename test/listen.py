@@ -40,6 +40,13 @@ window.pitch = () => {
   window.ear?.getFloatFrequencyData(bins)
   return bins.indexOf(Math.max(...bins)) * (window.ear?.context.sampleRate ?? 0) / 16384
 }
+window.strength = hertz => {
+  const samples = new Float32Array(12000)
+  window.ear?.getFloatTimeDomainData(samples)
+  const along = wave => samples.reduce(
+    (sum, sample, at) => sum + sample * wave(2 * Math.PI * hertz * at / 48000), 0)
+  return 2 * Math.hypot(along(Math.sin), along(Math.cos)) / samples.length
+}
 window.control = label => [...document.querySelectorAll("button, input, meter, select")]
   .find(it => (it.ariaLabel ?? (it.labels[0] ?? it).textContent) == label)
 window.texts = selector => [...document.querySelectorAll(selector)].map(it => it.textContent)
@@ -300,6 +307,69 @@ def listen_to_loudness(browser, url):
     expect_height(2)
 
 
+def start_playing(browser, url, phrases, speed="second"):
+    open_page(browser, url)
+    browser.click("Clear")
+    for phrase in phrases:
+        browser.type("New rate", phrase)
+        browser.click("Add")
+    browser.type("Time in each second", speed)
+    browser.click("Set")
+    browser.click("Turn sound on")
+
+
+def near(measure, value):
+    return f"Math.abs({measure} / {value} - 1) < 0.05"
+
+
+def listen_to_a_unison(browser, url):
+    one, both = near("peak()", 0.059), near("peak()", 0.117)
+
+    def rewrite(phrase, new_phrase):
+        browser.click(f"Edit {phrase}")
+        browser.type("Rate of flute", new_phrase)
+        browser.click("Save")
+
+    start_playing(browser, url, ["fork: 3,520 Hz"])
+    browser.expect(one)
+    browser.click("Add step")
+    browser.type("New rate", "flute: 3,520 Hz")
+    browser.click("Add")
+    browser.expect(both)
+    browser.click("Add step")
+    for away, back in [("Mute flute", "Unmute flute")] * 10 + [("Remove flute", "Undo")]:
+        browser.click(away)
+        browser.expect(one)
+        browser.click(back)
+        browser.expect(both)
+
+    rewrite("flute: 3,520 Hz", "flute: 3,000 Hz")
+    browser.expect(near("strength(3520)", 0.059))
+    rewrite("flute: 3,000 Hz", "flute: 3,520 Hz")
+    browser.expect(near("strength(3520)", 0.117))
+
+    browser.click("Present")
+    for _ in range(3):
+        browser.expect(one)
+        browser.click("Next step")
+        browser.expect(both)
+        browser.click("Previous step")
+
+
+def listen_to_an_octave(browser, url):
+    one, both = near("strength(440)", 0.063), near("strength(440)", 0.135)
+    start_playing(browser, url, ["low: 220 Hz", "high: 440 Hz"], speed="50 seconds")
+    browser.set_loudness("high", 50)
+    browser.expect("Math.abs(pitch() - 11000) < 3")
+    browser.click("Real time")
+    for _ in range(4):
+        browser.expect(both)
+        browser.click("Mute high")
+        browser.expect(one)
+        browser.click("Unmute high")
+    browser.expect(both)
+
+
 def open_the_largest_talk(browser, url):
     # Each of these characters takes 12 bytes in an address.
     captions = [chr(0x1F600 + step) * 140 for step in range(12)]
@@ -351,6 +421,9 @@ def main():
             print("Trying a talk.", flush=True)
             listen_to_a_talk(browser, url)
             listen_to_loudness(browser, url)
+            print("Trying voices that join in.", flush=True)
+            listen_to_a_unison(browser, url)
+            listen_to_an_octave(browser, url)
             open_the_largest_talk(browser, url)
             for name, turning in TURNINGS.items():
                 print(f"Trying a slow device, with {name}.", flush=True)

@@ -229,3 +229,68 @@ test "each voice is as high as its setting, and all give way together past 200%"
   fit = min(1.0, 200.0 / F64(choir.sum(it => Int(it.1))))
   for at, sample in listen(edit together, 2ms) { expect F64(sample).is_near(fit * total[at], 1e-4) }
 }
+
+// A page with its sound on, which cues its synth after each change as the speaker does.
+type Rehearsal { synth: Synth, timeline: Timeline, now: Duration = 0s }
+
+fn Rehearsal.new(bowl: Mortar, speed: Int = 1) -> Rehearsal {
+  var page = Rehearsal { synth: Synth(), timeline: Timeline(whole(speed)) }
+  page.synth.set_volume(700)
+  page.change(bowl, speed)
+  page
+}
+
+// The page can only guess when a cue will be heard, and is out by `error`.
+fn Rehearsal.change(edit self, bowl: Mortar, speed: Int = 1, error: Duration = 0s) {
+  if @timeline.speed != whole(speed) { @timeline.change_speed(whole(speed), @now) }
+  @synth.follow(cues_for(bowl, @timeline, @now + error))
+}
+
+fn Rehearsal.hear(edit self, time: Duration) -> List<F32> {
+  @now += time
+  listen(edit @synth, time)
+}
+
+fn Rehearsal.hear_a_second_later(edit self) -> List<F32> {
+  _ = @hear(1s)
+  @hear(100ms)
+}
+
+fn with_muted(take bowl: Mortar, id: Int) -> Mortar {
+  bowl.set_muted(id, true)
+  bowl
+}
+
+test "a voice that joins another at the same pitch adds to it" {
+  both = mortar_of(["fork: 3,520 Hz", "flute: 3,520 Hz"])
+  before = each(
+    with_muted(both, 1),
+    mortar_of(["fork: 3,520 Hz"]),
+    mortar_of(["fork: 3,520 Hz", "flute: 3,000 Hz"]),
+  )
+  var page = Rehearsal(both)
+  for try_number in 1..=10 {
+    page.change(before)
+    _ = page.hear(97ms)
+    page.change(both, error: 1ms * try_number)
+    expect height(page.hear_a_second_later()).is_near(0.117, 0.001)
+  }
+}
+
+test "an octave is the same whether its top is unmuted or dialed into hearing" {
+  both = with_loudness(mortar_of(["low: 220 Hz", "high: 440 Hz"]), 1, 50)
+  (before, speed) = each((with_muted(both, 1), 1), (both, 50))
+  var page = Rehearsal(before, speed: speed)
+  _ = page.hear(97ms)
+  page.change(both, error: 1ms * each(1..=10))
+  expect strength_at(page.hear_a_second_later(), 440.0).is_near(0.135, 0.001)
+}
+
+test "two equal rates never sound an octave too high" {
+  both = mortar_of(["heart: 70 bpm", "pulse: seventy a minute"])
+  var page = Rehearsal(with_muted(both, 1), speed: 120)
+  _ = page.hear(97ms)
+  page.change(both, speed: 120, error: 1ms * each(1..=10))
+  samples = page.hear_a_second_later()
+  expect strength_at(samples, 140.0) > 1.5 * strength_at(samples, 280.0)
+}
