@@ -294,3 +294,72 @@ test "two equal rates never sound an octave too high" {
   samples = page.hear_a_second_later()
   expect strength_at(samples, 140.0) > 1.5 * strength_at(samples, 280.0)
 }
+
+type Place = Int where 0 <= it < 4
+type Millis = Int where 0 <= it <= 60
+type Change = rewrite(Place, Pitch) | mute(Place) | unmute(Place) | turn(Turn) | nothing
+type Changes = List<(Change, Millis, Millis)> where it.size <= 8
+
+// Between them, these make unisons, octaves and other intervals in and across the bands. At each of
+// these speeds, the sound repeats every 200 ms, and a millisecond is a whole number of samples.
+type Pitch = Int where it is 5 | 10 | 15 | 30 | 70 | 110 | 220 | 330 | 440 | 3000 | 3520 | 19_995
+type Turn = Int where it is 1 | 2 | 3 | 8 | 48
+
+// Whether two loops of sound are the same, but for where they start.
+fn is_same_loop(one: [F32], other: [F32]) -> Bool {
+  twice = other + other
+  for start in 0..other.size {
+    if is_same_sound(one, twice[start..start + other.size]) { return true }
+  }
+
+  false
+}
+
+// A thump cuts off the last of the one before, and rounding can move that by a sample.
+fn is_same_sound(one: [F32], other: [F32]) -> Bool {
+  var was_apart = false
+  for at, sample in one {
+    is_apart = (sample - other[at]).abs() > 0.001
+    if is_apart and was_apart { return false }
+    was_apart = is_apart
+  }
+
+  true
+}
+
+test "a setup sounds as it does when the sound is turned on, however it was reached" (
+  pitches: (Pitch, Pitch, Pitch, Pitch),
+  changes: Changes,
+) {
+  set_time_limit(120s)
+  (first, second, third, fourth) = pitches
+  var bowl = mortar_of(["{first} Hz", "{second} Hz", "{third} Hz", "{fourth} Hz"]), speed = 1
+  var page = Rehearsal(bowl)
+  for (change, held, error) in changes {
+    _ = page.hear(1ms * held)
+    match change {
+      :rewrite(id, hertz) => bowl.rewrite(id, rate.parse("{hertz} Hz"))
+      :mute(id) => bowl.set_muted(id, true)
+      :unmute(id) => bowl.set_muted(id, false)
+      :turn(to) => speed = to
+      :nothing => {}
+    }
+
+    page.change(bowl, speed: speed, error: 1ms * error)
+  }
+
+  var afresh = Rehearsal(bowl, speed: speed)
+  _ = (page.hear(500ms), afresh.hear(500ms))
+  expect is_same_loop(page.hear(200ms), afresh.hear(200ms))
+}
+
+test "a beat that's rewritten strikes with its pestle from a second on" {
+  set_time_limit(120s)
+  (from, to) = (each("0.7 Hz", "3 Hz", "441 Hz"), each("0.25 Hz", "0.4 Hz"))
+  var page = Rehearsal(mortar_of([from])), afresh = Rehearsal(mortar_of([to]))
+  held = 430ms * each(1..=9)
+  _ = (page.hear(held), afresh.hear(held))
+  page.change(mortar_of([to]))
+  _ = (page.hear(1s), afresh.hear(1s))
+  expect is_same_sound(page.hear(3s), afresh.hear(3s))
+}
