@@ -104,6 +104,17 @@ pub fn Fraction.plus(self, other: Fraction) -> Fraction {
   reduced(@top.mul(other.bottom).add(other.top.mul(@bottom)), @bottom.mul(other.bottom))
 }
 
+// It's none unless something is left.
+pub fn Fraction.minus(self, other: Fraction) -> Fraction? {
+  claim (result is not none) == is_less(other, self)
+  claim if result is some(rest) {
+    rest.equals(@n() * other.d() - other.n() * @d(), @d() * other.d())
+  }
+
+  top = try @top.mul(other.bottom).checked_sub(other.top.mul(@bottom))
+  from_parts(top, @bottom.mul(other.bottom))
+}
+
 pub fn Fraction.is_below(self, other: Fraction) -> Bool {
   claim result == is_less(self, other)
 

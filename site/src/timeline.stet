@@ -25,6 +25,17 @@ pub fn Timeline.change_speed(edit self, speed: Fraction, now: Duration) {
   @speed = speed
 }
 
+// The seconds that go by in the mortar from `then`, on this timeline as it was, until `now`.
+pub fn Timeline.passed_since(self, was: Timeline, then: Duration, now: Duration) -> F64 {
+  // The totals can be too large for floats to tell apart.
+  between = if was.passed is some(earlier) { @passed?.minus(earlier) } else { @passed }
+  (between?.to_float() else 0.0) + @passed_lately(now) - was.passed_lately(then)
+}
+
+fn Timeline.passed_lately(self, now: Duration) -> F64 {
+  @speed.to_float() * (now - @since).float_seconds()
+}
+
 pub fn Timeline.motion(self, per_second: Fraction) -> Motion {
   claim identical(result.hertz, frequency(per_second, @speed).to_float())
 

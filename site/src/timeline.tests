@@ -37,3 +37,13 @@ test "however the dial was turned, a phase is the time passed over the period" (
   expected = F64(passed_ms % (1000 * period)) / F64(1000 * period)
   expect timeline.motion(Fraction(1, period)).phase_at(now) == expected
 }
+
+test "the time between two moments is right, however much had passed before them" {
+  var timeline = Timeline(power_of_ten(24))
+  timeline.change_speed(whole(2), 1s)
+  was = copy timeline
+  expect timeline.passed_since(was, 3s, 2s) == -2.0
+  timeline.change_speed(whole(10), 4s)
+  timeline.change_speed(whole(100), 5s)
+  expect timeline.passed_since(was, 3s, 6s) == 112.0
+}

@@ -7,8 +7,20 @@ import ./mix { Level, Sample, Weight, full_level, full_scale }
 
 pub const sample_rate = 48_000.0
 
+// A tone that's out of step is moved by one nudge for each sample, since a jump would click. That's
+// two cycles a second, and it never has more than half a cycle to go.
+const nudges_in_a_cycle = 24_000.0
+type Nudges = Int where -12_000 <= it <= 12_000
+
+// A strike that has just been played isn't played again if a cue puts it off by up to this long.
+const same_strike_seconds = 0.25
+
 // What a voice that's sounding should be doing right now.
 pub data Cue { band: Band, hertz: F64, phase: F64, loudness: Loudness }
+
+pub fn Cue.after(self, seconds: F64) -> Cue {
+  Cue { ..self, phase: (@phase + @hertz * seconds).floor_mod(1.0) }
+}
 
 pub type Player {
   // The pitch that a single thump rings at, which tells one pestle from another.
@@ -21,6 +33,8 @@ pub type Player {
   pub readonly sample: Sample = 0,
   pub readonly hertz: F64 = 1.0,
   phase: F64 = 0.0,
+  // How far the phase is behind its cue's.
+  behind: Nudges = 0,
   seconds_since_strike: F64 = 1.0,
 }
 
@@ -46,21 +60,28 @@ pub fn Player.follow(edit self, next: Cue?) {
   if @level == 0 {
     @gain = @wanted_gain
     @phase = cue.phase
+    @behind = 0
     @seconds_since_strike = cue.phase / cue.hertz
-  } else if cue.band == :beats {
-    // Beats are kept in step with the drawing. Moving the short way round, even past 0 or 1, means
-    // that no strike is repeated or skipped. A tone is left alone, since a jump would click.
-    @phase += (cue.phase - @phase + 0.5).floor_mod(1.0) - 0.5
+    return
   }
+
+  // Moving the short way round, even past 0 or 1, means that no strike is repeated or skipped.
+  // Beats can move at once, since a thump rings on whatever the phase.
+  gap = (cue.phase - @phase + 0.5).floor_mod(1.0) - 0.5
+  nudges = (gap * nudges_in_a_cycle).to_int_clamped(-12_000, 12_000)
+  @behind = if cue.band == :tone { nudges } else { 0 }
+  @phase += gap - F64(@behind) / nudges_in_a_cycle
+  if @phase < -same_strike_seconds * @hertz { @phase = @phase.floor_mod(1.0) }
 }
 
-// Says that the level and the gain have each moved a step for each sample, and that the cue is
-// still being followed.
+// Says that the level, the gain and the catching up have each moved a step for each sample, and
+// that the cue is still being followed.
 pub spec fn Player.has_faded_from(self, was: Player, samples: Int) -> Bool {
   @is_on == was.is_on
     and identical(@hertz, was.hertz)
     and @wanted_gain == was.wanted_gain
     and @gain == max(was.gain - samples, min(@wanted_gain, was.gain + samples))
+    and @behind.abs() == max(was.behind.abs() - samples, 0)
     and @level == if @is_on { min(was.level + samples, 1000) } else { max(was.level - samples, 0) }
 }
 
@@ -85,8 +106,10 @@ pub fn Player.advance(edit self) {
 
   @gain = step_toward(@gain, @wanted_gain)
   @level = step_toward(@level, if @is_on { full_level } else { 0 })
+  nudge = @behind.sign()
+  @behind -= nudge
   if @level == 0 { return }
-  @phase += @hertz / sample_rate
+  @phase += @hertz / sample_rate + F64(nudge) / nudges_in_a_cycle
   @seconds_since_strike += 1.0 / sample_rate
   if @phase >= 1.0 {
     @phase -= 1.0

@@ -6,8 +6,8 @@ import ../playback
 import ../presenter
 import ../timeline { Timeline }
 import ./mix { ceiling, full_level }
-import ./player { Cue, sample_rate }
-import ./synth { Synth, cues_for }
+import ./player { sample_rate }
+import ./synth { Conductor, Score, Synth }
 
 pub type Percent = Int where 0 <= it <= 100
 
@@ -75,20 +75,20 @@ task play {
   }
 
   // The dial may move again before each answer comes, so every message carries all that's due.
-  var cued: (Mortar, Timeline)? = none, cued_at = 0s
+  var cued: (Mortar, Timeline)? = none, cued_at = 0s, conductor = Conductor()
   loop {
-    var new_cues: List<Cue?>? = none
+    var new_score: Score? = none
     if cued != (presenter.bowl, playback.time) or playback.now() - cued_at >= longest_without_cues {
       cued = (presenter.bowl, playback.time)
       cued_at = playback.now()
 
       // What's made now is heard a moment later, so it's made for that moment.
-      new_cues = cues_for(presenter.bowl, playback.time, cued_at + latency_of(audio))
+      new_score = conductor.score(presenter.bowl, playback.time, cued_at + latency_of(audio))
     }
 
     level = @volume * full_level / 100
     peak = await kept.run((edit it) => {
-      if new_cues is some(cues) { it.follow(cues) }
+      if new_score is some(score) { it.follow(score) }
       it.set_volume(level)
       it.take_peak()
     })

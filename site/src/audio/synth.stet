@@ -4,13 +4,21 @@ import ../hearing { frequency, is_in }
 import ../mortar { Mortar, Voice, most_voices }
 import ../timeline { Timeline }
 import ./mix { Level, Mix, ceiling, is_average }
-import ./player { Cue, Player, step_toward }
+import ./player { Cue, Player, sample_rate, step_toward }
 
 // A pentatonic scale, so that any two pestles sound well together.
 const ring_pitches: List<F64> = [130.8, 293.7, 196.0, 392.0, 164.8, 329.6, 220.0, 440.0]
 
+// How many seconds the sound may be from the drawing. A beat can be seen to strike, but tones are
+// only limited by the precision of floats.
+const longest_lead_of_beats = 0.03
+const longest_lead_of_tones = 1000.0
+
 pub type Synth {
   players: List<Player>,
+  // The speed in the last score, and how many seconds the sound is past the moment that it was for.
+  speed: F64 = 1.0,
+  lead: F64 = 0.0,
   volume: Level = 0,
   wanted_volume: Level = 0,
   peak: F32 = 0.0,
@@ -32,7 +40,7 @@ spec fn is_cue_for(given: Cue?, voice: Voice, speed: Fraction) -> Bool {
 }
 
 // A cue for each voice id, or none where there's nothing to hear.
-pub fn cues_for(mortar: Mortar, timeline: Timeline, now: Duration) -> List<Cue?> {
+fn cues_for(mortar: Mortar, timeline: Timeline, now: Duration) -> List<Cue?> {
   claim result.size == most_voices
   claim every id in 0..most_voices { mortar.has(id) or result[id] is none }
   claim every voice in mortar.voices { is_cue_for(result[voice.id], voice, timeline.speed) }
@@ -61,10 +69,35 @@ pub fn cues_for(mortar: Mortar, timeline: Timeline, now: Duration) -> List<Cue?>
   cues
 }
 
-pub fn Synth.follow(edit self, cues: [Cue?]) {
-  claim every id, cue in cues { id < most_voices and @players[id].follows(cue) }
+// Every voice's cue for one moment. `passed` is the seconds that have gone by in the mortar since
+// the last score's moment, if there was one.
+pub data Score { cues: List<Cue?>, speed: F64, passed: F64? }
 
-  for id, cue in cues { @players[id].follow(cue) }
+// Writes the scores for one synth, on the page's thread.
+pub type Conductor { last: (Timeline, Duration)? }
+
+pub fn Conductor.new() -> Conductor { Conductor { last: none } }
+
+pub fn Conductor.score(edit self, mortar: Mortar, timeline: Timeline, now: Duration) -> Score {
+  claim identical(result.cues, cues_for(mortar, timeline, now))
+
+  passed = @last.map(((was, then)) => timeline.passed_since(was, then, now))
+  @last = (timeline, now)
+  Score { cues: cues_for(mortar, timeline, now), speed: timeline.speed.to_float(), passed }
+}
+
+// A score never comes at just the moment that it's for, and a millisecond is several cycles of a
+// tone. So every cue is moved on by the same time, to where the sound has got. Then the voices that
+// are playing are in step already, and one that joins them is too.
+pub fn Synth.follow(edit self, score: Score) {
+  claim every id, cue in score.cues { id < most_voices and @players[id].follows(cue) }
+
+  has_beats = score.cues.any(cue => cue?.band == :beats)
+  longest = if has_beats { longest_lead_of_beats } else { longest_lead_of_tones }
+  lead = score.passed.map(passed => (@lead * @speed - passed) / score.speed) else 0.0
+  @lead = if lead.abs() <= longest { lead } else { 0.0 }
+  @speed = score.speed
+  for id, cue in score.cues { @players[id].follow(cue.map(it => it.after(@lead))) }
 }
 
 pub fn Synth.set_volume(edit self, volume: Level) {
@@ -98,7 +131,7 @@ pub fn Synth.fill(edit self, edit block: [F32]) {
   claim @has_turned_from(old self, block.size)
 
   // A voice with a cue is fully in after 1,000 samples, and one without is fully out. Its
-  // loudness takes at most 3,500, from 50% to 400%.
+  // loudness takes at most 3,500, from 50% to 400%, and getting into step takes at most 12,000.
   claim every id, was in old @players { @players[id].has_faded_from(was, block.size) }
 
   // A browser's blocks have 128 samples, so a fade takes several, and this counts from its level.
@@ -110,6 +143,8 @@ pub fn Synth.fill(edit self, edit block: [F32]) {
     block[at] = @next_sample()
     @peak = max(@peak, block[at].abs())
   }
+
+  @lead += F64(block.size) / sample_rate
 }
 
 fn Synth.next_sample(edit self) -> F32 {

@@ -9,10 +9,16 @@ fn mortar_of(phrases: [Str]) -> Mortar {
   bowl
 }
 
+// A score with none before it, which puts the sound at just its moment.
+fn score_at(bowl: Mortar, now: Duration, speed: Int = 1) -> Score {
+  var conductor = Conductor()
+  conductor.score(bowl, Timeline(whole(speed)), now)
+}
+
 fn playing(bowl: Mortar, speed: Int = 1) -> Synth {
   var synth = Synth()
   synth.set_volume(1000)
-  synth.follow(cues_for(bowl, Timeline(whole(speed)), 0s))
+  synth.follow(score_at(bowl, 0s, speed: speed))
   _ = listen(edit synth, 50ms)
   synth
 }
@@ -71,7 +77,7 @@ test "a voice that's too slow, too high or muted makes no sound at all" {
   var bowl = mortar_of(["once every 11 seconds", "20 kHz", "440 Hz"])
   var synth = playing(bowl)
   bowl.set_muted(2, true)
-  synth.follow(cues_for(bowl, Timeline(whole(1)), 50ms))
+  synth.follow(score_at(bowl, 50ms))
   _ = listen(edit synth, 25ms)
   expect listen(edit synth, 100ms).all(it => it == 0.0)
 }
@@ -92,7 +98,7 @@ test "cues that come a little early or late neither repeat a strike nor lose one
   var synth = playing(bowl), samples = List<F32>()
   for step in 0..200 {
     error = if step % 2 == 0 { 12ms } else { -12ms }
-    synth.follow(cues_for(bowl, Timeline(whole(1)), 50ms + 10ms * step + error))
+    synth.follow(score_at(bowl, 50ms + 10ms * step + error))
     samples.append(listen(edit synth, 10ms))
   }
 
@@ -164,7 +170,7 @@ test "a change of loudness sets a voice's strength next to another's within 73 m
   (from, to) = (each(50, 100, 200, 400), each(50, 100, 200, 400))
   bowl = mortar_of(["300 Hz", "470 Hz"])
   var usual = playing(bowl), synth = playing(with_loudness(bowl, 1, from))
-  synth.follow(cues_for(with_loudness(bowl, 1, to), Timeline(whole(1)), 50ms))
+  synth.follow(score_at(with_loudness(bowl, 1, to), 50ms))
   _ = listen(edit synth, 73ms)
   expect (balance(edit synth) / balance(edit usual)).is_near(F64(to) / 100.0, 0.001)
 }
@@ -174,7 +180,7 @@ test "a change of loudness doesn't click, wherever in the wave it comes" {
   bowl = mortar_of(["130 Hz"])
   var synth = playing(with_loudness(bowl, 0, from))
   var samples = listen(edit synth, 1ms * each(1..=8))
-  synth.follow(cues_for(with_loudness(bowl, 0, to), Timeline(whole(1)), 60ms))
+  synth.follow(Score { ..score_at(with_loudness(bowl, 0, to), 60ms), passed: 0.06 })
   samples.append(listen(edit synth, 100ms))
   var loudest = playing(with_loudness(bowl, 0, 400))
   expect sharpest_bend(samples) < sharpest_bend(listen(edit loudest, 100ms)) + 0.001
@@ -196,12 +202,9 @@ test "the loudness of a voice that isn't sounding makes no difference" {
 test "a voice at 400% is muted as quickly as any, and leaves nothing to the next in its color" {
   bowl = mortar_of(["440 Hz"])
   var usual = playing(bowl), loud = playing(with_loudness(bowl, 0, 400))
-  for cues in [
-    cues_for(Mortar(), Timeline(whole(1)), 50ms),
-    cues_for(bowl, Timeline(whole(1)), 1s),
-  ] {
-    usual.follow(cues)
-    loud.follow(cues)
+  for score in [score_at(Mortar(), 50ms), score_at(bowl, 1s)] {
+    usual.follow(score)
+    loud.follow(score)
     _ = (listen(edit usual, 21ms), listen(edit loud, 21ms))
     expect listen(edit loud, 20ms) == listen(edit usual, 20ms)
   }
@@ -231,10 +234,10 @@ test "each voice is as high as its setting, and all give way together past 200%"
 }
 
 // A page with its sound on, which cues its synth after each change as the speaker does.
-type Rehearsal { synth: Synth, timeline: Timeline, now: Duration = 0s }
+type Rehearsal { synth: Synth, conductor: Conductor, timeline: Timeline, now: Duration = 0s }
 
 fn Rehearsal.new(bowl: Mortar, speed: Int = 1) -> Rehearsal {
-  var page = Rehearsal { synth: Synth(), timeline: Timeline(whole(speed)) }
+  var page = Rehearsal { synth: Synth(), conductor: Conductor(), timeline: Timeline(whole(speed)) }
   page.synth.set_volume(700)
   page.change(bowl, speed)
   page
@@ -243,7 +246,7 @@ fn Rehearsal.new(bowl: Mortar, speed: Int = 1) -> Rehearsal {
 // The page can only guess when a cue will be heard, and is out by `error`.
 fn Rehearsal.change(edit self, bowl: Mortar, speed: Int = 1, error: Duration = 0s) {
   if @timeline.speed != whole(speed) { @timeline.change_speed(whole(speed), @now) }
-  @synth.follow(cues_for(bowl, @timeline, @now + error))
+  @synth.follow(@conductor.score(bowl, @timeline, @now + error))
 }
 
 fn Rehearsal.hear(edit self, time: Duration) -> List<F32> {
@@ -362,4 +365,52 @@ test "a beat that's rewritten strikes with its pestle from a second on" {
   page.change(mortar_of([to]))
   _ = (page.hear(1s), afresh.hear(1s))
   expect is_same_sound(page.hear(3s), afresh.hear(3s))
+}
+
+type Error = Int where -30 < it < 30
+
+test "voices that are playing aren't moved by cues that come a little early or late" (
+  errors: (Error, Error, Error),
+) {
+  bowl = mortar_of(["7 Hz", "31 Hz", "220 Hz", "331 Hz", "3,520 Hz"])
+  var page = Rehearsal(bowl), left_alone = Rehearsal(bowl)
+  for error in [errors.0, errors.1, errors.2] {
+    expect is_same_sound(page.hear(50ms), left_alone.hear(50ms))
+    page.change(bowl, error: 1ms * error)
+  }
+
+  expect is_same_sound(page.hear(150ms), left_alone.hear(150ms))
+}
+
+test "tones stay in step all through a glide, however late its cues are" {
+  (bowl, is_rising) = (mortar_of(["2 Hz", "3 Hz", "7 Hz"]), each(true, false))
+  speeds = List.filled_by(40, frame => 20 + 37 * if is_rising { frame } else { 39 - frame })
+  var page = Rehearsal(bowl, speed: speeds[0]), on_time = Rehearsal(bowl, speed: speeds[0])
+  for frame, speed in speeds {
+    page.change(bowl, speed: speed, error: 200ms + 3ms * (frame % 5))
+    on_time.change(bowl, speed: speed)
+    expect is_same_sound(page.hear(16ms), on_time.hear(16ms))
+  }
+}
+
+test "a beat that has drifted from its pestle goes back to it, with the tones in step" {
+  bowl = mortar_of(["3 Hz", "221 Hz"])
+  drift = each(31ms, -31ms, 140ms)
+  var page = Rehearsal(bowl), drawn = Rehearsal(bowl)
+  _ = page.hear(200ms)
+  page.change(bowl, error: drift)
+  _ = (page.hear(800ms), drawn.hear(1s + drift))
+  expect is_same_sound(page.hear(400ms), drawn.hear(400ms))
+}
+
+test "a tone doesn't click as it gets into step" {
+  bowl = mortar_of(["130 Hz"])
+  var synth = playing(bowl)
+  var samples = listen(edit synth, 20ms)
+  usual_bend = sharpest_bend(samples)
+  synth.follow(score_at(bowl, 1ms * each(1..=8)))
+  samples.append(listen(edit synth, 300ms))
+
+  // For a while it's up to 2 Hz higher, which bends it 3% more.
+  expect sharpest_bend(samples) < 1.04 * usual_bend
 }
