@@ -414,3 +414,24 @@ test "a tone doesn't click as it gets into step" {
   // For a while it's up to 2 Hz higher, which bends it 3% more.
   expect sharpest_bend(samples) < 1.04 * usual_bend
 }
+
+test "a tone doesn't click when it's dialed down from 50 seconds each second to real time" {
+  both = mortar_of(["low: 219 Hz", "high: 438 Hz"])
+  var page = Rehearsal(both, speed: 50)
+  before = page.hear(1ms * each(30..40))
+  page.change(both)
+  after = page.hear(100ms)
+  expect F64(after[0] - before[before.size - 1]).abs()
+    <= max(steepest(before), steepest(after[1..]))
+}
+
+fn steepest(samples: [F32]) -> F64 {
+  height(List.filled_by(samples.size - 1, at => samples[at + 1] - samples[at]))
+}
+
+test "a tone doesn't click when it's rewritten as a beat" {
+  var page = Rehearsal(mortar_of(["130 Hz"]))
+  before = page.hear(1ms * each(30..40))
+  page.change(mortar_of(["2 Hz"]))
+  expect steepest(before + page.hear(20ms)) < 1.1 * steepest(before)
+}
