@@ -8,6 +8,10 @@ fn cue_at(hertz: F64, phase: F64) -> Cue {
   Cue { band: if hertz < 20.0 { :beats } else { :tone }, hertz, phase, loudness: 100 }
 }
 
+fn cue_by_place(place: Thousandths, phase: Thousandths) -> Cue {
+  cue_at(0.1 * 200_000.0.pow(F64(place) / 1000.0), F64(phase) / 1000.0)
+}
+
 // Returns the height of the wave at its highest, before anything has clamped it.
 fn play_unclipped(edit player: Player, samples: Int) -> F64 {
   var peak = 0.0
@@ -33,10 +37,23 @@ test "a voice is never clipped, however its cues jump about" (steps: List<Step>)
   var player = Player(440.0)
   for step in steps {
     match step {
-      :cue(place, phase) =>
-        player.follow(cue_at(0.1 * 200_000.0.pow(F64(place) / 1000.0), F64(phase) / 1000.0))
+      :cue(place, phase) => player.follow(cue_by_place(place, phase))
       :silence => player.follow(none)
       :play(samples) => _ = play_unclipped(edit player, samples)
     }
+  }
+}
+
+test "no cue makes the wave of a voice that's sounding jump" (steps: List<Step>) {
+  var player = Player(440.0)
+  for step in steps {
+    was = copy player
+    match step {
+      :cue(place, phase) => player.follow(cue_by_place(place, phase))
+      :silence => player.follow(none)
+      :play(samples) => _ = play_unclipped(edit player, samples)
+    }
+
+    if step is not :play(_) and was.level > 0 { expect player.wave().is_near(was.wave(), 1e-9) }
   }
 }
