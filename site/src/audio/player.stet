@@ -15,6 +15,9 @@ type Nudges = Int where -12_000 <= it <= 12_000
 // A strike that has just been played isn't played again if a cue puts it off by up to this long.
 const same_strike_seconds = 0.25
 
+// How far a seam closes for each sample, so that the widest is gone in about 10 ms.
+const seam_step = 0.002
+
 // What a voice that's sounding should be doing right now.
 pub data Cue { band: Band, hertz: F64, phase: F64, loudness: Loudness }
 
@@ -36,6 +39,9 @@ pub type Player {
   // How far the phase is behind its cue's.
   behind: Nudges = 0,
   seconds_since_strike: F64 = 1.0,
+  // A new frequency has another shape, and jumping to it would click. So the wave is pulled this
+  // part of the way to 1, or to -1 if it's negative, to meet the one before.
+  seam: F64 = 0.0,
 }
 
 pub fn Player.new(ring_hertz: F64) -> Player { Player { ring_hertz } }
@@ -55,12 +61,14 @@ pub fn Player.follow(edit self, next: Cue?) {
 
   @is_on = next is not none
   cue = next else return
+  last_wave = @wave()
   @hertz = cue.hertz
   @wanted_gain = cue.loudness * full_level / 100
   if @level == 0 {
     @gain = @wanted_gain
     @phase = cue.phase
     @behind = 0
+    @seam = 0.0
     @seconds_since_strike = cue.phase / cue.hertz
     return
   }
@@ -72,6 +80,11 @@ pub fn Player.follow(edit self, next: Cue?) {
   @behind = if cue.band == :tone { nudges } else { 0 }
   @phase += gap - F64(@behind) / nudges_in_a_cycle
   if @phase < -same_strike_seconds * @hertz { @phase = @phase.floor_mod(1.0) }
+  @seam = seam_between(last_wave, @shape())
+}
+
+fn seam_between(wave: F64, shape: F64) -> F64 {
+  (wave - shape) / if wave > shape { 1.0 - shape } else { 1.0 + shape }
 }
 
 // Says that the level, the gain and the catching up have each moved a step for each sample, and
@@ -111,8 +124,16 @@ pub fn Player.advance(edit self) {
   if @level == 0 { return }
   @phase += @hertz / sample_rate + F64(nudge) / nudges_in_a_cycle
   @seconds_since_strike += 1.0 / sample_rate
+  @seam -= @seam.clamp(-seam_step, seam_step)
   if @phase >= 1.0 {
     @phase -= 1.0
+
+    // A whole cycle leaves under 2% of a thump, but a cue can bring the next strike forward.
+    if @thump_left() > 0.02 {
+      cut_off = @wave()
+      @seconds_since_strike = 0.0
+      @seam = seam_between(cut_off, @shape())
+    }
 
     // A strike that's overdue, because a cue moved the phase, still plays from its beginning.
     @seconds_since_strike = min(@phase / @hertz, 1.0 / sample_rate)
@@ -132,17 +153,22 @@ fn to_sample(wave: F64) -> Sample {
 // A level or a gain moves one step for each sample, so a fade from silence takes about 20 ms.
 pub fn step_toward(from: Int, goal: Int) -> Int { from + (goal - from).sign() }
 
+fn Player.wave(self) -> F64 { (1.0 - @seam.abs()) * @shape() + @seam }
+
 // Between 40 and 120 Hz a thump runs out of time to ring, so it gives way to a smooth pulse.
-fn Player.wave(self) -> F64 {
+fn Player.shape(self) -> F64 {
   blur = (@hertz - 40.0) / 80.0
   if blur <= 0.0 { return @thump() }
   if blur >= 1.0 { return @pulse() }
   (1.0 - blur) * @thump() + blur * @pulse()
 }
 
-// A low ring, and a stony knock that dies sooner. Quick thumps are cut shorter, to stay distinct.
+// Quick thumps are cut shorter, to stay distinct.
+fn Player.thump_left(self) -> F64 { (-@seconds_since_strike * max(24.0, 4.0 * @hertz)).exp() }
+
+// A low ring, and a stony knock that dies sooner.
 fn Player.thump(self) -> F64 {
-  loudness = (-@seconds_since_strike * max(24.0, 4.0 * @hertz)).exp()
+  loudness = @thump_left()
   angle = tau * @ring_hertz * @seconds_since_strike
   loudness * (0.7 * angle.sin() + 0.3 * loudness * loudness * (4.3 * angle).sin())
 }

@@ -57,3 +57,18 @@ test "no cue makes the wave of a voice that's sounding jump" (steps: List<Step>)
     if step is not :play(_) and was.level > 0 { expect player.wave().is_near(was.wave(), 1e-9) }
   }
 }
+
+// These places are the frequencies up to 120 Hz, whose waves are all gentle.
+type LowPlace = Int where 0 <= it <= 580
+
+test "a strike that comes early makes no jump" (cues: List<(LowPlace, Thousandths, Samples)>) {
+  var player = Player(130.8)
+  for (place, phase, samples) in cues {
+    player.follow(cue_by_place(place, phase))
+    for _ in 0..samples {
+      last = player.wave()
+      player.advance()
+      expect (player.wave() - last).abs() < 0.07
+    }
+  }
+}
