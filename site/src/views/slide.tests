@@ -9,7 +9,7 @@ import ../work { Work }
 import ./comparison { choose }
 import ./stage { are_apart }
 import ./talk_panel { add_step, four_steps, listed, open_with_four_steps }
-import ./time_panel { readout }
+import ./time_panel { readout, type_speed }
 
 with test_tabs
 
@@ -286,4 +286,33 @@ test "on a 1280 by 720 projector, all text is large, in view and clear of the re
 
     go_and_settle(tab, "right")
   }
+}
+
+// Each name on a slide of either kind, and the label that goes with it.
+fn named(tab: BrowserTab) -> List<Text> { tab.texts(css(".slide :is(.name, .ratio small, .band)")) }
+
+test "a comparison says which of its two is muted" {
+  tab = open_tab("/")
+  tab.click("Mute heartbeats")
+  add_step(tab, "", compares: true)
+  tab.click("Present")
+  expect named(tab) == ["heartbeats", "Muted", "breaths", "Beats · one every 4 seconds"]
+}
+
+test "a comparison's labels follow a glide" {
+  tab = open_tab("/")
+  tab.set_frame_rate(10)
+  choose(tab, "meals", "birthday")
+  add_step(tab, "", compares: true)
+  type_speed(tab, "1 year")
+  add_step(tab, "", compares: true)
+  tab.click("Present")
+  silent: List<Text> = ["meals", "Too slow to hear", "birthday", "Too slow to hear"]
+  expect named(tab) == silent
+  tab.press("right")
+  expect named(tab) == silent
+  wait(2s)
+  expect named(tab)[1].starts_with("Beats · ") and named(tab)[3] == "Too slow to hear"
+  wait(1.2s)
+  expect named(tab) == ["meals", "Tone · 730.5 Hz, near F♯5", "birthday", "Beats · 1 a second"]
 }

@@ -130,3 +130,17 @@ test "eight voices leave no hole under the mortar" {
     expect below.y - (stage.y + stage.height) < 64.0
   }
 }
+
+fn line_under_mortar(tab: BrowserTab) -> Text { tab.texts(css(".stage figcaption")).join("") }
+
+test "the line under the mortar doesn't speak of muted thumps" {
+  tab = open_tab("/")
+  tab.click("Clear")
+  add_rate(tab, "2 Hz")
+  add_rate(tab, "440 Hz")
+  tab.click("Mute 2 Hz")
+  expect line_under_mortar(tab)
+    == "A tone is just thumps, too fast to count. Turn the dial down to part them."
+  tab.click("Mute 440 Hz")
+  expect line_under_mortar(tab) == "Every voice is muted."
+}
