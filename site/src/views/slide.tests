@@ -316,3 +316,34 @@ test "a comparison's labels follow a glide" {
   wait(1.2s)
   expect named(tab) == ["meals", "Tone · 730.5 Hz, near F♯5", "birthday", "Beats · 1 a second"]
 }
+
+test "every voice that a slide names is labeled, in any view and any band" {
+  (picture, is_muted) = (each(Picture.all), each(false, true))
+  bands: List<(Text, Text)> = [
+    ("once a day", "Too slow to hear"),
+    ("3 Hz", "Beats · 3 a second"),
+    ("440 Hz", "Tone · 440 Hz, near A4"),
+    ("30 kHz", "Too high to hear"),
+  ]
+  var steps = List<(Setup, Caption, Picture)>(), expected = List<List<Text>>()
+  for at, (fast_rate, fast_label) in bands {
+    for (slow_rate, slow_label) in bands[..at] {
+      var saved = setup_of(["fast {at}: {fast_rate}", "slow {steps.size}: {slow_rate}"])
+      saved.mortar.set_muted(1, is_muted)
+      expected.push([
+        "fast {at}",
+        fast_label,
+        "slow {steps.size}",
+        if is_muted { "Muted" } else { slow_label },
+      ])
+      steps.push((saved, "", picture))
+    }
+  }
+
+  tab = open_tab(link_to(steps))
+  tab.click("Present")
+  for shown in expected {
+    expect named(tab) == shown
+    tab.press("right")
+  }
+}

@@ -144,3 +144,19 @@ test "the line under the mortar doesn't speak of muted thumps" {
   tab.click("Mute 440 Hz")
   expect line_under_mortar(tab) == "Every voice is muted."
 }
+
+test "a muted voice in any band makes no difference to the line under the mortar" {
+  rates: List<Text> = ["once a day", "3 Hz", "440 Hz", "30 kHz"]
+  tab = open_tab("/")
+  tab.click("Clear")
+  add_rate(tab, "heard: {each(rates)}")
+  alone = line_under_mortar(tab)
+  for at, rate in rates {
+    add_rate(tab, "other {at}: {rate}")
+    tab.click("Mute other {at}")
+    expect line_under_mortar(tab) == alone
+  }
+
+  tab.click("Mute heard")
+  expect line_under_mortar(tab) == "Every voice is muted."
+}
