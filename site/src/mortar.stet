@@ -28,6 +28,11 @@ pub data Heard { voice: Voice, hertz: Fraction, band: Band }
 
 pub fn Voice.is_muted(self) -> Bool { @muting != :unmuted }
 
+pub fn Voice.heard_at(self, speed: Fraction) -> Heard {
+  hertz = hearing.frequency(@rate.per_second, speed)
+  Heard { voice: self, hertz, band: hearing.band_of(hertz) }
+}
+
 pub fn Heard.is_sounding(self) -> Bool { @band.is_audible() and not @voice.is_muted() }
 
 pub fn Heard.label(self) -> Str {
@@ -399,10 +404,7 @@ pub fn Mortar.heard_at(self, speed: Fraction) -> List<Heard> {
 
   claim every heard in result { hearing.is_in(heard.hertz, heard.band) }
 
-  @voices.map(voice => {
-    hertz = hearing.frequency(voice.rate.per_second, speed)
-    Heard { voice, hertz, band: hearing.band_of(hertz) }
-  })
+  @voices.map(voice => voice.heard_at(speed))
 }
 
 // The least speed at which any voice is heard. It's none if the mortar is empty.

@@ -7,7 +7,7 @@ import ../mortar { Pair, Voice, VoiceId }
 import ../pattern { Pattern }
 import ../session
 import ../wording
-import ./pestle { projected_name }
+import ./pestle { projected_label, projected_name }
 import ./wheel { Wheel }
 
 pub view Comparison() {
@@ -51,13 +51,14 @@ view PairDetails(pair: Pair) {
   <Speeds slow={pair.slow()} fast={pair.fast()}/>
 }
 
-pub view Ratio(pair: Pair, cycle: Pattern, is_projected: Bool = false) {
+// A slide gives its speed, since it has no cards to say what each voice has become.
+pub view Ratio(pair: Pair, cycle: Pattern, projected_speed: Fraction? = none) {
   <p class="ratio">
     // A figure that's rounded brings its own sign.
     if not cycle.is_exact and not wording.is_rounded(cycle.fast) { <b>"≈"</b> }
-    <Strikes voice={pair.fast()} count={cycle.fast} is_projected={is_projected}/>
+    <Strikes voice={pair.fast()} count={cycle.fast} projected_speed={projected_speed}/>
     <b>":"</b>
-    <Strikes voice={pair.slow()} count={cycle.slow} is_projected={is_projected}/>
+    <Strikes voice={pair.slow()} count={cycle.slow} projected_speed={projected_speed}/>
   </p>
 }
 
@@ -83,10 +84,17 @@ view VoiceChoice(label: Str, chosen: VoiceId, on.choose: VoiceId) {
   </select>
 }
 
-view Strikes(voice: Voice, count: Fraction, is_projected: Bool) {
-  name = if is_projected { projected_name(voice.name) } else { voice.name }
-
-  <span class="voice-{voice.id}"><b>{wording.number(count)}</b>" "<small>{name}</small></span>
+view Strikes(voice: Voice, count: Fraction, projected_speed: Fraction?) {
+  <span class="voice-{voice.id}">
+    <b>{wording.number(count)}</b>" "
+    if projected_speed is some(speed) {
+      heard = voice.heard_at(speed)
+      <small>{projected_name(voice.name)}</small>" "
+      <span class="band" class.is-sounding={heard.is_sounding()}>{projected_label(heard)}</span>
+    } else {
+      <small>{voice.name}</small>
+    }
+  </span>
 }
 
 view Speeds(slow: Voice, fast: Voice) {

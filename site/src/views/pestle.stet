@@ -35,6 +35,11 @@ pub fn projected_name(name: Str) -> Text {
   if name.replace(" ", "").char_count() <= 16 { name } else { shortened(name, 17) }
 }
 
+pub fn projected_label(heard: Heard) -> Text {
+  if not heard.is_sounding() { return heard.label() }
+  "{heard.label()} · {wording.how_often(heard.hertz)}"
+}
+
 // Fewer voices leave room for larger labels.
 table projected_zoom(count: Int) -> F64 {
   0..=2 => 1.4
@@ -80,8 +85,7 @@ pub view Pestle(heard: Heard, place: Int, count: Int, is_projected: Bool) {
         }
       </text>
       <text class="band" y="-9">
-        {heard.label()}
-        if is_projected and heard.is_sounding() { " · {wording.how_often(heard.hertz)}" }
+        if is_projected { "{projected_label(heard)}" } else { "{heard.label()}" }
       </text>
     </g>
   </g>

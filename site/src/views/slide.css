@@ -30,11 +30,16 @@ h2.long { font-size: 1.3em; }
 .compared :global(.wheel svg) { max-width: none; }
 .compared :global(.wheel figcaption) { max-width: none; font-size: 1em; }
 .compared :global(.track) { stroke: var(--line); opacity: 0.6; }
-.words { display: grid; gap: 1.3em; overflow-wrap: anywhere; }
+.words { display: grid; gap: 0.5em; overflow-wrap: anywhere; }
 .words :global(.ratio) { flex-wrap: nowrap; gap: 0.9em; margin: 0; font-size: inherit; }
-.words :global(.ratio span) { align-content: start; }
+.words :global(.ratio span) { flex: 1; align-content: start; }
 .words :global(.ratio b) { font-size: 3.4em; line-height: 1.2; white-space: nowrap; }
 .words :global(.ratio small) { font-size: 1.2em; font-weight: 600; }
+
+/* A label has room for two lines, so that nothing else moves as it changes during a glide. */
+.words :global(.ratio .band) { min-height: 2.6em; color: var(--muted-foreground); text-wrap: balance; }
+.words :global(.ratio .band.is-sounding) { color: var(--chalk); }
+
 .sentence { font: 1.4em / 1.35 var(--font-heading); }
 .sentence.long { font-size: 1em; }
 
@@ -52,5 +57,6 @@ button :global(svg) { width: 1.2em; height: 1.2em; }
   .pounded { grid-area: 2 / 1 / 3 / -1; margin: 0 4em; }
   .compared { grid-template: auto auto / minmax(0, 1fr); align-content: center; justify-items: center; gap: 1.5em; padding: 0; }
   .compared :global(.wheel) { width: 21.5em; }
+  .words { width: 100%; }
   button { font-size: 1.3em; }
 }

@@ -74,8 +74,8 @@ view Compared(pair: Pair) {
   <div class="compared">
     <Wheel pair={pair} cycle={@cycle} is_projected/>
     <div class="words">
-      <Ratio pair={pair} cycle={@cycle} is_projected/>
-      <p class="sentence" class.long={@sentence.size > 220}>"{@sentence}"</p>
+      <Ratio pair={pair} cycle={@cycle} projected_speed={presenter.speed}/>
+      <p class="sentence" class.long={@sentence.size > 200}>"{@sentence}"</p>
     </div>
   </div>
 }

@@ -45,7 +45,8 @@ test "a talk is shown step by step, and stops at both ends" {
   for _ in 0..2 {
     tab.press("right")
     expect (caption(tab), count(tab), pace(tab)) == ("Io and Europa", "4 of 4", "1 week")
-    expect tab.texts(css(".slide .ratio > *")) == ["≈", "2 Io", ":", "1 Europa"]
+    expect tab.texts(css(".slide .ratio > *"))
+      == ["≈", "2 Io Beats · ≈3.96 a second", ":", "1 Europa Beats · ≈1.97 a second"]
     expect tab.texts(css(".slide .sentence")) == [
       "In real time, their pattern nearly repeats every 3.551 days, and misses by 18.72 minutes. "
         + "The exact ratio is 3551 : 1769.",
@@ -262,6 +263,20 @@ fn crowded_steps() -> List<(Setup, Caption, Picture)> {
       "W".repeat(140),
       :comparison,
     ),
+    (setup_of(["{wide}A: 17,777 Hz", "{wide}B: 3 every 19 s"]), "W".repeat(70), :comparison),
+    (
+      setup_of(["{wide}A: 0.1{digits[..70]} Hz", "{wide}B: every 7.{digits[..70]} s"]),
+      "🥁".repeat(140),
+      :comparison,
+    ),
+    (
+      setup_of([
+        "{wide}A: 1.371234567891123456789112 Hz",
+        "{wide}B: every 7.1234567891123456789112 s",
+      ]),
+      "W".repeat(70),
+      :comparison,
+    ),
   ]
 }
 
@@ -272,7 +287,8 @@ test "on a 1280 by 720 projector, all text is large, in view and clear of the re
   tab.resize(1280, 720)
   tab.click("Present")
   expect labels(tab)[0] == "WWWWWWWWWWWWWWWA"
-  words = "text, h2, .pace > *, .count, button, .ratio b, .ratio small, .sentence, figcaption"
+  words =
+    "text, h2, .pace > *, .count, button, .ratio b, .ratio small, .band, .sentence, figcaption"
   for _ in crowded_steps() {
     boxes = tab.bounding_boxes(css(".slide :is({words}, .wheel svg:first-child)"))
     expect are_apart(boxes)

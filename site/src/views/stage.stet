@@ -1,23 +1,22 @@
 // The mortar, with a pestle for each voice fanned out above it.
-import ../hearing { Band }
 import ../mortar { Heard }
 import ../presenter
 import ../session
 import ./pestle { Pestle }
-
-fn count_in(band: Band) -> Int { session.heard.count(it => it.band == band) }
 
 fn caption() -> Str {
   if session.heard.is_empty() {
     return "The mortar is empty. Type how often something happens."
   }
 
-  if count_in(:too_high) == session.heard.size {
+  bands = session.heard.filter(it => not it.voice.is_muted()).map(it => it.band)
+  if bands.is_empty() { return "Every voice is muted." }
+  if bands.all(band => band == :too_high) {
     return "Everything is too high to hear. Turn the dial down."
   }
 
-  if count_in(:beats) > 0 { return "Turn the dial up, and the thumps blur into a tone." }
-  if count_in(:too_slow) > 0 { return "Keep turning, and rarer things begin to sound." }
+  if bands.has(:beats) { return "Turn the dial up, and the thumps blur into a tone." }
+  if bands.has(:too_slow) { return "Keep turning, and rarer things begin to sound." }
   "A tone is just thumps, too fast to count. Turn the dial down to part them."
 }
 
