@@ -635,3 +635,25 @@ test "any jumble is refused or given a name" (picks: List<u8>, noise: Text) {
 expect parse_span("3 Weeks") == whole(1_814_400)
 expect parse_span("90min") == whole(5400)
 expect parse_span("soon") is none
+
+test "“dozen” multiplies the whole number before it" {
+  expect reading("two hundred dozen eggs a day") == "eggs = 1/36"
+  expect reading("a thousand dozen eggs a day") == "eggs = 5/36"
+  expect reading("two thousand five hundred dozen eggs a day") == "eggs = 25/72"
+  expect reading("7.8 billion dozen eggs a year") == "eggs = 13000000/4383"
+  expect reading("half a dozen eggs a week") == reading("6 eggs a week")
+}
+
+test "numbers that only stand side by side aren't added" {
+  expect reading("eggs: a thousand million a day") == reading("eggs: 1,000,000,000 a day")
+  expect reading("eggs: 1 million 200 thousand a day") == reading("eggs: 1,200,000 a day")
+  typed = each(
+    "eggs: two dozen twice a day",
+    "a hundred twice a day",
+    "a billion million a day",
+    "a thousand hundred a day",
+    "a hundred and a dozen eggs a day",
+    "two dozen and three dozen eggs a day",
+  )
+  expect reading_or_advice(typed) == RateError.unclear_count.advice
+}
