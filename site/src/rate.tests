@@ -657,3 +657,67 @@ test "numbers that only stand side by side aren't added" {
   )
   expect reading_or_advice(typed) == RateError.unclear_count.advice
 }
+
+// A whole number as a person would say it, such as "two hundred and seventy-two thousand five".
+fn spelled(number: Int, has_and: Bool) -> Text {
+  small = "one two three four five six seven eight nine ten eleven twelve thirteen fourteen fifteen sixteen seventeen eighteen nineteen"
+  large: List<(Text, Int)> = [("million", 1_000_000), ("thousand", 1000), ("hundred", 100)]
+  for (name, size) in large {
+    if number < size { continue }
+    (front, rest) = ("{spelled(number / size, has_and)} {name}", number % size)
+    if rest == 0 { return front }
+    return "{front}{if has_and and rest < 100 { " and" } else { "" }} {spelled(rest, has_and)}"
+  }
+
+  if number < 20 { return small.words().list()[number - 1] }
+  ten = "twenty thirty forty fifty sixty seventy eighty ninety".words().list()[number / 10 - 2]
+  if number % 10 == 0 { ten } else { "{ten}-{spelled(number % 10, has_and)}" }
+}
+
+// The places for a number in a phrase.
+const number_places: List<Text> = ["# eggs a day", "# eggs every day", "an egg every # days"]
+
+type Figure = Int where 1 <= it <= 999
+type Zeros = Int where 0 <= it <= 5
+
+test "a number in words, or of dozens, has the rate that it has in digits" (
+  figure: Figure,
+  zeros: Zeros,
+  has_and: Bool,
+) {
+  number = figure * 10.pow(zeros)
+  words = spelled(number, has_and)
+  for place in number_places {
+    for (said, meant) in [(copy words, number), ("{words} dozen", 12 * number)] {
+      expect reading(place.replace("#", said)) == reading(place.replace("#", "{meant}"))
+    }
+  }
+}
+
+test "scales in a row are multiplied or refused" {
+  scales: List<(Text, Int)> = [
+    ("", 1), ("dozen", 12), ("hundred", 100), ("thousand", 1000), ("million", 1_000_000),
+  ]
+  (first, second, third) = (each(scales), each(scales), each(scales))
+  said = "two {first.0} {second.0} {third.0}".words().list().join(each(" ", "-"))
+  for place in number_places {
+    typed = place.replace("#", said)
+    digits = place.replace("#", "{2 * first.1 * second.1 * third.1}")
+    expect is_refused(typed) or reading(typed) == reading(digits)
+  }
+}
+
+test "“once”, “twice” and “thrice” are never part of a longer number" (
+  figure: Figure,
+  zeros: Zeros,
+) {
+  words = spelled(figure * 10.pow(zeros), true)
+  for times in "once twice thrice".words() {
+    for longer in "# @|# and @|@ #|@ and a half|@ million|a hundred @ thousand".split('|') {
+      for joint in [" ", "-"] {
+        said = longer.replace("#", words).replace("@", times).replace(" ", joint)
+        for place in number_places { expect is_refused(place.replace("#", said)) }
+      }
+    }
+  }
+}
