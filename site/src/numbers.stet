@@ -45,7 +45,11 @@ table Denominator | plural: Str   | size: Int {
 }
 
 // Returns the number that these lowercase words make, if all of them are part of it.
-pub fn parse(words: [Text]) -> Fraction? { parse_parts(split_at_hyphens(words)) }
+pub fn parse(words: [Text]) -> Fraction? {
+  parts = split_at_hyphens(words)
+  if parts.size > 1 and parts.any(part => says_times(part)) { return none }
+  parse_parts(parts)
+}
 
 // Reads what stands before "of a second", such as "3/4", "a tenth" or "three quarters". Longer
 // forms aren't guessed at, since "two hundred thousandths" has two readings.
@@ -70,10 +74,20 @@ pub fn looks_numeric(word: Str) -> Bool {
   for piece in bare.split(':') {
     ends = piece.split('-').list()
     if is_number_like(piece) or ends.all(end => is_number_like(end)) { return true }
+
+    // "A-billion-million" was meant as a number, but "half-and-half" is a name.
+    if ends.any(end => is_scale(end) or says_times(end))
+        and ends.all(end => is_number_like(end) or end is "a" | "an" | "and" | "of") {
+      return true
+    }
   }
 
   false
 }
+
+fn is_scale(word: Str) -> Bool { Scale.from_name(word) is not none }
+
+fn says_times(word: Str) -> Bool { word is "once" | "twice" | "thrice" }
 
 fn is_number_like(word: Str) -> Bool {
   if word is "a" | "an" { return false }
@@ -127,6 +141,12 @@ fn parse_in_digits(parts: [Text]) -> Fraction? {
 }
 
 fn parse_parts(parts: [Text]) -> Fraction? {
+  // Though it's the smallest scale, a last "dozen" multiplies all that's before it.
+  if parts.find_last_where(part => is_scale(part)) is some(at) and parts[at] == "dozen" {
+    if ends_in_a_sum(parts[..at]) { return none }
+    return parse_scaled(parts[..at], whole(Scale.dozen.size), parts[at + 1..])
+  }
+
   for scale in Scale.all {
     if parts.find_where(part => part == scale.name) is some(at) {
       return parse_scaled(parts[..at], whole(scale.size), parts[at + 1..])
@@ -136,6 +156,13 @@ fn parse_parts(parts: [Text]) -> Fraction? {
   parse_small(parts)
 }
 
+// Whether a "dozen" after these words may have been meant to add, as in "a hundred and a dozen" or
+// "two dozen and three dozen".
+fn ends_in_a_sum(parts: [Text]) -> Bool {
+  parts is [.., "and", "a" | "an"]
+    or (parts.has("dozen") and parts is [.., last] and not is_scale(last))
+}
+
 // Reads "two" "hundred" "and five".
 fn parse_scaled(leading: [Text], scale: Fraction, trailing: [Text]) -> Fraction? {
   scaled = if leading.is_empty() { scale } else { (try parse_parts(leading)).times(scale) }
@@ -143,6 +170,9 @@ fn parse_scaled(leading: [Text], scale: Fraction, trailing: [Text]) -> Fraction?
 
   // The last "a" of "a million a year" opens a span, and doesn't add one.
   if trailing is ["a" | "an"] { return none }
+
+  // "A billion million" isn't a sum.
+  if is_scale(trailing[0]) { return none }
   rest = try parse_parts(if trailing[0] == "and" { trailing[1..] } else { trailing })
 
   // "A million and a half" has two readings, so the rest has to be whole.

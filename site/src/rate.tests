@@ -162,7 +162,7 @@ test "a number that's plainly the count, or plainly in the name, is read" {
 
 expect reading("the cock crows Thrice each morning") == "the cock crows = 1/28800"
 expect reading("sevnty beats every minute") == "sevnty beats = 1/60"
-expect parse("bus twice hundred daily") fails RateError.count_or_name
+expect parse("bus twice hundred daily") fails RateError.unclear_count
 
 test "a phrase with another mistake too gets the advice for that one" {
   expect parse("magnitude 8 quake every 100 trillion years") fails RateError.out_of_range
@@ -572,6 +572,7 @@ test "a word that could be part of a count may still be in the name" {
   expect reading("the Fourth of July every year") == "the Fourth of July = 1/31557600"
   expect reading("a third party audit every year") == "third party audit = 1/31557600"
   expect reading("a quarter of a pizza a day") == "of a pizza = 1/345600"
+  expect reading("half-and-half twice a day") == "half-and-half = 1/43200"
   expect reading("vitamin K daily") == "vitamin K = 1/86400"
   expect reading("one mega quake a century") == "mega quake = 1/3155760000"
   expect reading("a CO₂ reading every hour") == "CO₂ reading = 1/3600"
@@ -642,6 +643,8 @@ test "“dozen” multiplies the whole number before it" {
   expect reading("two thousand five hundred dozen eggs a day") == "eggs = 25/72"
   expect reading("7.8 billion dozen eggs a year") == "eggs = 13000000/4383"
   expect reading("half a dozen eggs a week") == reading("6 eggs a week")
+  expect reading("a dozen dozen eggs a day") == reading("144 eggs a day")
+  expect reading("two hundred dozen and three eggs a day") == reading("2,403 eggs a day")
 }
 
 test "numbers that only stand side by side aren't added" {
