@@ -101,7 +101,12 @@ test "a link with a part of a second and a round count opens at their rates" {
 }
 
 test "a link with a phrase that's refused can't be read" {
-  phrase = each("bus 9 hourly", "a flash every fraction of a second")
+  phrase = each(
+    "bus 9 hourly",
+    "a flash every fraction of a second",
+    "a billion million a day",
+    "meteors: between a hundred and a thousand a day",
+  )
   link = `{"rates":["70 bpm","#"],"speed":"1"}`.replace("#", phrase)
   tab = open_tab("/?mortar={link.percent_encode()}")
   expect tab.is_visible("That link couldn’t be read, so here are the usual rates.")

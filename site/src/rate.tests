@@ -724,3 +724,23 @@ test "“once”, “twice” and “thrice” are never part of a longer number
     }
   }
 }
+
+test "a range in words isn't read as one number" {
+  typed = each(
+    "meteors: between a hundred and a thousand a day",
+    "Between about two hundred and three thousand a day",
+    "an eruption once in between a hundred and a thousand years",
+  )
+  expect reading_or_advice(typed) == RateError.unclear_count.advice
+}
+
+test "“between” and “and” do no harm apart, or in the other order, or in “name: ”" {
+  expect reading("eggs: two hundred and three thousand a day") == reading("203,000 eggs a day")
+  expect reading("snacks between meals twice a day") == "snacks between meals = 1/43200"
+  expect reading("trains between London and Paris: a hundred and ten a day")
+    == "trains between London and Paris = 11/8640"
+  expect reading("trains between London and Paris twice a day")
+    == "trains between London and Paris = 1/43200"
+  expect reading("a hundred and ten trains between London and Paris a day")
+    == "trains between London and Paris = 11/8640"
+}
