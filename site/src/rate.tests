@@ -744,3 +744,19 @@ test "“between” and “and” do no harm apart, or in the other order, or in
   expect reading("a hundred and ten trains between London and Paris a day")
     == "trains between London and Paris = 11/8640"
 }
+
+test "any range after “between” is refused, as it is in digits" (
+  low: Figure,
+  high: Figure,
+  zeros: (Zeros, Zeros),
+) {
+  (from, to) = (low * 10.pow(zeros.0), high * 10.pow(zeros.1))
+  words = "{spelled(from, false)} and {spelled(to, false)}"
+  for between in "between|Between about|BETWEEN,|(between|in-between|between, say,".split('|') {
+    for range in ["{from} and {to}", copy words, "{words} thousand".replace(" ", "-")] {
+      for place in ["@ # a day", "meteors: @ # times every day", "one eruption @ every # years"] {
+        expect is_refused(place.replace("@", between).replace("#", range))
+      }
+    }
+  }
+}
