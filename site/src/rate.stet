@@ -85,6 +85,11 @@ pub fn parse(typed: Str) -> Rate {
     fail RateError.unclear_count
   }
 
+  if could_be_range(words[..count.start], words[count.start..count.end])
+      or could_be_range(words[..period.start], words[period.start..]) {
+    fail RateError.unclear_count
+  }
+
   name = if label.is_blank() {
     name_around(count, written[..period.start])
   } else {
@@ -258,6 +263,18 @@ fn has_earlier_span(words: [Text]) -> Bool {
   }
 
   false
+}
+
+// Words can't always tell "between two hundred and three thousand" from 203,000, so any "between"
+// before a number with "and" in it counts.
+fn could_be_range(before: [Text], number: [Text]) -> Bool {
+  mentions(before, "between") and mentions(number, "and")
+}
+
+// Marks and hyphens don't hide a word, as in "(between" and "hundred-and-ten".
+fn mentions(words: [Text], wanted: Str) -> Bool {
+  letters = words.join(" ").bytes.map(c => if c is 'a'..='z' { c } else { ' ' })
+  letters.words().list().has(wanted.bytes)
 }
 
 fn name_around(count: Count, words: [Text]) -> Text {
