@@ -100,11 +100,20 @@ test "a link with a part of a second and a round count opens at their rates" {
   expect tab.texts(css(".exact")) == ["24 per real second", "625/39447 per real second"]
 }
 
+test "a link with dozens or a no-break hyphen opens at their rates, and shows them as typed" {
+  phrases: List<Text> = ["two hundred dozen eggs a day", "twenty\u{2011}five thousand steps a day"]
+  link = `{"rates":["#"],"speed":"1"}`.replace("#", phrases.join(`","`))
+  tab = open_tab("/?mortar={link.percent_encode()}")
+  expect tab.texts(css(".exact")) == ["1/36 per real second", "125/432 per real second"]
+  expect tab.texts(css(".phrase")) == phrases
+}
+
 test "a link with a phrase that's refused can't be read" {
   phrase = each(
     "bus 9 hourly",
     "a flash every fraction of a second",
     "a billion million a day",
+    "seventy—two beats every minute",
     "meteors: between a hundred and a thousand a day",
   )
   link = `{"rates":["70 bpm","#"],"speed":"1"}`.replace("#", phrase)

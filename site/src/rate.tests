@@ -760,3 +760,20 @@ test "any range after “between” is refused, as it is in digits" (
     }
   }
 }
+
+test "a typographic hyphen joins a number as “-” does" {
+  hyphen = each("\u{2011}", "\u{2010}")
+  steps = "twenty{hyphen}five thousand steps a day"
+  expect parse(steps) == Rate { phrase: steps, name: "steps", per_second: Fraction(125, 432) }
+  expect reading("seventy{hyphen}two beats every minute") == "beats = 6/5"
+  expect parse_span("twenty{hyphen}five hours") == whole(25 * 3600)
+  expect reading("a check{hyphen}up every year") == "check{hyphen}up = 1/31557600"
+}
+
+test "number words that are joined by a dash or a minus sign are refused" {
+  dash = each("–", "—", "−")
+  expect parse("twenty{dash}five thousand steps a day") fails RateError.unclear_count
+  expect parse("seventy{dash}two beats every minute") fails RateError.unclear_count
+  expect parse_span("twenty{dash}five hours") is none
+  expect reading("a London{dash}Paris train every hour") == "London{dash}Paris train = 1/3600"
+}

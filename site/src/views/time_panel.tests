@@ -98,3 +98,9 @@ test "adding a rate leaves the dial where it is, even after Clear has shortened 
   expect readout(tab) == "≈2.78 hours"
   expect tab.texts(css(".becomes")) == ["Beats · one every 4.32 seconds"]
 }
+
+test "a typed speed may have a no-break hyphen" {
+  tab = open_tab("/")
+  type_speed(tab, "twenty\u{2011}five hours")
+  expect tab.is_visible("Sped up 90,000 times")
+}
