@@ -777,3 +777,32 @@ test "number words that are joined by a dash or a minus sign are refused" {
   expect parse_span("twenty{dash}five hours") is none
   expect reading("a London{dash}Paris train every hour") == "London{dash}Paris train = 1/3600"
 }
+
+// Phrases with a hyphen in their count, their span or their name.
+fn hyphenated(number: Int) -> List<Text> {
+  words = spelled(number, true)
+  counts: List<Text> = [copy words, words.replace(" ", "-"), "one-and-a-half", "33-1/3", "2-3"]
+  counts.flat_map(count => number_places.map(place => place.replace("#", count))) + [
+    "a check-up every year",
+    "two-thirds of a pizza every day",
+    "a meal and three-quarters every day",
+    "a bus every three-quarters of an hour",
+    "a bus every three-quarters an hour",
+  ]
+}
+
+test "a phrase reads the same with any kind of hyphen" (figure: Figure, zeros: Zeros) {
+  for plain in hyphenated(figure * 10.pow(zeros)) {
+    for hyphen in ["\u{2010}", "\u{2011}"] {
+      expect reading_or_advice(plain.replace("-", hyphen)).replace(hyphen, "-")
+        == reading_or_advice(plain)
+    }
+  }
+}
+
+test "no dash in a number leaves some of it unread" (figure: Figure, zeros: Zeros) {
+  for plain in hyphenated(figure * 10.pow(zeros)) {
+    is_in_number = plain.has('-') and not plain.contains("check-up")
+    for dash in ["–", "—", "−"] { expect is_refused(plain.replace("-", dash)) == is_in_number }
+  }
+}
