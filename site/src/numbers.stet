@@ -69,7 +69,7 @@ pub fn parse_share(words: [Text]) -> Fraction? {
 // Whether a word was meant as a number, even one that can't be read, such as "-3", "1,5", "(twice)"
 // or "two-three".
 pub fn looks_numeric(word: Str) -> Bool {
-  var bare = word.replace("–", "-")
+  var bare = dashes_as_hyphens(word)
   for mark in "( ) [ ] \" ' “ ” ‘ ’ * ~ ≈ ! ? . ; ,".words() { bare = bare.replace(mark, "") }
   for piece in bare.split(':') {
     ends = piece.split('-').list()
@@ -100,13 +100,14 @@ fn is_number_like(word: Str) -> Bool {
 
 // Whether a word is one such as "third", "tenths" or "three-quarters".
 pub fn names_part(word: Str) -> Bool {
-  word == "fraction" or denominator_called(word.cut_last('-').1 else word) is not none
+  word == "fraction"
+    or denominator_called(dashes_as_hyphens(word).cut_last('-').1 else word) is not none
 }
 
 // Whether these words end with a part such as "two thirds", going by those that follow. "Four
 // quarters", "a third party" and "the Fourth of July" aren't parts.
 pub fn ends_with_part(words: [Text], following: [Text]) -> Bool {
-  pieces = split_at_hyphens(words)
+  pieces = split_at_hyphens(words.map(word => dashes_as_hyphens(word)))
   name = pieces.last() else return false
   denominator = denominator_called(name) else return false
   if following is ["of", "a" | "an", ..] { return true }
@@ -121,6 +122,12 @@ fn denominator_called(word: Str) -> Denominator? {
 }
 
 fn has_letter(word: Str) -> Bool { word.bytes.any(c => c is 'a'..='z') }
+
+// An en dash, an em dash or a minus sign may make a range or a sum. So words that are joined by one
+// are noticed as a number, but are never read as one.
+fn dashes_as_hyphens(word: Str) -> Text {
+  word.replace("–", "-").replace("—", "-").replace("−", "-")
+}
 
 fn split_at_hyphens(words: [Text]) -> List<Text> {
   var parts = List<Text>()

@@ -56,7 +56,7 @@ pub fn parse(typed: Str) -> Rate {
   }
 
   written = split_words(body)
-  var words = written.map(word => word.lower_ascii())
+  var words = written.map(word => plainly(word))
 
   period = find_period(words) else fail RateError.no_period
   if period.start > 0 {
@@ -107,7 +107,12 @@ pub fn parse(typed: Str) -> Rate {
 // Returns the seconds in a span such as "3 weeks".
 pub fn parse_span(typed: Str) -> Fraction? {
   if typed.char_count() > longest_phrase { return none }
-  units.parse_span(split_words(typed.trim().lower_ascii()))
+  units.parse_span(split_words(plainly(typed.trim())))
+}
+
+// Capitals make no difference, and nor do the hyphens in pasted text, which look just like "-".
+fn plainly(text: Str) -> Text {
+  text.lower_ascii().replace("\u{2010}", "-").replace("\u{2011}", "-")
 }
 
 // The unit may be joined to what comes before it, as in "70/min" and "440Hz".
