@@ -1,5 +1,8 @@
 # Reviews
 
+Bugs 1, 2, 4, 5 and 6 below have since been fixed, and a comparison slide now labels its voices. The rest
+stands, and README.md gives it as limits.
+
 ## 2027-01-08, at 7699113
 
 I drove the built site in Chromium and measured its sound, but didn't judge it by ear. I tried:
