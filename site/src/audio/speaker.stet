@@ -74,6 +74,9 @@ task play {
     return
   }
 
+  // At first it can't tell its latency. Beats that began on a bad guess would have to move later.
+  await sleep(100ms)
+
   // The dial may move again before each answer comes, so every message carries all that's due.
   var cued: (Mortar, Timeline)? = none, cued_at = 0s, conductor = Conductor()
   loop {
