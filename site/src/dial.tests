@@ -1,13 +1,13 @@
 import ./comparing
 import ./fraction { whole }
+import ./helpers { mortar_of }
 import ./scenes { Scene }
 
 type Exponent = Int where -19 <= it <= 19
 type Digit = Int where 1 <= it <= 9
 
 test "turning the dial takes any rate through all four bands" (digit: Digit, exponent: Exponent) {
-  var bowl = Mortar()
-  bowl.add(rate.parse("{whole(digit).times(power_of_ten(exponent)).written()} Hz"))
+  bowl = mortar_of(["{whole(digit).times(power_of_ten(exponent)).written()} Hz"])
   scale = Scale.covering(bowl)
   var bands = List<hearing.Band>()
   for step in 0..=16 {
@@ -21,8 +21,7 @@ test "turning the dial takes any rate through all four bands" (digit: Digit, exp
 test "the dial reaches every suggested speed" (a: Digit, b: Digit, exponent: Exponent) {
   slow = whole(a).times(power_of_ten(min(exponent, 13)))
   fast = slow.times(whole(b)).times(power_of_ten(each(0..=5)))
-  var bowl = Mortar()
-  for it in [fast, slow] { bowl.add(rate.parse("{it.written()} Hz")) }
+  bowl = mortar_of(["{fast.written()} Hz", "{slow.written()} Hz"])
   for found in comparing.suggestions(slow, fast) {
     expect Scale.covering(bowl).limit(found.speed) == found.speed
   }

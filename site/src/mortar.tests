@@ -1,20 +1,15 @@
 import ./fraction { whole }
-
-fn filled(phrases: [Str]) -> Mortar {
-  var mortar = Mortar()
-  for phrase in phrases { mortar.add(rate.parse(phrase)) }
-  mortar
-}
+import ./helpers { mortar_of }
 
 test "at a year a second, birthdays are a beat and meals are a tone" {
-  mortar = filled(["seventy heartbeats a minute", "two meals a day", "one birthday a year"])
+  mortar = mortar_of(["seventy heartbeats a minute", "two meals a day", "one birthday a year"])
   heard = mortar.heard_at(whole(31_557_600))
   expect heard.map(it => it.hertz.written()) == ["36817200", "1461/2", "1"]
   expect heard.map(it => it.band) == [:too_high, :tone, :beats]
 }
 
 test "a ninth voice has to wait for a place, and takes the color that was freed" {
-  var mortar = filled(["one tick a second"; 9])
+  var mortar = mortar_of(["one tick a second"; 9])
   expect mortar.voices.size == 8
   mortar.remove(2)
   mortar.add(rate.parse("two meals a day"))
@@ -22,7 +17,7 @@ test "a ninth voice has to wait for a place, and takes the color that was freed"
 }
 
 test "no two voices share a name" {
-  var mortar = filled(["70 beats a minute", "8 beats a minute", "two meals a day"])
+  var mortar = mortar_of(["70 beats a minute", "8 beats a minute", "two meals a day"])
   mortar.rewrite(0, rate.parse("60 beats a minute"))
   mortar.rewrite(2, rate.parse("600 beats a minute"))
   expect mortar.voices.map(it => it.name) == ["beats", "beats 2", "beats 3"]
@@ -34,7 +29,7 @@ fn pair_names(mortar: Mortar) -> (Text, Text)? {
 }
 
 test "a new voice doesn't take the place of one that's being compared" {
-  var mortar = filled(["a: 1 Hz", "b: 2 Hz", "c: 3 Hz"])
+  var mortar = mortar_of(["a: 1 Hz", "b: 2 Hz", "c: 3 Hz"])
   mortar.remove(0)
   mortar.remove(2)
   mortar.add(rate.parse("d: 4 Hz"))
@@ -47,7 +42,7 @@ type FewIds = Int where 0 <= it < 4
 type Change = add | remove(FewIds) | choose(FewIds, FewIds)
 
 test "removing a voice keeps the pair, or the part of it that's left" (changes: List<Change>) {
-  var mortar = filled(["1 Hz"; 4])
+  var mortar = mortar_of(["1 Hz"; 4])
   for change in changes {
     match change {
       :add => mortar.add(rate.parse("1 Hz"))
@@ -97,7 +92,7 @@ type Press =
   | remove(FewIds)
 
 test "the switch takes back its own muting, and only that" (presses: List<Press>) {
-  var mortar = filled(["1 Hz"; 5]), muted = Muted {}
+  var mortar = mortar_of(["1 Hz"; 5]), muted = Muted {}
   for press in presses {
     others = ids(mortar, in_pair: false)
     is_shown = mortar.voices.size > 2

@@ -1,13 +1,8 @@
 import math { tau }
 import ../fraction { whole }
+import ../helpers { mortar_of }
 import ../mortar { Loudness }
 import ../rate
-
-fn mortar_of(phrases: [Str]) -> Mortar {
-  var bowl = Mortar()
-  for phrase in phrases { bowl.add(rate.parse(phrase)) }
-  bowl
-}
 
 // A score with none before it, which puts the sound at just its moment.
 fn score_at(bowl: Mortar, now: Duration, speed: Int = 1) -> Score {
@@ -123,8 +118,7 @@ type Hertz = Int where 1 <= it < 20_000
 type Chord = List<Hertz> where 1 <= it.size <= 8
 
 test "the sound is the average of what each voice makes alone" (chord: Chord) {
-  var bowl = Mortar()
-  for hertz in chord { bowl.add(rate.parse("{hertz} Hz")) }
+  bowl = mortar_of(chord.map(hertz => "{hertz} Hz"))
   var together = playing(bowl), total = List.filled(96, 0.0)
   for voice in bowl.voices {
     var solo = copy bowl
@@ -213,12 +207,8 @@ test "a voice at 400% is muted as quickly as any, and leaves nothing to the next
 type Choir = List<(Hertz, Loudness)> where 1 <= it.size <= 8
 
 test "each voice is as high as its setting, and all give way together past 200%" (choir: Choir) {
-  var bowl = Mortar(), total = List.filled(96, 0.0)
-  for id, (hertz, loudness) in choir {
-    bowl.add(rate.parse("{hertz} Hz"))
-    bowl.set_loudness(id, loudness)
-  }
-
+  var bowl = mortar_of(choir.map(((hertz, _)) => "{hertz} Hz")), total = List.filled(96, 0.0)
+  for id, (_, loudness) in choir { bowl.set_loudness(id, loudness) }
   for voice in bowl.voices {
     var solo = with_loudness(bowl, voice.id, 100)
     for other in bowl.voices { solo.set_muted(other.id, other.id != voice.id) }

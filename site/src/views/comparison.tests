@@ -1,7 +1,6 @@
 import test_tabs { BrowserTab, css, open_tab }
 import ../fraction { whole }
-import ../mortar { Mortar }
-import ../rate
+import ../helpers { mortar_of }
 import ./time_panel { readout, type_speed }
 
 with test_tabs
@@ -129,9 +128,7 @@ test "the miss is to the nearest strike, and is near up to a tenth" (
 ) {
   slow_ticks = 1000 * units + thousandths
   (slow, fast) = ("every {seconds} seconds", "{slow_ticks} every {1000 * seconds} seconds")
-  var bowl = Mortar()
-  for phrase in each([slow, fast], [fast, slow]) { bowl.add(rate.parse(phrase)) }
-  pair = bowl.pair() else panic("there are two voices")
+  pair = mortar_of(each([slow, fast], [fast, slow])).pair() else panic("there are two voices")
   cycle = Pattern(pair.ratio())
   strikes = cycle.slow.written().to_int() else panic("a count is whole")
 

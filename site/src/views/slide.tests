@@ -1,6 +1,6 @@
 import test_tabs { BrowserTab, css, open_tab, wait }
 import ../fraction { Fraction, whole }
-import ../mortar { Mortar }
+import ../helpers { setup_of }
 import ../rate
 import ../scenes { Scene }
 import ../setup { Setup }
@@ -204,12 +204,6 @@ test "a caption is shown as it was typed, and its field keeps the keys to itself
   expect tab.value("Caption") == "a b c" and count(tab) == "" and readout(tab) == "1 second"
   tab.click("Present")
   expect caption(tab) == `<b>5 & "6"</b> #1 100% ♥` and tab.count(css(".slide h2 b")) == 0
-}
-
-fn setup_of(phrases: [Text]) -> Setup {
-  var filled = Mortar()
-  for phrase in phrases { filled.add(rate.parse(phrase)) }
-  Setup { mortar: filled, speed: whole(1) }
 }
 
 fn link_to(steps: [(Setup, Caption, Picture)]) -> Text {
