@@ -1,11 +1,10 @@
 import test_tabs { BrowserTab, css, open_tab, wait }
-import ./views/rate_list { settings }
-import ./views/talk_panel { add_rate, add_step, four_steps, listed, open_with_four_steps }
-import ./views/time_panel { readout }
+import ./page_helpers {
+  add_rate, add_step, broken_link_notice, four_steps, listed, names, open_with,
+  open_with_four_steps, readout, settings,
+}
 
 with test_tabs
-
-const broken_link_notice = "That link couldn’t be read, so here are the usual rates."
 
 fn copied_address(tab: BrowserTab) -> Text {
   tab.click("Copy link")
@@ -13,8 +12,6 @@ fn copied_address(tab: BrowserTab) -> Text {
   expect link.ends_with(tab.address())
   tab.address()
 }
-
-fn names(tab: BrowserTab) -> List<Text> { tab.texts(css(".stage .name")) }
 
 fn has_moons_and_four_steps(tab: BrowserTab) -> Bool {
   names(tab) == ["Io", "Europa", "Ganymede", "Callisto"]
@@ -131,9 +128,7 @@ test "an older link opens at 100%, and is the same link whenever every voice is 
 }
 
 test "the page and each step keep their own loudness through a reload and a presentation" {
-  tab = open_tab("/")
-  tab.click("Clear")
-  add_rate(tab, "440 Hz")
+  tab = open_with(["440 Hz"])
   for next in ["50%", "200%"] {
     add_step(tab, "")
     tab.type("Loudness of 440 Hz", next)

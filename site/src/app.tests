@@ -1,6 +1,5 @@
 import test_tabs { BrowserTab, css, open_tab, wait }
-import ./views/comparison { choose, ratio }
-import ./views/time_panel { readout, type_speed }
+import ./page_helpers { add_rate, broken_link_notice, choose, ratio, readout, type_speed }
 
 with test_tabs
 
@@ -19,8 +18,7 @@ test "a reload keeps a rate that was added during a sweep" {
   tab = open_tab("/")
   tab.set_frame_rate(10)
   tab.click("Sweep")
-  tab.type("New rate", "three teas a day")
-  tab.click("Add")
+  add_rate(tab, "three teas a day")
   wait(5s)
   tab.reload()
   expect tab.is_visible("Remove teas")
@@ -31,10 +29,7 @@ type Step = add | mute | remove | clear | scene | double | sweep | undo
 fn take_step(tab: BrowserTab, step: Step) {
   (has_voices, can_add) = (tab.count(css(".phrase")) > 0, tab.is_visible("New rate"))
   match step {
-    :add if can_add => {
-      tab.type("New rate", "three teas a day")
-      tab.click("Add")
-    }
+    :add if can_add => add_rate(tab, "three teas a day")
     :mute if has_voices => tab.click(css(".rates li:first-child .buttons > :first-child"))
     :remove if has_voices => tab.click(css(".rates li:last-child .buttons > :last-child"))
     :clear if has_voices => tab.click("Clear")
@@ -69,8 +64,7 @@ test "the address is left alone until there's a change, and has it within a seco
 
 test "a copied link shows a friend the same thing" {
   tab = open_tab("/")
-  tab.type("New rate", "R&D #1 + 50%: twice a year")
-  tab.click("Add")
+  add_rate(tab, "R&D #1 + 50%: twice a year")
   tab.click("Mute meals")
   choose(tab, "birthday", "full moon")
   type_speed(tab, "3 weeks")
@@ -83,7 +77,7 @@ test "a copied link shows a friend the same thing" {
 
 test "a link that was cut short says so, and opens the usual rates" {
   tab = open_tab("/?mortar=%7B%22rates")
-  expect tab.is_visible("That link couldn’t be read, so here are the usual rates.")
+  expect tab.is_visible(broken_link_notice)
   expect tab.count(css(".phrase")) == 5
 }
 
@@ -118,7 +112,7 @@ test "a link with a phrase that's refused can't be read" {
   )
   link = `{"rates":["70 bpm","#"],"speed":"1"}`.replace("#", phrase)
   tab = open_tab("/?mortar={link.percent_encode()}")
-  expect tab.is_visible("That link couldn’t be read, so here are the usual rates.")
+  expect tab.is_visible(broken_link_notice)
   expect tab.texts(css(".phrase")) == open_tab("/").texts(css(".phrase"))
 }
 
@@ -130,8 +124,7 @@ test "a full mortar with long names fits a phone, a tablet and a laptop" {
     "once every 13.787 billion years",
     "1.234567890123456789012345678901234567 Hz",
   ] {
-    tab.type("New rate", phrase)
-    tab.click("Add")
+    add_rate(tab, phrase)
   }
 
   tab.type("Second voice", "w".repeat(80))

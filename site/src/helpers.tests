@@ -1,4 +1,4 @@
-// Ways to build what a test starts from. Those for the page are in views/helpers.tests.
+// Ways to build what a test starts from. Those for the page are in page_helpers.tests.
 import ./fraction { Fraction, whole }
 import ./mortar { Mortar }
 import ./rate

@@ -1,16 +1,9 @@
 import test_tabs { BrowserTab, css, open_tab }
 import ../fraction { whole }
 import ../helpers { mortar_of }
-import ./time_panel { readout, type_speed }
+import ../page_helpers { add_rate, choose, open_with, ratio, readout, type_speed }
 
 with test_tabs
-
-pub fn choose(tab: BrowserTab, first: Str, second: Str) {
-  tab.type("First voice", first)
-  tab.type("Second voice", second)
-}
-
-pub fn ratio(tab: BrowserTab) -> Text { tab.texts(css(".ratio > *")).join(" ") }
 
 test "a suggested speed gives the frequencies that it promised, in the same ratio" {
   tab = open_tab("/")
@@ -49,18 +42,6 @@ fn near_repeat(how_often: Str, miss: Str, exact: Str) -> Text {
 fn only_a_start(length: Str, miss: Str, exact: Str) -> Text {
   "The wheel shows only the start of a longer pattern: its first {length}, in real time. "
     + "At the end of that, they miss by {miss}. The exact ratio is {exact}."
-}
-
-// The first two rates are the pair.
-fn open_with(phrases: [Str]) -> BrowserTab {
-  tab = open_tab("/")
-  tab.click("Clear")
-  for phrase in phrases {
-    tab.type("New rate", phrase)
-    tab.click("Add")
-  }
-
-  tab
 }
 
 test "moons and birthdays miss by 4.8 hours in 19 years, at any speed" {
@@ -175,8 +156,7 @@ test "choosing the same voice twice swaps the pair" {
 test "another voice stands in for one that's removed, and stays" {
   tab = open_tab("/")
   tab.click("Remove breaths")
-  tab.type("New rate", "hum: 50 Hz")
-  tab.click("Add")
+  add_rate(tab, "hum: 50 Hz")
   expect ratio(tab) == "50,400 heartbeats : 1 meals"
   tab.click("Clear")
   expect tab.is_visible("Once there are two rates, the pattern they make is drawn here.")

@@ -1,21 +1,8 @@
 import test_tabs { BrowserTab, css, open_tab, role, wait }
 import ../rate { count_or_name_advice, unclear_span_advice }
-import ./comparison { ratio }
-import ./time_panel { readout }
+import ../page_helpers { add_rate, open_with, ratio, readout, settings }
 
 with test_tabs
-
-fn add(tab: BrowserTab, phrase: Str) {
-  tab.type("New rate", phrase)
-  tab.click("Add")
-}
-
-// The loudness that each card shows, in order.
-pub fn settings(tab: BrowserTab) -> List<Text> {
-  List.filled_by(tab.count(css(".rates li")), at => {
-    tab.value(css(".rates li:nth-child({at + 1}) select"))
-  })
-}
 
 test "the page opens on a life in real time" {
   tab = open_tab("/")
@@ -43,7 +30,7 @@ test "a rate is restated as it's typed, and added once" {
 
 test "a phrase that can't be read is kept, with advice that goes once it's changed" {
   tab = open_tab("/")
-  add(tab, "coffees a day")
+  add_rate(tab, "coffees a day")
   expect tab.value("New rate") == "coffees a day" and tab.count(css(".phrase")) == 5
   expect tab.is_visible("Say how many, as in “two meals a day”.")
   tab.type("New rate", "coffee a day")
@@ -59,17 +46,17 @@ test "a phrase whose number may be part of its name isn't added" {
     "quakes: magnitude 8 every year",
   )
   tab = open_tab("/")
-  add(tab, typed)
+  add_rate(tab, typed)
   expect tab.value("New rate") == typed and tab.count(css(".phrase")) == 5
   expect tab.is_visible(count_or_name_advice)
-  add(tab, "magnitude 8 earthquake: once a year")
+  add_rate(tab, "magnitude 8 earthquake: once a year")
   expect tab.is_visible("Remove magnitude 8 earthquake")
   expect tab.texts(css(".exact"))[5] == "1/31557600 per real second"
 }
 
 test "a frame every 1/24 of a second is a tone" {
   tab = open_tab("/")
-  add(tab, "a frame every 1/24 of a second")
+  add_rate(tab, "a frame every 1/24 of a second")
   expect tab.texts(css(".exact"))[5] == "24 per real second"
   expect tab.texts(css(".becomes"))[5] == "Tone · 24 Hz, near G0"
 }
@@ -81,7 +68,7 @@ test "a phrase whose span can't be read is neither added nor saved" {
     "a flash every fraction of a second",
   )
   tab = open_tab("/")
-  add(tab, typed)
+  add_rate(tab, typed)
   expect tab.value("New rate") == typed and tab.count(css(".phrase")) == 5
   expect tab.is_visible(unclear_span_advice)
   tab.type("New rate", "")
@@ -94,7 +81,7 @@ test "a phrase whose span can't be read is neither added nor saved" {
 
 test "a full mortar says so until a pestle is removed" {
   tab = open_tab("/")
-  for _ in 0..3 { add(tab, "hum: 50 Hz") }
+  for _ in 0..3 { add_rate(tab, "hum: 50 Hz") }
   expect tab.is_visible("The mortar holds 8 pestles. Remove one to add another.")
   tab.click("Remove hum 2")
   expect tab.is_visible("New rate") and tab.count(css(".phrase")) == 7
@@ -158,10 +145,7 @@ test "each card has four settings of loudness, and starts at 100%" {
 }
 
 test "a voice's loudness changes no pitch, speed or ratio, and no other voice's setting" {
-  tab = open_tab("/")
-  tab.click("Clear")
-  add(tab, "300 Hz")
-  add(tab, "470 Hz")
+  tab = open_with(["300 Hz", "470 Hz"])
   heard = tab.texts(css(".becomes, .exact"))
   tab.type("Loudness of 470 Hz", "50%")
   expect settings(tab) == ["100", "50"] and ratio(tab) == "47 470 Hz : 30 300 Hz"
@@ -204,7 +188,7 @@ test "a new voice doesn't take the loudness of one that was removed" {
   tab = open_tab("/")
   tab.type("Loudness of breaths", "50%")
   tab.click("Remove breaths")
-  add(tab, "12 breaths a minute")
+  add_rate(tab, "12 breaths a minute")
   expect settings(tab) == ["100", "100", "100", "100", "100"]
 }
 

@@ -6,10 +6,10 @@ import ../scenes { Scene }
 import ../setup { Setup }
 import ../talk { Caption, Picture }
 import ../work { Work }
-import ./comparison { choose }
-import ./stage { are_apart }
-import ./talk_panel { add_step, four_steps, listed, open_with_four_steps }
-import ./time_panel { readout, type_speed }
+import ../page_helpers {
+  add_step, are_apart, broken_link_notice, choose, four_steps, listed, names, open_with_four_steps,
+  readout, type_speed,
+}
 
 with test_tabs
 
@@ -101,7 +101,7 @@ test "a glide starts from the dial's end, or from the middle of another" {
   wait(400ms)
   expect pace(tab) == "1 second"
   tab.press("escape")
-  expect readout(tab) == "1 week" and tab.texts(css(".stage .name"))[0] == "Io"
+  expect readout(tab) == "1 week" and names(tab)[0] == "Io"
   tab.click("Undo")
   expect listed(tab) == four_steps[..3]
 }
@@ -225,7 +225,7 @@ test "a notice doesn't cover a presentation, but a broken link that ends it is r
   tab.click("Present")
   expect not tab.is_visible("Copied a link to this talk.")
   tab.visit("/#talk=cut-short")
-  expect tab.is_visible("That link couldn’t be read, so here are the usual rates.")
+  expect tab.is_visible(broken_link_notice)
   expect count(tab) == "" and tab.is_disabled("Present")
 }
 

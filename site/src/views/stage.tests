@@ -1,6 +1,5 @@
 import test_tabs { BoundingBox, BrowserTab, css, open_tab, wait }
-import ./talk_panel { add_rate }
-import ./time_panel { type_speed }
+import ../page_helpers { add_rate, are_apart, open_with, type_speed }
 
 with test_tabs
 
@@ -95,14 +94,6 @@ test "with less motion, no way of turning the dial moves a pestle or the wheel" 
   expect poses(tab) != at_first
 }
 
-pub fn are_apart(boxes: [BoundingBox]) -> Bool {
-  for later, box in boxes {
-    if boxes[..later].any(earlier => earlier.overlaps(box)) { return false }
-  }
-
-  true
-}
-
 test "each label stands just over its own pestle, and clear of the others" {
   set_time_limit(120s)
   tab = open_tab("/")
@@ -134,10 +125,7 @@ test "eight voices leave no hole under the mortar" {
 fn line_under_mortar(tab: BrowserTab) -> Text { tab.texts(css(".stage figcaption")).join("") }
 
 test "the line under the mortar doesn't speak of muted thumps" {
-  tab = open_tab("/")
-  tab.click("Clear")
-  add_rate(tab, "2 Hz")
-  add_rate(tab, "440 Hz")
+  tab = open_with(["2 Hz", "440 Hz"])
   tab.click("Mute 2 Hz")
   expect line_under_mortar(tab)
     == "A tone is just thumps, too fast to count. Turn the dial down to part them."
@@ -147,9 +135,7 @@ test "the line under the mortar doesn't speak of muted thumps" {
 
 test "a muted voice in any band makes no difference to the line under the mortar" {
   rates: List<Text> = ["once a day", "3 Hz", "440 Hz", "30 kHz"]
-  tab = open_tab("/")
-  tab.click("Clear")
-  add_rate(tab, "heard: {each(rates)}")
+  tab = open_with(["heard: {each(rates)}"])
   alone = line_under_mortar(tab)
   for at, rate in rates {
     add_rate(tab, "other {at}: {rate}")

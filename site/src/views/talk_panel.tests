@@ -1,47 +1,7 @@
 import test_tabs { BrowserTab, css, open_tab, wait }
-import ./time_panel { readout, type_speed }
+import ../page_helpers { add_step, four_steps, listed, open_with_four_steps, readout, type_speed }
 
 with test_tabs
-
-pub fn add_rate(tab: BrowserTab, phrase: Str) {
-  tab.type("New rate", phrase)
-  tab.click("Add")
-}
-
-pub fn add_step(tab: BrowserTab, caption: Str, compares: Bool = false) {
-  tab.type("Caption", caption)
-  if compares { tab.type("View of the new step", "Comparison") }
-  tab.click("Add step")
-}
-
-// Each step's number, caption and speed.
-pub fn listed(tab: BrowserTab) -> List<Text> {
-  parts = tab.texts(css(".step .place, .step .caption, .step .pace"))
-  parts.chunks(3).map(step => step.join(" | ").replace(" each second", ""))
-}
-
-pub const four_steps: List<Text> = [
-  "1 | Your heart | 1 second",
-  "2 | Now a pitch | 1 minute",
-  "3 | A beat of birthdays | 1 year",
-  "4 | Io and Europa | 1 week",
-]
-
-pub fn open_with_four_steps() -> BrowserTab {
-  tab = open_tab("/")
-  tab.set_frame_rate(10)
-  tab.click("Clear")
-  add_rate(tab, "seventy heartbeats a minute")
-  add_step(tab, "Your heart")
-  type_speed(tab, "1 minute")
-  add_step(tab, "Now a pitch")
-  add_rate(tab, "one birthday a year")
-  type_speed(tab, "1 year")
-  add_step(tab, "A beat of birthdays")
-  tab.click("Jupiter’s moons")
-  add_step(tab, "Io and Europa", compares: true)
-  tab
-}
 
 test "each step keeps what was set when it was added, through Clear and a new start" {
   tab = open_with_four_steps()

@@ -1,5 +1,5 @@
 import test_tabs { BrowserTab, css, open_blank_tab, open_tab }
-import ./time_panel { readout }
+import ../page_helpers { readout }
 
 with test_tabs
 

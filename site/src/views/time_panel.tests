@@ -1,13 +1,7 @@
 import test_tabs { BrowserTab, css, open_tab, wait }
+import ../page_helpers { add_rate, readout, type_speed }
 
 with test_tabs
-
-pub fn readout(tab: BrowserTab) -> Text { tab.texts(css(".readout strong"))[0] }
-
-pub fn type_speed(tab: BrowserTab, span: Str) {
-  tab.type("Time in each second", span)
-  tab.click("Set")
-}
 
 test "one speed moves every voice" {
   tab = open_tab("/")
@@ -93,8 +87,7 @@ test "adding a rate leaves the dial where it is, even after Clear has shortened 
   tab.click("Deep time")
   tab.click("Clear")
   expect readout(tab) == "≈2.78 hours"
-  tab.type("New rate", "two meals a day")
-  tab.click("Add")
+  add_rate(tab, "two meals a day")
   expect readout(tab) == "≈2.78 hours"
   expect tab.texts(css(".becomes")) == ["Beats · one every 4.32 seconds"]
 }

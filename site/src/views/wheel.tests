@@ -1,6 +1,5 @@
 import test_tabs { BrowserTab, css, open_tab, wait }
-import ./comparison { choose }
-import ./time_panel { type_speed }
+import ../page_helpers { choose, open_with, type_speed }
 
 with test_tabs
 
@@ -36,12 +35,7 @@ test "the hand goes round once in a cycle, and is left out when it's too fast to
 }
 
 test "where the repeat isn't exact, the outer ring slips by the strikes that it gains" {
-  tab = open_tab("/")
-  tab.click("Clear")
-  for phrase in ["tick: 1 Hz", "tock: 2.004 Hz"] {
-    tab.type("New rate", phrase)
-    tab.click("Add")
-  }
+  tab = open_with(["tick: 1 Hz", "tock: 2.004 Hz"])
 
   // In 25 seconds, tock gains a tenth of a strike, and its two marks are 180 degrees apart.
   tab.set_frame_rate(4)
