@@ -190,6 +190,17 @@ def fail_to_start(browser, url, breakage):
     browser.expect("Math.abs(pitch() - 300) < 3 && alerts() == ''")
 
 
+def fail_to_start_on_a_slide(browser, url):
+    open_page(browser, url)
+    browser.run(f"void swap({BREAKAGES['it has no Web Audio']})")
+    browser.click("Add step")
+    browser.click("Present")
+    browser.expect("texts('.slide .count') == '1 of 1' && alerts() == ''")
+    browser.run("document.querySelector(`.slide [aria-label='Turn sound on']`).click()")
+    browser.expect(f"texts('.slide [role=alert]') == {NO_SOUND!r}"
+                   " && texts('.slide .count') == '1 of 1'")
+
+
 def listen(browser, url):
     open_page(browser, url)
     browser.click("Turn sound on")
@@ -431,6 +442,7 @@ def main():
             for name, breakage in BREAKAGES.items():
                 print(f"Trying a browser where {name}.", flush=True)
                 fail_to_start(browser, url, breakage)
+            fail_to_start_on_a_slide(browser, url)
         finally:
             browser.close()
 

@@ -71,6 +71,19 @@ test "a link with a step that can't be read says so, has no steps, and stays in 
   expect tab.address() == broken
 }
 
+test "an address with both kinds of link opens the talk, or nothing if that can't be read" {
+  setup = `{"rates":["3 Hz"],"speed":"1"}`
+  page = `{"setup":{"rates":["2 Hz"],"speed":"1"},"colors":[0]}`
+  talk = `{"page":#,"steps":[{"caption":"Two","shows":"mortar","saved":#}]}`.replace("#", page)
+  both = "/?mortar={setup.percent_encode()}#talk={talk.percent_encode()}"
+  tab = open_tab(both)
+  expect names(tab) == ["2 Hz"] and listed(tab) == ["1 | Two | 1 second"]
+  expect not tab.is_visible(broken_link_notice)
+  cut_short = open_tab(both[..both.size - 3])
+  expect cut_short.is_visible(broken_link_notice) and listed(cut_short) == []
+  expect names(cut_short) == ["heartbeats", "breaths", "meals", "full moon", "birthday"]
+}
+
 test "with no steps, a link has the form that it had before there were talks" {
   json = `{"rates":["1 Hz","2 Hz"],"speed":"3","muted":[1],"pair":[1,0]}`
   link = "/?mortar={json.percent_encode()}"

@@ -135,6 +135,7 @@ test "“about” and its like are left out of the name, just before the count" 
   expect reading("blinks, roughly about 15 times a minute") == "blinks = 1/4"
   expect reading("almost a dozen eggs a week") == "eggs = 1/50400"
   expect reading("About 70/min") == "70/min = 7/6"
+  expect reading("the Earth turns around once a day") == "the Earth turns = 1/86400"
   for hedge in "about Around roughly, APPROXIMATELY nearly almost over".words() {
     expect reading("we blink {hedge} 15 times a minute") == "we blink = 1/4"
   }
@@ -168,6 +169,18 @@ test "a phrase with another mistake too gets the advice for that one" {
   expect parse("magnitude 8 quake every 100 trillion years") fails RateError.out_of_range
   expect parse("3 magnitude 8 quakes every year") fails RateError.unclear_count
   expect parse("magnitude 8 quake every so often") fails RateError.no_period
+}
+
+test "a phrase with two mistakes gets one piece of advice" {
+  expect reading_or_advice("a few flashes every fraction of a second") == unclear_span_advice
+  expect reading_or_advice("a few eggs mHz").starts_with("End with a span of time")
+  expect reading_or_advice("10 k steps every 100 trillion years").starts_with("That's off the dial")
+  expect reading_or_advice("between a hundred and a thousand every day") == count_or_name_advice
+}
+
+test "a unit of time can't follow the count, but may be in “name: ”" {
+  expect reading_or_advice("365 days a year").starts_with("Give one count above zero")
+  expect reading("days: 365 a year") == "days = 73/6311520"
 }
 
 test "a span that needs a count takes it from anywhere" {
@@ -730,6 +743,7 @@ test "a range in words isn't read as one number" {
     "meteors: between a hundred and a thousand a day",
     "Between about two hundred and three thousand a day",
     "an eruption once in between a hundred and a thousand years",
+    "trains between towns a hundred and ten a day",
   )
   expect reading_or_advice(typed) == RateError.unclear_count.advice
 }

@@ -1,6 +1,6 @@
 import test_tabs { BrowserTab, css, open_tab, role, wait }
-import ../rate { count_or_name_advice, unclear_span_advice }
 import ../page_helpers { add_rate, open_with, ratio, readout, settings }
+import ../rate { count_or_name_advice, unclear_span_advice }
 
 with test_tabs
 
@@ -131,6 +131,30 @@ test "Undo takes back a scene, a clearing and a removal in turn" {
   }
 
   expect tab.texts(css(".becomes")) == at_first and tab.is_disabled("Undo")
+}
+
+test "setting the speed isn't a change, so Undo goes back to the speed of the last one" {
+  tab = open_tab("/")
+  tab.click("× 2")
+  tab.click("Remove meals")
+  for _ in 0..2 { tab.click("× 2") }
+  tab.click("Undo")
+  expect tab.is_visible("Remove meals") and readout(tab) == "2 seconds" and tab.is_disabled("Undo")
+}
+
+test "Undo goes back 100 changes, and no further" {
+  set_time_limit(120s)
+  tab = open_tab("/")
+  for press in 0..101 {
+    tab.click(if press % 2 == 0 { "Mute heartbeats" } else { "Unmute heartbeats" })
+  }
+
+  for _ in 0..100 {
+    expect not tab.is_disabled("Undo")
+    tab.click("Undo")
+  }
+
+  expect tab.is_disabled("Undo") and tab.texts(css(".is-muted .name")) == ["heartbeats"]
 }
 
 test "each card has four settings of loudness, and starts at 100%" {

@@ -1,15 +1,15 @@
 import test_tabs { BrowserTab, css, open_tab, wait }
 import ../fraction { Fraction, whole }
 import ../helpers { setup_of }
+import ../page_helpers {
+  add_rate, add_step, are_apart, broken_link_notice, choose, four_steps, listed, names, open_with,
+  open_with_four_steps, readout, type_speed,
+}
 import ../rate
 import ../scenes { Scene }
 import ../setup { Setup }
 import ../talk { Caption, Picture }
 import ../work { Work }
-import ../page_helpers {
-  add_step, are_apart, broken_link_notice, choose, four_steps, listed, names, open_with_four_steps,
-  readout, type_speed,
-}
 
 with test_tabs
 
@@ -356,4 +356,20 @@ test "every voice that a slide names is labeled, in any view and any band" {
     expect named(tab) == shown
     tab.press("right")
   }
+}
+
+test "a long name is cut shorter on the page than on a slide, and shorter still in a full mortar" {
+  tab = open_with([
+    "hummingbird heart: 1,200 bpm",
+    "blue whale heart at rest: 8 bpm",
+    "elephant hearts: 30 bpm",
+  ])
+  expect names(tab) == ["hummingbird he…", "blue whale hea…", "elephant hearts"]
+  add_step(tab, "")
+  tab.click("Present")
+  expect tab.texts(css(".slide .name"))
+    == ["hummingbird heart", "blue whale heart…", "elephant hearts"]
+  tab.press("escape")
+  for _ in 0..4 { add_rate(tab, "hum: 50 Hz") }
+  expect names(tab)[..3] == ["hummingbir…", "blue whale…", "elephant h…"]
 }

@@ -124,6 +124,18 @@ test "eight voices leave no hole under the mortar" {
 
 fn line_under_mortar(tab: BrowserTab) -> Text { tab.texts(css(".stage figcaption")).join("") }
 
+test "the line under the mortar says what to try next" {
+  expect line_under_mortar(open_with(["3 Hz", "once a day"]))
+    == "Turn the dial up, and the thumps blur into a tone."
+  for fast in ["440 Hz", "30 kHz"] {
+    expect line_under_mortar(open_with([fast, "once a day"]))
+      == "Keep turning, and rarer things begin to sound."
+  }
+
+  expect line_under_mortar(open_with(["30 kHz", "440 Hz"]))
+    == "A tone is just thumps, too fast to count. Turn the dial down to part them."
+}
+
 test "the line under the mortar doesn't speak of muted thumps" {
   tab = open_with(["2 Hz", "440 Hz"])
   tab.click("Mute 2 Hz")

@@ -1,7 +1,21 @@
 import test_tabs { BrowserTab, css, open_tab, wait }
-import ../page_helpers { add_rate, readout, type_speed }
+import ../page_helpers { add_rate, open_with, readout, type_speed }
 
 with test_tabs
+
+// This is README.md's example.
+test "heartbeats become a pitch at a minute each second, and birthdays a beat at a year" {
+  tab = open_with(["seventy heartbeats a minute", "two meals a day", "one birthday a year"])
+  type_speed(tab, "1 minute")
+  expect tab.texts(css(".becomes")) == [
+    "Tone · 70 Hz, near C♯2",
+    "Too slow to hear · one every 12 minutes",
+    "Too slow to hear · one every ≈6.09 days",
+  ]
+  type_speed(tab, "1 year")
+  expect tab.texts(css(".becomes"))
+    == ["Too high to hear · ≈36.8 million Hz", "Tone · 730.5 Hz, near F♯5", "Beats · 1 a second"]
+}
 
 test "one speed moves every voice" {
   tab = open_tab("/")
