@@ -1,4 +1,5 @@
 // Reads numbers as people write them, such as "seventy-two", "2.5 million" or "33 1/3".
+import ./characters { with_dashes_as_hyphens, without_marks }
 import ./fraction { Fraction, whole }
 
 const up_to_nineteen: List<Text> = [
@@ -25,6 +26,12 @@ table Scale | size: Int {
   thousand  | 1000
   hundred   | 100
   dozen     | 12
+}
+
+table Times | count: Int {
+  once      | 1
+  twice     | 2
+  thrice    | 3
 }
 
 table Denominator | plural: Str   | size: Int {
@@ -69,8 +76,7 @@ pub fn parse_share(words: [Text]) -> Fraction? {
 // Whether a word was meant as a number, even one that can't be read, such as "-3", "1,5", "(twice)"
 // or "two-three".
 pub fn looks_numeric(word: Str) -> Bool {
-  var bare = dashes_as_hyphens(word)
-  for mark in "( ) [ ] \" ' “ ” ‘ ’ * ~ ≈ ! ? . ; ,".words() { bare = bare.replace(mark, "") }
+  bare = without_marks(with_dashes_as_hyphens(word))
   for piece in bare.split(':') {
     ends = piece.split('-').list()
     if is_number_like(piece) or ends.all(end => is_number_like(end)) { return true }
@@ -87,7 +93,7 @@ pub fn looks_numeric(word: Str) -> Bool {
 
 fn is_scale(word: Str) -> Bool { Scale.from_name(word) is not none }
 
-fn says_times(word: Str) -> Bool { word is "once" | "twice" | "thrice" }
+pub fn says_times(word: Str) -> Bool { Times.from_name(word) is not none }
 
 fn is_number_like(word: Str) -> Bool {
   if word is "a" | "an" { return false }
@@ -101,13 +107,13 @@ fn is_number_like(word: Str) -> Bool {
 // Whether a word is one such as "third", "tenths" or "three-quarters".
 pub fn names_part(word: Str) -> Bool {
   word == "fraction"
-    or denominator_called(dashes_as_hyphens(word).cut_last('-').1 else word) is not none
+    or denominator_called(with_dashes_as_hyphens(word).cut_last('-').1 else word) is not none
 }
 
 // Whether these words end with a part such as "two thirds", going by those that follow. "Four
 // quarters", "a third party" and "the Fourth of July" aren't parts.
 pub fn ends_with_part(words: [Text], following: [Text]) -> Bool {
-  pieces = split_at_hyphens(words.map(word => dashes_as_hyphens(word)))
+  pieces = split_at_hyphens(words.map(word => with_dashes_as_hyphens(word)))
   name = pieces.last() else return false
   denominator = denominator_called(name) else return false
   if following is ["of", "a" | "an", ..] { return true }
@@ -122,12 +128,6 @@ fn denominator_called(word: Str) -> Denominator? {
 }
 
 fn has_letter(word: Str) -> Bool { word.bytes.any(c => c is 'a'..='z') }
-
-// An en dash, an em dash or a minus sign may make a range or a sum. So words that are joined by one
-// are noticed as a number, but are never read as one.
-fn dashes_as_hyphens(word: Str) -> Text {
-  word.replace("–", "-").replace("—", "-").replace("−", "-")
-}
 
 fn split_at_hyphens(words: [Text]) -> List<Text> {
   var parts = List<Text>()
@@ -188,9 +188,8 @@ fn parse_scaled(leading: [Text], scale: Fraction, trailing: [Text]) -> Fraction?
 
 fn parse_small(parts: [Text]) -> Fraction? {
   match parts {
-    ["a" | "an" | "once"] => whole(1)
-    ["twice"] => whole(2)
-    ["thrice"] => whole(3)
+    ["a" | "an"] => whole(1)
+    [word] if Times.from_name(word) is some(times) => whole(times.count)
     ["half"] | ["a" | "one", "half"] | ["half", "a" | "an"] => Fraction(1, 2)
     ["quarter"] | ["a" | "one", "quarter"] | ["quarter", "of", "a" | "an"] => Fraction(1, 4)
     [_, .., "and", "a", "half"] => (try parse_small(parts[..parts.size - 3])).plus(Fraction(1, 2))

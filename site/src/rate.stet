@@ -1,4 +1,5 @@
 // Turns a phrase such as "seventy heartbeats a minute" into a name and an exact rate.
+import ./characters { as_read, with_plain_spaces, without_last_comma }
 import ./fraction { Fraction, power_of_ten, whole }
 import ./numbers
 import ./units { Unit }
@@ -56,11 +57,11 @@ pub fn parse(typed: Str) -> Rate {
   }
 
   written = split_words(body)
-  var words = written.map(word => plainly(word))
+  var words = written.map(word => as_read(word))
 
   period = find_period(words) else fail RateError.no_period
   if period.start > 0 {
-    words[period.start - 1] = without_comma(words[period.start - 1])
+    words[period.start - 1] = without_last_comma(words[period.start - 1])
   }
 
   if words is [.., "of", "a" | "an", _] and is_mid_span(period.start, words) {
@@ -107,18 +108,12 @@ pub fn parse(typed: Str) -> Rate {
 // Returns the seconds in a span such as "3 weeks".
 pub fn parse_span(typed: Str) -> Fraction? {
   if typed.char_count() > longest_phrase { return none }
-  units.parse_span(split_words(plainly(typed.trim())))
-}
-
-// Capitals make no difference, and nor do the hyphens in pasted text, which look just like "-".
-fn plainly(text: Str) -> Text {
-  text.lower_ascii().replace("\u{2010}", "-").replace("\u{2011}", "-")
+  units.parse_span(split_words(as_read(typed.trim())))
 }
 
 // The unit may be joined to what comes before it, as in "70/min" and "440Hz".
 fn split_words(text: Str) -> List<Text> {
-  // Pasted text often has a no-break or a thin space after a number.
-  spaced = text.replace("\u{a0}", " ").replace("\u{2009}", " ").replace("\u{202f}", " ")
+  spaced = with_plain_spaces(text)
   var words = (spaced.strip_suffix(".") else spaced).words().list().map(word => "{word}")
   last = words.pop() else return words
   (counted, unit) = last.cut_last('/')
@@ -131,8 +126,6 @@ fn split_words(text: Str) -> List<Text> {
 
   words.filter(word => not word.is_empty())
 }
-
-fn without_comma(word: Str) -> Text { word.strip_suffix(",") else word }
 
 // Takes the longest period, so that "every half an hour" isn't cut down to "an hour".
 fn find_period(words: [Text]) -> Period? {
@@ -175,7 +168,7 @@ fn is_mid_span(at: Int, words: [Text]) -> Bool {
   if words[at] is not "a" | "an" | "/" { return false }
   match words[..at] {
     [.., "of" | "and" | "every" | "each"] => true
-    [.., "once" | "twice" | "thrice"] => false
+    [.., last] if numbers.says_times(last) => false
     else => {
       before_number = words[..at].find_last_where(
         word => not numbers.looks_numeric(word) and word is not "a" | "an" | "and"
@@ -194,7 +187,7 @@ fn has_lost_its_front(before: [Text], span: [Text]) -> Bool {
   if span is not ["a" | "an", ..] | ["/", _, _, ..] { return false }
   opener = before.find_last_where(word => is_plain_opener(word)) else return false
   front = before[opener + 1..].filter(word => not hedges.has(word))
-  if front is [] | ["once" | "twice" | "thrice"] { return false }
+  if front.is_empty() or (front is [word] and numbers.says_times(word)) { return false }
 
   // "In" may belong to a verb, as in "we breathe in 15 a minute".
   is_count = numbers.parse(front) is some(number) and not number.is_below(whole(1))
@@ -229,7 +222,7 @@ fn find_count(words: [Text], is_needed: Bool) -> Count {
 fn could_be_in_name(count: Count, words: [Text]) -> Bool {
   bare = words.map(word => word.replace(",", ""))
   comes_first = count.start == 0 or (count.start == 1 and hedges.has(bare[0]))
-  says_times = bare[count.start..count.end] is ["once" | "twice" | "thrice"]
+  says_times = (bare[count.start..count.end] is [word] and numbers.says_times(word))
     or bare[count.end..] is ["time" | "times", ..]
   not (comes_first or says_times)
 }
@@ -254,7 +247,7 @@ fn spills_into_name(count: Count, words: [Text], span_start: Int) -> Bool {
 // trip" and "daily papers" are names.
 fn has_earlier_span(words: [Text]) -> Bool {
   for end in 1..words.size {
-    earlier = split_words(without_comma(words[..end].join(" ")))
+    earlier = split_words(without_last_comma(words[..end].join(" ")))
     period = find_period(earlier) else continue
     if earlier[period.start] is "every" | "each" | "per" { return true }
     if period.needs_count {
@@ -286,12 +279,12 @@ fn name_around(count: Count, words: [Text]) -> Text {
   rest = words[count.end..]
   has_times = rest.first()?.lower_ascii() is some("time" | "times")
   var front = words[..count.start]
-  while front is [.., last] and hedges.has(without_comma(last.lower_ascii())) {
+  while front is [.., last] and hedges.has(without_last_comma(last.lower_ascii())) {
     front = front[..front.size - 1]
   }
 
   name = "{front.join(" ")} {rest[if has_times { 1 } else { 0 }..].join(" ")}"
-  without_comma(name.trim())
+  without_last_comma(name.trim())
 }
 
 fn text_after(opening: [Text], phrase: Str) -> Text {
