@@ -4,6 +4,8 @@ import ./fraction { Fraction, power_of_ten, whole }
 import ./numbers
 import ./units { Unit }
 
+part rate/span
+
 pub const longest_phrase = 100
 
 // A count still opens its phrase after one of these, and they're no part of the name there.
@@ -15,35 +17,13 @@ pub data Rate { phrase: Text, name: Text, per_second: Fraction }
 
 pub table RateError | advice: Str {
   too_long          | "That's too long. Keep it to 100 characters."
-  no_period         | "End with a span of time, as in “a minute” or “every 3 weeks”."
+  no_span           | "End with a span of time, as in “a minute” or “every 3 weeks”."
   unclear_span      | "That span can't be read. Write it like “a frame every 1/25 of a second”."
   no_count          | "Say how many, as in “two meals a day”."
   unclear_count     | "Give one count above zero. If the name has a number in it, write “5 km run: twice a week”."
   count_or_name     | "Is that number the count, or part of the name? Write “magnitude 8 earthquake: once a year” or “searches: 99,000 every second”."
   out_of_range      | "That's off the dial, which goes from once in 3 trillion years to 10²⁰ times a second."
 }
-
-// A last word that gives the period by itself.
-table Ending | count: Int | unit: Unit   | needs_count: Bool {
-  hz         | 1          | :second      | true
-  hertz      | 1          | :second      | true
-  fps        | 1          | :second      | true
-  khz        | 1          | :millisecond | true
-  mhz        | 1          | :microsecond | true
-  ghz        | 1          | :nanosecond  | true
-  thz        | 1000       | :nanosecond  | true
-  bpm        | 1          | :minute      | true
-  rpm        | 1          | :minute      | true
-  hourly     | 1          | :hour        | false
-  daily      | 1          | :day         | false
-  weekly     | 1          | :week        | false
-  monthly    | 1          | :month       | false
-  yearly     | 1          | :year        | false
-  annually   | 1          | :year        | false
-}
-
-// The end of a phrase, from the word at `start`. "Every day" needs no count, but "a day" does.
-type Period { start: Int, seconds: Fraction, needs_count: Bool }
 
 // The words from `start` up to `end` make the number `value`.
 type Count { start: Int, end: Int, value: Fraction }
@@ -59,43 +39,35 @@ pub fn parse(typed: Str) -> Rate {
   written = split_words(body)
   var words = written.map(word => as_read(word))
 
-  period = find_period(words) else fail RateError.no_period
-  if period.start > 0 {
-    words[period.start - 1] = without_last_comma(words[period.start - 1])
+  span = find_span(words) else fail RateError.no_span
+  if span.start > 0 {
+    words[span.start - 1] = without_last_comma(words[span.start - 1])
   }
 
-  if words is [.., "of", "a" | "an", _] and is_mid_span(period.start, words) {
-    fail RateError.unclear_span
-  }
+  if words is [.., "of", "a" | "an", _] and is_mid_span(span, words) { fail RateError.unclear_span }
 
   // Without its capitals, a millihertz would be taken for a megahertz.
-  if written.has("mHz") { fail RateError.no_period }
-  count = find_count(words[..period.start], period.needs_count)
-  per_second = count.value.over(period.seconds)
+  if written.has("mHz") { fail RateError.no_span }
+  count = find_count(words[..span.start], span.needs_count)
+  per_second = count.value.over(span.seconds)
   if per_second.is_below(power_of_ten(-20)) or power_of_ten(20).is_below(per_second) {
     fail RateError.out_of_range
   }
 
   // These checks come last, so that a phrase with another mistake gets the advice for that one.
-  if not period.needs_count and could_be_in_name(count, words) { fail RateError.count_or_name }
-  if has_lost_its_front(words[..period.start], words[period.start..]) {
-    fail RateError.unclear_span
-  }
+  if not span.needs_count and could_be_in_name(count, words) { fail RateError.count_or_name }
+  if has_lost_its_front(words[..span.start], words[span.start..]) { fail RateError.unclear_span }
 
-  if spills_into_name(count, words, period.start) or has_earlier_span(words[..period.start]) {
+  if spills_into_name(count, words, span.start) or has_earlier_span(words[..span.start]) {
     fail RateError.unclear_count
   }
 
   if could_be_range(words[..count.start], words[count.start..count.end])
-      or could_be_range(words[..period.start], words[period.start..]) {
+      or could_be_range(words[..span.start], words[span.start..]) {
     fail RateError.unclear_count
   }
 
-  name = if label.is_blank() {
-    name_around(count, written[..period.start])
-  } else {
-    "{label.trim()}"
-  }
+  name = if label.is_blank() { name_around(count, written[..span.start]) } else { "{label.trim()}" }
 
   // With no other words, a rate is named by its phrase, from the count on.
   Rate {
@@ -127,47 +99,14 @@ fn split_words(text: Str) -> List<Text> {
   words.filter(word => not word.is_empty())
 }
 
-// Takes the longest period, so that "every half an hour" isn't cut down to "an hour".
-fn find_period(words: [Text]) -> Period? {
-  if Ending.from_name(try words.last()) is some(ending) {
-    seconds = ending.unit.seconds().over(whole(ending.count))
-    return Period { start: words.size - 1, seconds, needs_count: ending.needs_count }
-  }
-
-  for start, word in words {
-    if word is not "a" | "an" | "per" | "/" | "in" | "each" | "every" { continue }
-    if words[start..] is ["a", "half", "a" | "an", _] and is_half_counted(words[..start]) {
-      continue
-    }
-
-    seconds = units.parse_span(words[start + 1..]) else continue
-    return Period { start, seconds, needs_count: word is not "each" | "every" }
-  }
-
-  none
-}
-
-// After these words, "a half a day" is a count and a span, as in "two and a half a day". In "3
-// pills a half a day" and "every one and a half a day", the half belongs to the span.
-fn is_half_counted(before: [Text]) -> Bool {
-  match before {
-    [] => true
-    [word] => hedges.has(word)
-    [.., number, "and"] =>
-      numbers.looks_numeric(number) and not before.any(word => is_plain_opener(word))
-    else => false
-  }
-}
-
-// Unlike "a" and "/", these are never part of a number.
-fn is_plain_opener(word: Str) -> Bool { word is "every" | "each" | "per" | "in" }
-
 // "A" and "/" open spans, but also stand inside them, as in "every fraction of a second", "every
 // half a tenth of a second" and "every 1 / 24 of a second". What follows is then just a span's end.
-fn is_mid_span(at: Int, words: [Text]) -> Bool {
-  if words[at] is not "a" | "an" | "/" { return false }
+fn is_mid_span(span: Span, words: [Text]) -> Bool {
+  if span.opener?.can_be_in_number != true { return false }
+  at = span.start
   match words[..at] {
-    [.., "of" | "and" | "every" | "each"] => true
+    [.., "of" | "and"] => true
+    [.., last] if opener_called(last)?.needs_count == false => true
     [.., last] if numbers.says_times(last) => false
     else => {
       before_number = words[..at].find_last_where(
@@ -199,7 +138,7 @@ fn has_lost_its_front(before: [Text], span: [Text]) -> Bool {
 
 fn find_count(words: [Text], is_needed: Bool) -> Count {
   // These are what's left of "twice a day every week" and "two and a half hours".
-  if find_period(words) is not none or words is [.., "and"] { fail RateError.unclear_count }
+  if find_span(words) is not none or words is [.., "and"] { fail RateError.unclear_count }
   first = words.find_where(word => numbers.looks_numeric(word)) else {
     if words is ["a" | "an", ..] { return Count { start: 0, end: 1, value: whole(1) } }
     if is_needed { fail RateError.no_count }
@@ -248,11 +187,11 @@ fn spills_into_name(count: Count, words: [Text], span_start: Int) -> Bool {
 fn has_earlier_span(words: [Text]) -> Bool {
   for end in 1..words.size {
     earlier = split_words(without_last_comma(words[..end].join(" ")))
-    period = find_period(earlier) else continue
-    if earlier[period.start] is "every" | "each" | "per" { return true }
-    if period.needs_count {
-      if period.start == 0 { continue }
-      if earlier[..period.start].any(word => numbers.looks_numeric(word)) { return true }
+    span = find_span(earlier) else continue
+    if span.opener?.can_be_in_name == false { return true }
+    if span.needs_count {
+      if span.start == 0 { continue }
+      if earlier[..span.start].any(word => numbers.looks_numeric(word)) { return true }
     }
 
     if words[end - 1].ends_with(",") or words[end] is "for" | "over" | "during" | "throughout" {

@@ -30,10 +30,10 @@ expect reading("2.4GHz") == "2.4GHz = 2400000000"
 expect reading("orbit every 90min") == "orbit = 1/5400"
 expect reading("café ☕ daily") == "café ☕ = 1/86400"
 
-expect parse("") fails RateError.no_period
-expect parse("seventy heartbeats") fails RateError.no_period
-expect parse("once every 0 days") fails RateError.no_period
-expect parse("3 mHz") fails RateError.no_period
+expect parse("") fails RateError.no_span
+expect parse("seventy heartbeats") fails RateError.no_span
+expect parse("once every 0 days") fails RateError.no_span
+expect parse("3 mHz") fails RateError.no_span
 expect parse("sevnty heartbeats a minute") fails RateError.no_count
 expect parse("once in 4 trillion years") fails RateError.out_of_range
 expect parse("a trillion THz") fails RateError.out_of_range
@@ -58,7 +58,7 @@ test "each one-word ending has its everyday meaning" {
     ("bpm", "a minute"), ("rpm", "a minute"), ("hourly", "an hour"), ("daily", "a day"),
     ("weekly", "a week"), ("monthly", "a month"), ("yearly", "a year"), ("annually", "a year"),
   ]
-  expect meanings.size == Ending.all.size
+  expect meanings.size == SpanWord.all.size
   for (ending, span) in meanings {
     expect parse("3 knocks {ending}").per_second == parse("3 knocks {span}").per_second
   }
@@ -168,7 +168,7 @@ expect parse("bus twice hundred daily") fails RateError.unclear_count
 test "a phrase with another mistake too gets the advice for that one" {
   expect parse("magnitude 8 quake every 100 trillion years") fails RateError.out_of_range
   expect parse("3 magnitude 8 quakes every year") fails RateError.unclear_count
-  expect parse("magnitude 8 quake every so often") fails RateError.no_period
+  expect parse("magnitude 8 quake every so often") fails RateError.no_span
 }
 
 test "a phrase with two mistakes gets one piece of advice" {
@@ -330,7 +330,7 @@ fn spans(length: Small, unit: Unit) -> List<Text> {
     "every 1/{length} of a",
     "in a tenth of a",
   ]
-  openers.map(opener => "{opener} {unit.name}") + Ending.all.map(ending => "{ending.name}")
+  openers.map(opener => "{opener} {unit.name}") + SpanWord.all.map(ending => "{ending.name}")
 }
 
 fn is_refused(typed: Str) -> Bool {
