@@ -24,6 +24,8 @@ pub fn with_dashes_as_hyphens(word: Str) -> Text { replace_all(word, dashes, "-"
 
 pub fn without_marks(word: Str) -> Text { replace_all(word, marks, "") }
 
+pub fn without_commas(word: Str) -> Text { word.replace(",", "") }
+
 pub fn without_last_comma(word: Str) -> Text { word.strip_suffix(",") else word }
 
 fn replace_all(take text: Text, odd: [Text], plain: Str) -> Text {

@@ -1,5 +1,5 @@
 // Reads numbers as people write them, such as "seventy-two", "2.5 million" or "33 1/3".
-import ./characters { with_dashes_as_hyphens, without_marks }
+import ./characters { with_dashes_as_hyphens, without_commas, without_marks }
 import ./fraction { Fraction, whole }
 
 const up_to_nineteen: List<Text> = [
@@ -211,7 +211,7 @@ fn parse_word(word: Text) -> Fraction? {
   if up_to_nineteen.find(word) is some(at) { return whole(at + 1) }
   if tens.find(word) is some(at) { return whole(20 + 10 * at) }
   if word.has(',') and not is_grouped_in_thousands(word) { return none }
-  fraction.parse(word.replace(",", ""))
+  fraction.parse(without_commas(word))
 }
 
 // A comma may be someone's decimal point, so "1,5" is refused and not read as 15.
