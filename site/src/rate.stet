@@ -4,7 +4,7 @@ import ./fraction { Fraction, power_of_ten, whole }
 import ./numbers
 import ./units { Unit }
 
-part rate/span, rate/refusals
+part rate/span, rate/count, rate/refusals
 
 pub const longest_phrase = 100
 
@@ -24,9 +24,6 @@ pub table RateError | advice: Str {
   count_or_name     | "Is that number the count, or part of the name? Write “magnitude 8 earthquake: once a year” or “searches: 99,000 every second”."
   out_of_range      | "That's off the dial, which goes from once in 3 trillion years to 10²⁰ times a second."
 }
-
-// The words from `start` up to `end`. The value is none if they don't make one number.
-type Count { start: Int, end: Int, value: Fraction? }
 
 // The words of a phrase after any "name: ", and where its count and its span stand among them. The
 // name is made from them as they're `written`, and all else from `words`, which is how they're
@@ -86,20 +83,6 @@ fn split_words(text: Str) -> List<Text> {
   }
 
   words.filter(word => not word.is_empty())
-}
-
-// A count runs from the first word that looks like a number to the last, and takes in an "a" before
-// that. With no such word it's one, as in "a bus every hour" and "rain daily".
-fn find_count(words: [Text]) -> Count {
-  first = words.find_where(word => numbers.looks_numeric(word)) else return Count {
-    start: 0,
-    end: if words is ["a" | "an", ..] { 1 } else { 0 },
-    value: whole(1),
-  }
-
-  start = if words[..first] is [.., "a" | "an"] { first - 1 } else { first }
-  end = (words.find_last_where(word => numbers.looks_numeric(word)) else first) + 1
-  Count { start, end, value: numbers.parse(words[start..end]) }
 }
 
 // A rate is named by its label, or else by the words around its count. With neither, it's named by
