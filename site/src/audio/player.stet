@@ -1,9 +1,8 @@
 // The sound of one pestle. It thumps once a cycle at any frequency, so a tone really is its thumps
 // run together.
 import math { tau }
-import ../hearing { Band }
-import ../mortar { Loudness }
 import ./mix { Level, Sample, Weight, full_level, full_scale }
+import ./score { Cue }
 
 pub const sample_rate = 48_000.0
 
@@ -17,13 +16,6 @@ const same_strike_seconds = 0.25
 
 // How far a seam closes for each sample, so that the widest is gone in about 10 ms.
 const seam_step = 0.002
-
-// What a voice that's sounding should be doing right now.
-pub data Cue { band: Band, hertz: F64, phase: F64, loudness: Loudness }
-
-pub fn Cue.after(self, seconds: F64) -> Cue {
-  Cue { ..self, phase: (@phase + @hertz * seconds).floor_mod(1.0) }
-}
 
 pub type Player {
   // The pitch that a single thump rings at, which tells one pestle from another.

@@ -5,9 +5,11 @@ import ../mortar { Mortar }
 import ../playback
 import ../presenter
 import ../timeline { Timeline }
+import ./conductor { Conductor }
 import ./mix { ceiling, full_level }
 import ./player { sample_rate }
-import ./synth { Conductor, Score, Synth }
+import ./score { Score }
+import ./synth { Synth }
 
 pub type Percent = Int where 0 <= it <= 100
 

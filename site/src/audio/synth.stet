@@ -1,10 +1,8 @@
 // Makes the page's sound, a block of samples at a time. It runs on the browser's audio thread.
-import ../fraction { Fraction }
-import ../hearing { frequency, is_in }
-import ../mortar { Mortar, Voice, most_voices }
-import ../timeline { Timeline }
+import ../mortar { most_voices }
 import ./mix { Level, Mix, ceiling, is_average }
-import ./player { Cue, Player, sample_rate, step_toward }
+import ./player { Player, sample_rate, step_toward }
+import ./score { Score }
 
 // A pentatonic scale, so that any two pestles sound well together.
 const ring_pitches: List<F64> = [130.8, 293.7, 196.0, 392.0, 164.8, 329.6, 220.0, 440.0]
@@ -27,77 +25,29 @@ pub type Synth {
 
 pub fn Synth.new() -> Synth { Synth { players: ring_pitches.map(pitch => Player(pitch)) } }
 
-// Only a voice that's audible and isn't muted has a cue, which is for its own band, frequency and
-// loudness.
-spec fn is_cue_for(given: Cue?, voice: Voice, speed: Fraction) -> Bool {
-  hertz = frequency(voice.rate.per_second, speed)
-  is_sounding = not voice.is_muted() and (is_in(hertz, :beats) or is_in(hertz, :tone))
-  cue = given else return not is_sounding
-  is_sounding
-    and is_in(hertz, cue.band)
-    and identical(cue.hertz, hertz.to_float())
-    and cue.loudness == voice.loudness
-}
-
-// A cue for each voice id, or none where there's nothing to hear.
-fn cues_for(mortar: Mortar, timeline: Timeline, now: Duration) -> List<Cue?> {
-  claim result.size == most_voices
-  claim every id in 0..most_voices { mortar.has(id) or result[id] is none }
-  claim every voice in mortar.voices { is_cue_for(result[voice.id], voice, timeline.speed) }
-
-  var cues = List<Cue?>.filled(most_voices, none)
-  for at, heard in mortar.heard_at(timeline.speed) {
-    invariant every id in 0..most_voices { mortar.has(id) or cues[id] is none }
-    invariant every i, voice in mortar.voices {
-      if i < at {
-        is_cue_for(cues[voice.id], voice, timeline.speed)
-      } else {
-        cues[voice.id] is none
-      }
-    }
-
-    if not heard.is_sounding() { continue }
-    motion = timeline.motion(heard.voice.rate.per_second)
-    cues[heard.voice.id] = Cue {
-      band: heard.band,
-      hertz: motion.hertz,
-      phase: motion.phase_at(now),
-      loudness: heard.voice.loudness,
-    }
-  }
-
-  cues
-}
-
-// Every voice's cue for one moment. `passed` is the seconds that have gone by in the mortar since
-// the last score's moment, if there was one.
-pub data Score { cues: List<Cue?>, speed: F64, passed: F64? }
-
-// Writes the scores for one synth, on the page's thread.
-pub type Conductor { last: (Timeline, Duration)? }
-
-pub fn Conductor.new() -> Conductor { Conductor { last: none } }
-
-pub fn Conductor.score(edit self, mortar: Mortar, timeline: Timeline, now: Duration) -> Score {
-  claim identical(result.cues, cues_for(mortar, timeline, now))
-
-  passed = @last.map(((was, then)) => timeline.passed_since(was, then, now))
-  @last = (timeline, now)
-  Score { cues: cues_for(mortar, timeline, now), speed: timeline.speed.to_float(), passed }
-}
-
 // A score never comes at just the moment that it's for, and a millisecond is several cycles of a
 // tone. So every cue is moved on by the same time, to where the sound has got. Then the voices that
 // are playing are in step already, and one that joins them is too.
 pub fn Synth.follow(edit self, score: Score) {
   claim every id, cue in score.cues { id < most_voices and @players[id].follows(cue) }
 
-  has_beats = score.cues.any(cue => cue?.band == :beats)
-  longest = if has_beats { longest_lead_of_beats } else { longest_lead_of_tones }
-  lead = score.passed.map(passed => (@lead * @speed - passed) / score.speed) else 0.0
-  @lead = if lead.abs() <= longest { lead } else { 0.0 }
+  @lead = @lead_over(score)
   @speed = score.speed
   for id, cue in score.cues { @players[id].follow(cue.map(it => it.after(@lead))) }
+}
+
+// How many seconds the sound is past a new score's moment. It's zero for a first score, and for one
+// that's too far from the sound, which sends every voice back to where the drawing has it.
+fn Synth.lead_over(self, score: Score) -> F64 {
+  // The speed may have changed, so the two are compared in the mortar's seconds. Since the last
+  // score's moment, the sound has played `played` of those, and the new one's is `passed` later.
+  passed = score.passed else return 0.0
+  played = @lead * @speed
+  lead = (played - passed) / score.speed
+
+  has_beats = score.cues.any(cue => cue?.band == :beats)
+  longest = if has_beats { longest_lead_of_beats } else { longest_lead_of_tones }
+  if lead.abs() <= longest { lead } else { 0.0 }
 }
 
 pub fn Synth.set_volume(edit self, volume: Level) {

@@ -1,8 +1,10 @@
 import math { tau }
 import ../fraction { whole }
 import ../helpers { mortar_of }
-import ../mortar { Loudness }
+import ../mortar { Loudness, Mortar }
 import ../rate
+import ../timeline { Timeline }
+import ./conductor { Conductor }
 
 // A score with none before it, which puts the sound at just its moment.
 fn score_at(bowl: Mortar, now: Duration, speed: Int = 1) -> Score {
@@ -75,17 +77,6 @@ test "a voice that's too slow, too high or muted makes no sound at all" {
   synth.follow(score_at(bowl, 50ms))
   _ = listen(edit synth, 25ms)
   expect listen(edit synth, 100ms).all(it => it == 0.0)
-}
-
-test "a cue goes to its voice's own player, at the phase of its pestle" {
-  var bowl = mortar_of(["1 Hz", "2 Hz", "300 Hz", "4 Hz"])
-  bowl.remove(0)
-  bowl.set_muted(3, true)
-  bowl.set_loudness(2, 400)
-  cues = cues_for(bowl, Timeline(whole(2)), 62_500us)
-  expect cues[1] == Cue { band: :beats, hertz: 4.0, phase: 0.25, loudness: 100 }
-  expect cues[2] == Cue { band: :tone, hertz: 600.0, phase: 0.5, loudness: 400 }
-  expect cues.count(cue => cue is not none) == 2
 }
 
 test "cues that come a little early or late neither repeat a strike nor lose one" {
