@@ -82,7 +82,7 @@ pub fn Synth.fill(edit self, edit block: [F32]) {
 
   // A voice with a cue is fully in after 1,000 samples, and one without is fully out. Its
   // loudness takes at most 3,500, from 50% to 400%, and getting into step takes at most 12,000.
-  claim every id, was in old @players { @players[id].has_faded_from(was, block.size) }
+  claim every id, was in old @players { @players[id].has_advanced_from(was, block.size) }
 
   // A browser's blocks have 128 samples, so a fade takes several, and this counts from its level.
   claim every at, sample in block {
@@ -100,7 +100,7 @@ pub fn Synth.fill(edit self, edit block: [F32]) {
 fn Synth.next_sample(edit self) -> F32 {
   claim -ceiling <= result <= ceiling
   claim @is_mixed_into(result) and @has_turned_from(old self, 1)
-  claim every id, was in old @players { @players[id].has_faded_from(was, 1) }
+  claim every id, was in old @players { @players[id].has_advanced_from(was, 1) }
   claim if every voice in @players { voice.level == 0 } { result == 0.0 }
 
   for edit voice in @players { voice.advance() }
