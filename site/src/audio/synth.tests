@@ -6,24 +6,69 @@ import ../rate
 import ../timeline { Timeline }
 import ./conductor { Conductor }
 
-// A score with none before it, which puts the sound at just its moment.
-fn score_at(bowl: Mortar, now: Duration, speed: Int = 1) -> Score {
-  var conductor = Conductor()
-  conductor.score(bowl, Timeline(whole(speed)), now)
+// A page with its sound on, which cues its synth after each change as the speaker does.
+type Rehearsal { synth: Synth, conductor: Conductor, timeline: Timeline, now: Duration = 0s }
+
+fn Rehearsal.new(bowl: Mortar, speed: Int = 1, volume: Level = 700) -> Rehearsal {
+  var page = Rehearsal { synth: Synth(), conductor: Conductor(), timeline: Timeline(whole(speed)) }
+  page.synth.set_volume(volume)
+  page.change(bowl, speed)
+  page
 }
 
-fn playing(bowl: Mortar, speed: Int = 1) -> Synth {
-  var synth = Synth()
-  synth.set_volume(1000)
-  synth.follow(score_at(bowl, 0s, speed: speed))
-  _ = listen(edit synth, 50ms)
-  synth
+// This one is at full volume, and 50 ms in, so its voices have faded in.
+fn Rehearsal.under_way(bowl: Mortar, speed: Int = 1) -> Rehearsal {
+  var page = Rehearsal(bowl, speed: speed, volume: 1000)
+  _ = page.hear(50ms)
+  page
 }
 
-fn listen(edit synth: Synth, time: Duration) -> List<F32> {
+// The page can only guess when a cue will be heard, and is out by `error`.
+fn Rehearsal.change(edit self, bowl: Mortar, speed: Int = 1, error: Duration = 0s) {
+  if @timeline.speed != whole(speed) { @timeline.change_speed(whole(speed), @now) }
+  @synth.follow(@conductor.score(bowl, @timeline, @now + error))
+}
+
+// A score with none before it sends the voices to just its moment, wherever the sound has got.
+fn Rehearsal.jump_to(edit self, bowl: Mortar, moment: Duration) {
+  @conductor = Conductor()
+  @synth.follow(@conductor.score(bowl, @timeline, moment))
+}
+
+fn Rehearsal.hear(edit self, time: Duration) -> List<F32> {
   var samples = List.filled(time.ms() * 48, F32(9.0))
-  synth.fill(edit samples)
+  @synth.fill(edit samples)
+  @now += time
   samples
+}
+
+fn Rehearsal.hear_a_second_later(edit self) -> List<F32> {
+  _ = @hear(1s)
+  @hear(100ms)
+}
+
+fn with_loudness(take bowl: Mortar, id: Int, loudness: Loudness) -> Mortar {
+  bowl.set_loudness(id, loudness)
+  bowl
+}
+
+fn with_muted(take bowl: Mortar, id: Int) -> Mortar {
+  bowl.set_muted(id, true)
+  bowl
+}
+
+fn height(samples: [F32]) -> F64 {
+  F64(samples.map(it => it.abs()).max() else panic("no samples"))
+}
+
+fn steepest(samples: [F32]) -> F64 {
+  height(List.filled_by(samples.size - 1, at => samples[at + 1] - samples[at]))
+}
+
+fn sharpest_bend(samples: [F32]) -> F64 {
+  height(List.filled_by(samples.size - 2, at => {
+    samples[at] - 2.0 * samples[at + 1] + samples[at + 2]
+  }))
 }
 
 // A thump is a loud sample after at least 20 ms without one.
@@ -49,22 +94,44 @@ fn strength_at(samples: [F32], hertz: F64) -> F64 {
   2.0 * sine.hypot(cosine) / F64(samples.size)
 }
 
+// A thump cuts off the last of the one before, and rounding can move that by a sample.
+fn is_same_sound(one: [F32], other: [F32]) -> Bool {
+  var was_apart = false
+  for at, sample in one {
+    is_apart = (sample - other[at]).abs() > 0.001
+    if is_apart and was_apart { return false }
+    was_apart = is_apart
+  }
+
+  true
+}
+
+// Whether two loops of sound are the same, but for where they start.
+fn is_same_loop(one: [F32], other: [F32]) -> Bool {
+  twice = other + other
+  for start in 0..other.size {
+    if is_same_sound(one, twice[start..start + other.size]) { return true }
+  }
+
+  false
+}
+
 test "two meals a day, at two days a second, thump four times a second" {
-  var synth = playing(mortar_of(["two meals a day"]), speed: 172_800)
-  expect count_thumps(listen(edit synth, 2s)) == 8
+  var page = Rehearsal.under_way(mortar_of(["two meals a day"]), speed: 172_800)
+  expect count_thumps(page.hear(2s)) == 8
 }
 
 test "sped-up heartbeats and breaths are two pitches, with nothing between them" {
-  var synth = playing(mortar_of(["70 bpm", "15 breaths a minute"]), speed: 600)
-  samples = listen(edit synth, 200ms)
+  var page = Rehearsal.under_way(mortar_of(["70 bpm", "15 breaths a minute"]), speed: 600)
+  samples = page.hear(200ms)
   expect strength_at(samples, 700.0) > 0.1 and strength_at(samples, 150.0) > 0.1
   for hertz in [75.0, 145.0, 350.0, 705.0] { expect strength_at(samples, hertz) < 0.001 }
 }
 
 test "a tone repeats at its own frequency, from the lowest to the highest" {
   hertz = each(20, 40, 80, 120, 1000, 16_000)
-  var synth = playing(mortar_of(["1 Hz"]), speed: hertz)
-  samples = listen(edit synth, 100ms)
+  var page = Rehearsal.under_way(mortar_of(["1 Hz"]), speed: hertz)
+  samples = page.hear(100ms)
   period = 48_000 / hertz
   expect samples.any(it => it.abs() > 0.01)
   for at in 0..period { expect (samples[at] - samples[at + period]).abs() < 0.01 }
@@ -72,37 +139,38 @@ test "a tone repeats at its own frequency, from the lowest to the highest" {
 
 test "a voice that's too slow, too high or muted makes no sound at all" {
   var bowl = mortar_of(["once every 11 seconds", "20 kHz", "440 Hz"])
-  var synth = playing(bowl)
+  var page = Rehearsal.under_way(bowl)
   bowl.set_muted(2, true)
-  synth.follow(score_at(bowl, 50ms))
-  _ = listen(edit synth, 25ms)
-  expect listen(edit synth, 100ms).all(it => it == 0.0)
+  page.jump_to(bowl, 50ms)
+  _ = page.hear(25ms)
+  expect page.hear(100ms).all(it => it == 0.0)
 }
 
 test "cues that come a little early or late neither repeat a strike nor lose one" {
   bowl = mortar_of(["4 Hz"])
-  var synth = playing(bowl), samples = List<F32>()
+  var page = Rehearsal.under_way(bowl), samples = List<F32>()
   for step in 0..200 {
     error = if step % 2 == 0 { 12ms } else { -12ms }
-    synth.follow(score_at(bowl, 50ms + 10ms * step + error))
-    samples.append(listen(edit synth, 10ms))
+    page.jump_to(bowl, 50ms + 10ms * step + error)
+    samples.append(page.hear(10ms))
   }
 
   expect count_thumps(samples) == 8
 }
 
 test "eight voices in unison are no louder than two, and aren't distorted" {
-  var two = playing(mortar_of(["200 Hz"; 2])), eight = playing(mortar_of(["200 Hz"; 8]))
-  expect listen(edit two, 20ms) == listen(edit eight, 20ms)
-  expect 0.4 < eight.take_peak() <= 0.8
+  var two = Rehearsal.under_way(mortar_of(["200 Hz"; 2]))
+  var eight = Rehearsal.under_way(mortar_of(["200 Hz"; 8]))
+  expect two.hear(20ms) == eight.hear(20ms)
+  expect 0.4 < eight.synth.take_peak() <= 0.8
 }
 
 test "half the volume is half the height" {
-  var synth = playing(mortar_of(["200 Hz"]))
-  loud = strength_at(listen(edit synth, 20ms), 200.0)
-  synth.set_volume(500)
-  _ = listen(edit synth, 20ms)
-  expect strength_at(listen(edit synth, 20ms), 200.0).is_near(loud / 2.0, 0.001)
+  var page = Rehearsal.under_way(mortar_of(["200 Hz"]))
+  loud = strength_at(page.hear(20ms), 200.0)
+  page.synth.set_volume(500)
+  _ = page.hear(20ms)
+  expect strength_at(page.hear(20ms), 200.0).is_near(loud / 2.0, 0.001)
 }
 
 type Hertz = Int where 1 <= it < 20_000
@@ -110,88 +178,75 @@ type Chord = List<Hertz> where 1 <= it.size <= 8
 
 test "the sound is the average of what each voice makes alone" (chord: Chord) {
   bowl = mortar_of(chord.map(hertz => "{hertz} Hz"))
-  var together = playing(bowl), total = List.filled(96, 0.0)
+  var together = Rehearsal.under_way(bowl), total = List.filled(96, 0.0)
   for voice in bowl.voices {
     var solo = copy bowl
     for other in bowl.voices { solo.set_muted(other.id, other.id != voice.id) }
-    var alone = playing(solo)
+    var alone = Rehearsal.under_way(solo)
 
     // A lone voice has half the room.
-    for at, sample in listen(edit alone, 2ms) { total[at] += 2.0 * F64(sample) }
+    for at, sample in alone.hear(2ms) { total[at] += 2.0 * F64(sample) }
   }
 
-  for at, sample in listen(edit together, 2ms) {
+  for at, sample in together.hear(2ms) {
     expect F64(sample).is_near(total[at] / F64(max(chord.size, 2)), 1e-4)
   }
-}
-
-fn with_loudness(take bowl: Mortar, id: Int, loudness: Loudness) -> Mortar {
-  bowl.set_loudness(id, loudness)
-  bowl
-}
-
-fn height(samples: [F32]) -> F64 {
-  F64(samples.map(it => it.abs()).max() else panic("no samples"))
 }
 
 test "a lone tone or beat is half as high at 50%, and twice as high from 200%" {
   (loudness, factor) = each((50, 0.5), (200, 2.0), (400, 2.0))
   bowl = mortar_of([each("440 Hz", "2 Hz")])
-  var usual = playing(bowl), changed = playing(with_loudness(bowl, 0, loudness))
-  expected = listen(edit usual, 600ms)
+  var usual = Rehearsal.under_way(bowl)
+  var changed = Rehearsal.under_way(with_loudness(bowl, 0, loudness))
+  expected = usual.hear(600ms)
   expect height(expected) > 0.2
-  for at, sample in listen(edit changed, 600ms) {
+  for at, sample in changed.hear(600ms) {
     expect F64(sample).is_near(factor * F64(expected[at]), 1e-4)
   }
 }
 
 // How strong 470 Hz is next to 300 Hz.
-fn balance(edit synth: Synth) -> F64 {
-  samples = listen(edit synth, 100ms)
+fn balance(edit page: Rehearsal) -> F64 {
+  samples = page.hear(100ms)
   strength_at(samples, 470.0) / strength_at(samples, 300.0)
 }
 
 test "a change of loudness sets a voice's strength next to another's within 73 ms" {
   (from, to) = (each(50, 100, 200, 400), each(50, 100, 200, 400))
   bowl = mortar_of(["300 Hz", "470 Hz"])
-  var usual = playing(bowl), synth = playing(with_loudness(bowl, 1, from))
-  synth.follow(score_at(with_loudness(bowl, 1, to), 50ms))
-  _ = listen(edit synth, 73ms)
-  expect (balance(edit synth) / balance(edit usual)).is_near(F64(to) / 100.0, 0.001)
+  var usual = Rehearsal.under_way(bowl), page = Rehearsal.under_way(with_loudness(bowl, 1, from))
+  page.jump_to(with_loudness(bowl, 1, to), 50ms)
+  _ = page.hear(73ms)
+  expect (balance(edit page) / balance(edit usual)).is_near(F64(to) / 100.0, 0.001)
 }
 
 test "a change of loudness doesn't click, wherever in the wave it comes" {
   (from, to) = each((50, 400), (400, 50), (100, 200))
   bowl = mortar_of(["130 Hz"])
-  var synth = playing(with_loudness(bowl, 0, from))
-  var samples = listen(edit synth, 1ms * each(1..=8))
-  synth.follow(Score { ..score_at(with_loudness(bowl, 0, to), 60ms), passed: 0.06 })
-  samples.append(listen(edit synth, 100ms))
-  var loudest = playing(with_loudness(bowl, 0, 400))
-  expect sharpest_bend(samples) < sharpest_bend(listen(edit loudest, 100ms)) + 0.001
-}
-
-fn sharpest_bend(samples: [F32]) -> F64 {
-  height(List.filled_by(samples.size - 2, at => {
-    samples[at] - 2.0 * samples[at + 1] + samples[at + 2]
-  }))
+  var page = Rehearsal.under_way(with_loudness(bowl, 0, from))
+  var samples = page.hear(1ms * each(1..=8))
+  page.change(with_loudness(bowl, 0, to), error: 60ms - page.now)
+  samples.append(page.hear(100ms))
+  var loudest = Rehearsal.under_way(with_loudness(bowl, 0, 400))
+  expect sharpest_bend(samples) < sharpest_bend(loudest.hear(100ms)) + 0.001
 }
 
 test "the loudness of a voice that isn't sounding makes no difference" {
   var bowl = mortar_of(["7 Hz", "300 Hz", "one birthday a year", "20 kHz", "440 Hz"])
   bowl.set_muted(4, true)
-  var usual = playing(bowl), changed = playing(with_loudness(bowl, each(2, 3, 4), 400))
-  expect listen(edit changed, 200ms) == listen(edit usual, 200ms)
+  var usual = Rehearsal.under_way(bowl)
+  var changed = Rehearsal.under_way(with_loudness(bowl, each(2, 3, 4), 400))
+  expect changed.hear(200ms) == usual.hear(200ms)
 }
 
 test "a voice at 400% is muted as quickly as any, and leaves nothing to the next in its color" {
   bowl = mortar_of(["440 Hz"])
-  var usual = playing(bowl), loud = playing(with_loudness(bowl, 0, 400))
-  for score in [score_at(Mortar(), 50ms), score_at(bowl, 1s)] {
-    usual.follow(score)
-    loud.follow(score)
-    _ = (listen(edit usual, 21ms), listen(edit loud, 21ms))
-    expect listen(edit loud, 20ms) == listen(edit usual, 20ms)
+  var usual = Rehearsal.under_way(bowl), loud = Rehearsal.under_way(with_loudness(bowl, 0, 400))
+  for (next, moment) in [(Mortar(), 50ms), (copy bowl, 1s)] {
+    usual.jump_to(next, moment)
+    loud.jump_to(next, moment)
+    _ = (usual.hear(21ms), loud.hear(21ms))
+    expect loud.hear(20ms) == usual.hear(20ms)
   }
 }
 
@@ -203,46 +258,13 @@ test "each voice is as high as its setting, and all give way together past 200%"
   for voice in bowl.voices {
     var solo = with_loudness(bowl, voice.id, 100)
     for other in bowl.voices { solo.set_muted(other.id, other.id != voice.id) }
-    var alone = playing(solo)
-    for at, sample in listen(edit alone, 2ms) {
-      total[at] += F64(voice.loudness) / 100.0 * F64(sample)
-    }
+    var alone = Rehearsal.under_way(solo)
+    for at, sample in alone.hear(2ms) { total[at] += F64(voice.loudness) / 100.0 * F64(sample) }
   }
 
-  var together = playing(bowl)
+  var together = Rehearsal.under_way(bowl)
   fit = min(1.0, 200.0 / F64(choir.sum(it => Int(it.1))))
-  for at, sample in listen(edit together, 2ms) { expect F64(sample).is_near(fit * total[at], 1e-4) }
-}
-
-// A page with its sound on, which cues its synth after each change as the speaker does.
-type Rehearsal { synth: Synth, conductor: Conductor, timeline: Timeline, now: Duration = 0s }
-
-fn Rehearsal.new(bowl: Mortar, speed: Int = 1) -> Rehearsal {
-  var page = Rehearsal { synth: Synth(), conductor: Conductor(), timeline: Timeline(whole(speed)) }
-  page.synth.set_volume(700)
-  page.change(bowl, speed)
-  page
-}
-
-// The page can only guess when a cue will be heard, and is out by `error`.
-fn Rehearsal.change(edit self, bowl: Mortar, speed: Int = 1, error: Duration = 0s) {
-  if @timeline.speed != whole(speed) { @timeline.change_speed(whole(speed), @now) }
-  @synth.follow(@conductor.score(bowl, @timeline, @now + error))
-}
-
-fn Rehearsal.hear(edit self, time: Duration) -> List<F32> {
-  @now += time
-  listen(edit @synth, time)
-}
-
-fn Rehearsal.hear_a_second_later(edit self) -> List<F32> {
-  _ = @hear(1s)
-  @hear(100ms)
-}
-
-fn with_muted(take bowl: Mortar, id: Int) -> Mortar {
-  bowl.set_muted(id, true)
-  bowl
+  for at, sample in together.hear(2ms) { expect F64(sample).is_near(fit * total[at], 1e-4) }
 }
 
 test "a voice that joins another at the same pitch adds to it" {
@@ -288,28 +310,6 @@ type Changes = List<(Change, Millis, Millis)> where it.size <= 8
 // these speeds, the sound repeats every 200 ms, and a millisecond is a whole number of samples.
 type Pitch = Int where it is 5 | 10 | 15 | 30 | 70 | 110 | 220 | 330 | 440 | 3000 | 3520 | 19_995
 type Turn = Int where it is 1 | 2 | 3 | 8 | 48
-
-// Whether two loops of sound are the same, but for where they start.
-fn is_same_loop(one: [F32], other: [F32]) -> Bool {
-  twice = other + other
-  for start in 0..other.size {
-    if is_same_sound(one, twice[start..start + other.size]) { return true }
-  }
-
-  false
-}
-
-// A thump cuts off the last of the one before, and rounding can move that by a sample.
-fn is_same_sound(one: [F32], other: [F32]) -> Bool {
-  var was_apart = false
-  for at, sample in one {
-    is_apart = (sample - other[at]).abs() > 0.001
-    if is_apart and was_apart { return false }
-    was_apart = is_apart
-  }
-
-  true
-}
 
 test "a setup sounds as it does when the sound is turned on, however it was reached" (
   pitches: (Pitch, Pitch, Pitch, Pitch),
@@ -386,11 +386,11 @@ test "a beat that has drifted from its pestle goes back to it, with the tones in
 
 test "a tone doesn't click as it gets into step" {
   bowl = mortar_of(["130 Hz"])
-  var synth = playing(bowl)
-  var samples = listen(edit synth, 20ms)
+  var page = Rehearsal.under_way(bowl)
+  var samples = page.hear(20ms)
   usual_bend = sharpest_bend(samples)
-  synth.follow(score_at(bowl, 1ms * each(1..=8)))
-  samples.append(listen(edit synth, 300ms))
+  page.jump_to(bowl, 1ms * each(1..=8))
+  samples.append(page.hear(300ms))
 
   // For a while it's up to 2 Hz higher, which bends it 3% more.
   expect sharpest_bend(samples) < 1.04 * usual_bend
@@ -404,10 +404,6 @@ test "a tone doesn't click when it's dialed down from 50 seconds each second to 
   after = page.hear(100ms)
   expect F64(after[0] - before[before.size - 1]).abs()
     <= max(steepest(before), steepest(after[1..]))
-}
-
-fn steepest(samples: [F32]) -> F64 {
-  height(List.filled_by(samples.size - 1, at => samples[at + 1] - samples[at]))
 }
 
 test "a tone doesn't click when it's rewritten as a beat" {
