@@ -5,9 +5,10 @@ import ../comparing { Suggestion }
 import ../fraction { Fraction }
 import ../mortar { Pair, Voice, VoiceId }
 import ../pattern { Pattern }
+import ../presenter
 import ../session
 import ../wording
-import ./pestle { projected_label, projected_name }
+import ./labels
 import ./wheel { Wheel }
 
 pub view Comparison() {
@@ -51,14 +52,13 @@ view PairDetails(pair: Pair) {
   <Speeds slow={pair.slow()} fast={pair.fast()}/>
 }
 
-// A slide gives its speed, since it has no cards to say what each voice has become.
-pub view Ratio(pair: Pair, cycle: Pattern, projected_speed: Fraction? = none) {
+pub view Ratio(pair: Pair, cycle: Pattern, is_projected: Bool = false) {
   <p class="ratio">
     // A figure that's rounded brings its own sign.
     if not cycle.is_exact and not wording.is_rounded(cycle.fast) { <b>"≈"</b> }
-    <Strikes voice={pair.fast()} count={cycle.fast} projected_speed={projected_speed}/>
+    <Strikes voice={pair.fast()} count={cycle.fast} is_projected={is_projected}/>
     <b>":"</b>
-    <Strikes voice={pair.slow()} count={cycle.slow} projected_speed={projected_speed}/>
+    <Strikes voice={pair.slow()} count={cycle.slow} is_projected={is_projected}/>
   </p>
 }
 
@@ -84,15 +84,17 @@ view VoiceChoice(label: Str, chosen: VoiceId, on.choose: VoiceId) {
   </select>
 }
 
-view Strikes(voice: Voice, count: Fraction, projected_speed: Fraction?) {
+view Strikes(voice: Voice, count: Fraction, is_projected: Bool) {
   <span class="voice-{voice.id}">
     <b>{wording.number(count)}</b>" "
-    if projected_speed is some(speed) {
-      heard = voice.heard_at(speed)
-      <small>{projected_name(voice.name)}</small>" "
-      <span class="band" class.is-sounding={heard.is_sounding()}>{projected_label(heard)}</span>
-    } else {
-      <small>{voice.name}</small>
+    <small>{labels.name_in_ratio(voice.name, is_projected)}</small>
+    // A slide has no cards to say what each voice has become.
+    if is_projected {
+      heard = voice.heard_at(presenter.speed)
+      " "
+      <span class="band" class.is-sounding={heard.is_sounding()}>
+        {labels.band(heard, is_projected)}
+      </span>
     }
   </span>
 }

@@ -2,7 +2,7 @@
 // fades to an outline once it's too high.
 import ../mortar { Heard }
 import ../playback
-import ../wording
+import ./labels
 import ./polar
 
 const outline = "M0,0 C-15,0 -22,-12 -21,-30 C-20,-70 -9,-120 -9,-178 C-17,-186 -14,-205 0,-205 C14,-205 17,-186 9,-178 C9,-120 20,-70 21,-30 C22,-12 15,0 0,0 Z"
@@ -25,20 +25,6 @@ fn height_at(phase: F64) -> F64 {
 
 // Quick strokes are shorter, so that they shrink into a blur and don't flicker.
 fn stroke_length(hertz: F64) -> F64 { highest_lift * min(1.0, 2.5 / hertz) }
-
-fn shortened(name: Str, longest: Int) -> Text {
-  if name.char_count() <= longest { name } else { "{name.first_bytes(longest - 1).trim()}…" }
-}
-
-// An audience sees the whole of a name of up to 16 letters, not counting its spaces.
-pub fn projected_name(name: Str) -> Text {
-  if name.replace(" ", "").char_count() <= 16 { name } else { shortened(name, 17) }
-}
-
-pub fn projected_label(heard: Heard) -> Text {
-  if not heard.is_sounding() { return heard.label() }
-  "{heard.label()} · {wording.how_often(heard.hertz)}"
-}
 
 // Fewer voices leave room for larger labels.
 table projected_zoom(count: Int) -> F64 {
@@ -78,15 +64,9 @@ pub view Pestle(heard: Heard, place: Int, count: Int, is_projected: Bool) {
     </g>
     <g class="label" transform="translate({label_x} {-tip_height - highest_lift}) scale({zoom})">
       <text class="name" y="-33.5">
-        if is_projected {
-          "{projected_name(heard.voice.name)}"
-        } else {
-          "{shortened(heard.voice.name, if count > 6 { 11 } else { 15 })}"
-        }
+        {labels.name_in_mortar(heard.voice.name, count, is_projected)}
       </text>
-      <text class="band" y="-9">
-        if is_projected { "{projected_label(heard)}" } else { "{heard.label()}" }
-      </text>
+      <text class="band" y="-9">{labels.band(heard, is_projected)}</text>
     </g>
   </g>
 }

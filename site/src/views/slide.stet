@@ -11,6 +11,7 @@ import ../session
 import ../show { Way }
 import ../wording
 import ./comparison { Ratio, describe_repeat }
+import ./sound_controls
 import ./stage { Bowl }
 import ./wheel { Wheel }
 
@@ -22,6 +23,10 @@ const commands: List<Command<Way>> = [
   Command { id: :back, label: "Previous step", keys: "left" },
   Command { id: :back, label: "Previous step", keys: "pageup" },
 ]
+
+// A longer sentence is set in smaller type, or it can run into the text around it, as the test on a
+// projector shows at 220. It has figures and no names, so its size in bytes is close to its length.
+const longest_large_sentence = 200
 
 fn size_of(caption: Str) -> Literal {
   match caption.char_count() {
@@ -74,25 +79,27 @@ view Compared(pair: Pair) {
   <div class="compared">
     <Wheel pair={pair} cycle={@cycle} is_projected/>
     <div class="words">
-      <Ratio pair={pair} cycle={@cycle} projected_speed={presenter.speed}/>
-      <p class="sentence" class.long={@sentence.size > 200}>"{@sentence}"</p>
+      <Ratio pair={pair} cycle={@cycle} is_projected/>
+      <p class="sentence" class.long={@sentence.size > longest_large_sentence}>"{@sentence}"</p>
     </div>
   </div>
 }
 
 view Controls() {
-  live sound_label = if speaker.is_on { "Turn sound off" } else { "Turn sound on" }
-
   <div class="controls">
     if speaker.has_failed {
-      <p class="danger" role="alert">"This browser couldn’t start the sound."</p>
+      <p class="danger" role="alert">{sound_controls.failure_message}</p>
     }
     if presenter.current is some(shown) {
       <p class="count">"{shown.place + 1} of {shown.steps.size}"</p>
       <div class="buttons">
         <GoButton way={:back} label="Previous step" can_go={shown.can_go(:back)}/>
         <GoButton way={:on} label="Next step" can_go={shown.can_go(:on)}/>
-        <button aria-label={@sound_label} title={@sound_label} on.click={speaker.toggle()}>
+        <button
+          aria-label={sound_controls.button_label}
+          title={sound_controls.button_label}
+          on.click={speaker.toggle()}
+        >
           <Icon name={if speaker.is_on { icons.volume_2 } else { icons.volume_x }}/>
         </button>
         <button aria-label="Leave" title="Leave" on.click={presenter.leave()}>

@@ -2,6 +2,10 @@
 import icons { Icon }
 import ../audio/speaker
 
+// A slide has a sound button of its own, with the same words.
+pub const failure_message = "This browser couldn’t start the sound."
+pub live button_label = if speaker.is_on { "Turn sound off" } else { "Turn sound on" }
+
 pub view SoundControls() {
   <div class="sound">
     <div class="levels">
@@ -19,14 +23,10 @@ pub view SoundControls() {
       <span>"ceiling"</span>
     </div>
     <button class.primary={not speaker.is_on} on.click={speaker.toggle()}>
-      if speaker.is_on {
-        <Icon name={icons.volume_x}/>"Turn sound off"
-      } else {
-        <Icon name={icons.volume_2}/>"Turn sound on"
-      }
+      <Icon name={if speaker.is_on { icons.volume_x } else { icons.volume_2 }}/>{@button_label}
     </button>
     if speaker.has_failed {
-      <p class="danger" role="alert">"This browser couldn’t start the sound."</p>
+      <p class="danger" role="alert">{failure_message}</p>
     }
   </div>
 }
