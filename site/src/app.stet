@@ -27,7 +27,7 @@ view Page() {
         <Icon name={icons.link}/>"Copy link"
       </button>
     </div>
-    <main class.has-many-rates={session.bowl.voices.size > 5}>
+    <main class.has-many-rates={session.mortar.voices.size > 5}>
       <RateList/>
       <Stage/>
       <TimePanel/>

@@ -7,11 +7,11 @@ type Exponent = Int where -19 <= it <= 19
 type Digit = Int where 1 <= it <= 9
 
 test "turning the dial takes any rate through all four bands" (digit: Digit, exponent: Exponent) {
-  bowl = mortar_of(["{whole(digit).times(power_of_ten(exponent)).written()} Hz"])
-  scale = Scale.covering(bowl)
+  mortar = mortar_of(["{whole(digit).times(power_of_ten(exponent)).written()} Hz"])
+  scale = Scale.covering(mortar)
   var bands = List<hearing.Band>()
   for step in 0..=16 {
-    band = bowl.heard_at(scale.speed_at(F64(step) / 16.0))[0].band
+    band = mortar.heard_at(scale.speed_at(F64(step) / 16.0))[0].band
     if bands.last() != band { bands.push(band) }
   }
 
@@ -21,18 +21,18 @@ test "turning the dial takes any rate through all four bands" (digit: Digit, exp
 test "the dial reaches every suggested speed" (a: Digit, b: Digit, exponent: Exponent) {
   slow = whole(a).times(power_of_ten(min(exponent, 13)))
   fast = slow.times(whole(b)).times(power_of_ten(each(0..=5)))
-  bowl = mortar_of(["{fast.written()} Hz", "{slow.written()} Hz"])
+  mortar = mortar_of(["{fast.written()} Hz", "{slow.written()} Hz"])
   for found in comparing.suggestions(slow, fast) {
-    expect Scale.covering(bowl).limit(found.speed) == found.speed
+    expect Scale.covering(mortar).limit(found.speed) == found.speed
   }
 }
 
 test "adding a voice never shortens the dial" (exponents: List<Exponent>) {
-  var bowl = Mortar()
+  var mortar = Mortar()
   for exponent in exponents {
-    before = Scale.covering(bowl)
-    bowl.add(rate.parse("{power_of_ten(exponent).written()} Hz"))
-    expect Scale.covering(bowl).low <= before.low and before.high <= Scale.covering(bowl).high
+    before = Scale.covering(mortar)
+    mortar.add(rate.parse("{power_of_ten(exponent).written()} Hz"))
+    expect Scale.covering(mortar).low <= before.low and before.high <= Scale.covering(mortar).high
   }
 }
 

@@ -18,14 +18,14 @@ const unusable_counts: List<Text> = [
   "sextillion", "bn", "tn", "lakh", "crore",
 ]
 
-// The largest comes first, since a number is split at its largest scale.
-table Scale | size: Int {
-  trillion  | 1_000_000_000_000
-  billion   | 1_000_000_000
-  million   | 1_000_000
-  thousand  | 1000
-  hundred   | 100
-  dozen     | 12
+// The largest comes first, since a number is split at the largest that it has.
+table RoundNumber | size: Int {
+  trillion        | 1_000_000_000_000
+  billion         | 1_000_000_000
+  million         | 1_000_000
+  thousand        | 1000
+  hundred         | 100
+  dozen           | 12
 }
 
 table Times | count: Int {
@@ -82,7 +82,7 @@ pub fn looks_numeric(word: Str) -> Bool {
     if is_number_like(piece) or ends.all(end => is_number_like(end)) { return true }
 
     // "A-billion-million" was meant as a number, but "half-and-half" is a name.
-    if ends.any(end => is_scale(end) or says_times(end))
+    if ends.any(end => is_round_number(end) or says_times(end))
         and ends.all(end => is_number_like(end) or end is "a" | "an" | "and" | "of") {
       return true
     }
@@ -91,7 +91,7 @@ pub fn looks_numeric(word: Str) -> Bool {
   false
 }
 
-fn is_scale(word: Str) -> Bool { Scale.from_name(word) is not none }
+fn is_round_number(word: Str) -> Bool { RoundNumber.from_name(word) is not none }
 
 pub fn says_times(word: Str) -> Bool { Times.from_name(word) is not none }
 
@@ -148,15 +148,15 @@ fn parse_in_digits(parts: [Text]) -> Fraction? {
 }
 
 fn parse_parts(parts: [Text]) -> Fraction? {
-  // Though it's the smallest scale, a last "dozen" multiplies all that's before it.
-  if parts.find_last_where(part => is_scale(part)) is some(at) and parts[at] == "dozen" {
+  // Though it's the smallest round number, a last "dozen" multiplies all that's before it.
+  if parts.find_last_where(part => is_round_number(part)) is some(at) and parts[at] == "dozen" {
     if ends_in_a_sum(parts[..at]) { return none }
-    return parse_scaled(parts[..at], whole(Scale.dozen.size), parts[at + 1..])
+    return parse_multiple(parts[..at], whole(RoundNumber.dozen.size), parts[at + 1..])
   }
 
-  for scale in Scale.all {
-    if parts.find_where(part => part == scale.name) is some(at) {
-      return parse_scaled(parts[..at], whole(scale.size), parts[at + 1..])
+  for round in RoundNumber.all {
+    if parts.find_where(part => part == round.name) is some(at) {
+      return parse_multiple(parts[..at], whole(round.size), parts[at + 1..])
     }
   }
 
@@ -167,23 +167,23 @@ fn parse_parts(parts: [Text]) -> Fraction? {
 // "two dozen and three dozen".
 fn ends_in_a_sum(parts: [Text]) -> Bool {
   parts is [.., "and", "a" | "an"]
-    or (parts.has("dozen") and parts is [.., last] and not is_scale(last))
+    or (parts.has("dozen") and parts is [.., last] and not is_round_number(last))
 }
 
 // Reads "two" "hundred" "and five".
-fn parse_scaled(leading: [Text], scale: Fraction, trailing: [Text]) -> Fraction? {
-  scaled = if leading.is_empty() { scale } else { (try parse_parts(leading)).times(scale) }
-  if trailing.is_empty() { return scaled }
+fn parse_multiple(leading: [Text], round: Fraction, trailing: [Text]) -> Fraction? {
+  multiple = if leading.is_empty() { round } else { (try parse_parts(leading)).times(round) }
+  if trailing.is_empty() { return multiple }
 
   // The last "a" of "a million a year" opens a span, and doesn't add one.
   if trailing is ["a" | "an"] { return none }
 
   // "A billion million" isn't a sum.
-  if is_scale(trailing[0]) { return none }
+  if is_round_number(trailing[0]) { return none }
   rest = try parse_parts(if trailing[0] == "and" { trailing[1..] } else { trailing })
 
   // "A million and a half" has two readings, so the rest has to be whole.
-  if rest.is_whole() and rest.is_below(scale) { scaled.plus(rest) } else { none }
+  if rest.is_whole() and rest.is_below(round) { multiple.plus(rest) } else { none }
 }
 
 fn parse_small(parts: [Text]) -> Fraction? {

@@ -1,19 +1,17 @@
 // The talk that's being presented. It's a copy, so the page's own setup waits untouched behind it.
 import extra/undo { History }
 import ./session
-import ./show { Show, Way }
+import ./show { Direction, Show }
+import ./stopwatch
 
 pub var current: Show? = none
-var opened_at = Clock.monotonic()
 
 pub live is_on = @current is not none
 pub live step = @current.map(it => it.step())
 
 // What's heard, which is the page's own setup unless a step is showing.
-pub live bowl = @step?.setup.mortar else session.bowl
+pub live mortar = @step?.setup.mortar else session.mortar
 pub live speed = @current?.speed else session.speed
-
-fn now() -> Duration { Clock.monotonic() - @opened_at }
 
 pub fn start() {
   claim session.current == old session.current and not session.is_sweeping
@@ -25,10 +23,10 @@ pub fn start() {
   @current = show.start(session.steps)
 }
 
-pub fn go(way: Way) {
+pub fn go(direction: Direction) {
   claim session.current == old session.current
 
-  if edit @current is some(shown) { shown.go(way, now()) }
+  if edit @current is some(shown) { shown.go(direction, stopwatch.now()) }
 }
 
 pub fn leave() {
@@ -42,7 +40,7 @@ fn advance() {
   claim never uses History.change
   claim never uses History.undo
 
-  if edit @current is some(shown) { shown.advance(now()) }
+  if edit @current is some(shown) { shown.advance(stopwatch.now()) }
 }
 
 // This goes on with reduced motion too, since it's the sound that glides.

@@ -60,11 +60,11 @@ fn Scene.phrases(self) -> List<Text> {
 }
 
 pub fn Scene.setup(self) -> Setup {
-  var filled = Mortar()
+  var mortar = Mortar()
   for phrase in @phrases() {
-    filled.add(rate.parse(phrase) catch _ { panic("a scene's phrases can be read") })
+    mortar.add(rate.parse(phrase) catch _ { panic("a scene's phrases can be read") })
   }
 
   speed = rate.parse_span(@one_second) else panic("a scene's speed can be read")
-  Setup { mortar: filled, speed }
+  Setup { mortar, speed }
 }

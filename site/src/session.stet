@@ -18,16 +18,16 @@ var history = undo.History<Work>.new(max_steps: 100)
 // Whether the dial is turning by itself.
 pub var is_sweeping = false
 
-pub live bowl = @current.setup.mortar
-pub live scale = Scale.covering(@bowl)
+pub live mortar = @current.setup.mortar
+pub live scale = Scale.covering(@mortar)
 pub live speed = @scale.limit(@current.setup.speed)
-pub live heard = @bowl.heard_at(@speed)
-pub live pair = @bowl.pair()
+pub live heard = @mortar.heard_at(@speed)
+pub live pair = @mortar.pair()
 pub live steps = @current.talk.steps
 pub live can_undo = @history.can_undo()
 
 // What a step saves, which has the speed that's shown and heard.
-pub live shown = Setup { mortar: @bowl, speed: @speed }
+pub live shown = Setup { mortar: @mortar, speed: @speed }
 
 fn usual_work() -> Work { Work { setup: Scene.life.setup() } }
 
@@ -209,7 +209,9 @@ task sweep {
   run while @is_sweeping
 
   // Once there's nothing more to hear ahead, a sweep starts over from the first audible beat.
-  if @heard.all(it => it.band == :too_high) { turn_dial(@bowl.first_audible_speed() else whole(1)) }
+  if @heard.all(it => it.band == :too_high) {
+    turn_dial(@mortar.first_audible_speed() else whole(1))
+  }
 
   // This counts powers of ten and not positions, since a new voice may stretch the scale.
   var exponent = @speed.to_float().log10()

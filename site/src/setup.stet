@@ -66,20 +66,20 @@ pub fn Link.open(self, colors: [VoiceId]) -> Setup? {
   if @rates.size > most_voices or @speed.size > longest_speed { return none }
   settings = @loudness else List.filled(@rates.size, usual_loudness)
   if settings.size != @rates.size { return none }
-  var filled = Mortar()
+  var mortar = Mortar()
   for place, phrase in @rates {
     found = rate.parse(phrase) catch _ { return none }
     id = try colors.get(place)
-    if not filled.add_in_color(id, found) { return none }
-    filled.set_loudness(id, settings[place])
+    if not mortar.add_in_color(id, found) { return none }
+    mortar.set_loudness(id, settings[place])
   }
 
   if @pair is [first, second] {
-    filled.choose_pair(try colors.get(first), try colors.get(second))
+    mortar.choose_pair(try colors.get(first), try colors.get(second))
   }
 
-  for place in @muted { filled.set_muted(try colors.get(place), true) }
-  Setup { mortar: filled, speed: try fraction.parse(@speed) }
+  for place in @muted { mortar.set_muted(try colors.get(place), true) }
+  Setup { mortar, speed: try fraction.parse(@speed) }
 }
 
 // If a setup's link opens, each voice comes back at the loudness that it had.

@@ -6,31 +6,31 @@ type Change =
   | set_loudness(VoiceId, Loudness)
 
 test "a link brings back the rates, loudness, muting, pair and speed" (changes: List<Change>) {
-  var bowl = Mortar()
+  var mortar = Mortar()
   for change in changes {
     match change {
-      :add(count) => bowl.add(rate.parse("{Int(count) + 1} \"knocks\" a day"))
-      :remove(id) => bowl.remove(id)
-      :mute(id) => bowl.set_muted(id, true)
-      :choose(first, second) => bowl.choose_pair(first, second)
-      :set_loudness(id, loudness) => bowl.set_loudness(id, loudness)
+      :add(count) => mortar.add(rate.parse("{Int(count) + 1} \"knocks\" a day"))
+      :remove(id) => mortar.remove(id)
+      :mute(id) => mortar.set_muted(id, true)
+      :choose(first, second) => mortar.choose_pair(first, second)
+      :set_loudness(id, loudness) => mortar.set_loudness(id, loudness)
     }
   }
 
-  opened = decode(Setup { mortar: bowl, speed: Fraction(22, 7) }.encode()) else panic("unreadable")
+  opened = decode(Setup { mortar, speed: Fraction(22, 7) }.encode()) else panic("unreadable")
   expect opened.speed == Fraction(22, 7)
   expect opened.mortar.voices.map(it => (it.rate, it.loudness, it.is_muted()))
-    == bowl.voices.map(it => (it.rate, it.loudness, it.is_muted()))
-  expect opened.mortar.pair()?.first.rate == bowl.pair()?.first.rate
-  expect opened.mortar.pair()?.second.rate == bowl.pair()?.second.rate
+    == mortar.voices.map(it => (it.rate, it.loudness, it.is_muted()))
+  expect opened.mortar.pair()?.first.rate == mortar.pair()?.first.rate
+  expect opened.mortar.pair()?.second.rate == mortar.pair()?.second.rate
 }
 
 test "a voice that stands in for one that a link lacks keeps its side of the pair" {
   link = `{"rates":["1 Hz","2 Hz","3 Hz"],"speed":"1","pair":[0,7]}`
-  var bowl = (decode(link) else panic("unreadable")).mortar
-  expect bowl.pair()?.second.name == "2 Hz"
-  bowl.remove(0)
-  expect bowl.pair()?.second.name == "2 Hz"
+  var mortar = (decode(link) else panic("unreadable")).mortar
+  expect mortar.pair()?.second.name == "2 Hz"
+  mortar.remove(0)
+  expect mortar.pair()?.second.name == "2 Hz"
 }
 
 expect decode(`{"rates":["1 Hz"],"speed":"1"}`) is not none

@@ -20,7 +20,7 @@ pub type Show {
   // However a step was reached, it comes to rest at exactly the speed that was saved.
   claim @glide is not none or @speed == @steps[@place].setup.speed
 
-pub type Way = on | back
+pub type Direction = on | back
 
 // Returns none if there are no steps.
 pub fn start(steps: [Step]) -> Show? {
@@ -34,8 +34,8 @@ pub fn start(steps: [Step]) -> Show? {
 
 pub fn Show.step(self) -> Step { @steps[@place] }
 
-pub fn Show.can_go(self, way: Way) -> Bool {
-  if way == :on { @place + 1 < @steps.size } else { @place > 0 }
+pub fn Show.can_go(self, direction: Direction) -> Bool {
+  if direction == :on { @place + 1 < @steps.size } else { @place > 0 }
 }
 
 fn share_a_phrase(left: Mortar, next: Mortar) -> Bool {
@@ -47,26 +47,26 @@ fn share_a_phrase(left: Mortar, next: Mortar) -> Bool {
 }
 
 // At either end, nothing changes, and a glide that's under way goes on.
-pub spec fn has_gone(now: Show, before: Show, way: Way, moment: Duration) -> Bool {
-  next = before.place + (if way == :on { 1 } else { -1 })
+pub spec fn has_gone(now: Show, before: Show, direction: Direction, moment: Duration) -> Bool {
+  next = before.place + (if direction == :on { 1 } else { -1 })
   if not (0 <= next < before.steps.size) { return now == before }
-  bowl = before.steps[next].setup.mortar
+  mortar = before.steps[next].setup.mortar
   now.steps == before.steps
     and now.place == next
-    and if share_a_phrase(before.steps[before.place].setup.mortar, bowl) {
-      now.speed == Scale.covering(bowl).limit(before.speed)
+    and if share_a_phrase(before.steps[before.place].setup.mortar, mortar) {
+      now.speed == Scale.covering(mortar).limit(before.speed)
         and now.glide == Glide { from: now.speed, since: moment }
     } else {
       now.glide is none
     }
 }
 
-pub fn Show.go(edit self, way: Way, now: Duration) {
-  claim has_gone(self, old self, way, now)
+pub fn Show.go(edit self, direction: Direction, now: Duration) {
+  claim has_gone(self, old self, direction, now)
 
-  if not @can_go(way) { return }
+  if not @can_go(direction) { return }
   left = @step().setup.mortar
-  @place = if way == :on { @place + 1 } else { @place - 1 }
+  @place = if direction == :on { @place + 1 } else { @place - 1 }
   next = @steps[@place].setup
   if share_a_phrase(left, next.mortar) {
     @speed = Scale.covering(next.mortar).limit(@speed)

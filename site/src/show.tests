@@ -51,7 +51,7 @@ table Voices | phrases: List<Text>       | top: Int {
 }
 
 type Millis = Int where 0 <= it <= 4000
-type Event = go(Way) | pass(Millis)
+type Event = go(Direction) | pass(Millis)
 type Saved = List<(Voices, u8)> where 1 <= it.size <= 5
 
 test "any run of presses and waits follows a plain model" (saved: Saved, events: List<Event>) {
@@ -66,9 +66,9 @@ test "any run of presses and waits follows a plain model" (saved: Saved, events:
   var place = 0, speed = show.speed.to_float(), factor = 1.0, ms_left = 0
   for event in events {
     match event {
-      :go(way) => {
-        show.go(way, now)
-        next = place + (if way == :on { 1 } else { -1 })
+      :go(direction) => {
+        show.go(direction, now)
+        next = place + (if direction == :on { 1 } else { -1 })
         if not (0 <= next < saved.size) { continue }
         goal = setups[next].speed.to_float()
         shares = saved[place].0.phrases.any(it => saved[next].0.phrases.has(it))

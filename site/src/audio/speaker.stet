@@ -4,6 +4,7 @@ import sound
 import ../mortar { Mortar }
 import ../playback
 import ../presenter
+import ../stopwatch
 import ../timeline { Timeline }
 import ./conductor { Conductor }
 import ./mix { ceiling, full_level }
@@ -83,12 +84,13 @@ task play {
   var cued: (Mortar, Timeline)? = none, cued_at = 0s, conductor = Conductor()
   loop {
     var new_score: Score? = none
-    if cued != (presenter.bowl, playback.time) or playback.now() - cued_at >= longest_without_cues {
-      cued = (presenter.bowl, playback.time)
-      cued_at = playback.now()
+    if cued != (presenter.mortar, playback.time)
+        or stopwatch.now() - cued_at >= longest_without_cues {
+      cued = (presenter.mortar, playback.time)
+      cued_at = stopwatch.now()
 
       // What's made now is heard a moment later, so it's made for that moment.
-      new_score = conductor.score(presenter.bowl, playback.time, cued_at + latency_of(audio))
+      new_score = conductor.score(presenter.mortar, playback.time, cued_at + latency_of(audio))
     }
 
     level = @volume * full_level / 100

@@ -9,30 +9,30 @@ import ./conductor { Conductor }
 // A page with its sound on, which cues its synth after each change as the speaker does.
 type Rehearsal { synth: Synth, conductor: Conductor, timeline: Timeline, now: Duration = 0s }
 
-fn Rehearsal.new(bowl: Mortar, speed: Int = 1, volume: Level = 700) -> Rehearsal {
+fn Rehearsal.new(mortar: Mortar, speed: Int = 1, volume: Level = 700) -> Rehearsal {
   var page = Rehearsal { synth: Synth(), conductor: Conductor(), timeline: Timeline(whole(speed)) }
   page.synth.set_volume(volume)
-  page.change(bowl, speed)
+  page.change(mortar, speed)
   page
 }
 
 // This one is at full volume, and 50 ms in, so its voices have faded in.
-fn Rehearsal.under_way(bowl: Mortar, speed: Int = 1) -> Rehearsal {
-  var page = Rehearsal(bowl, speed: speed, volume: 1000)
+fn Rehearsal.under_way(mortar: Mortar, speed: Int = 1) -> Rehearsal {
+  var page = Rehearsal(mortar, speed: speed, volume: 1000)
   _ = page.hear(50ms)
   page
 }
 
 // The page can only guess when a cue will be heard, and is out by `error`.
-fn Rehearsal.change(edit self, bowl: Mortar, speed: Int = 1, error: Duration = 0s) {
+fn Rehearsal.change(edit self, mortar: Mortar, speed: Int = 1, error: Duration = 0s) {
   if @timeline.speed != whole(speed) { @timeline.change_speed(whole(speed), @now) }
-  @synth.follow(@conductor.score(bowl, @timeline, @now + error))
+  @synth.follow(@conductor.score(mortar, @timeline, @now + error))
 }
 
 // A score with none before it sends the voices to just its moment, wherever the sound has got.
-fn Rehearsal.jump_to(edit self, bowl: Mortar, moment: Duration) {
+fn Rehearsal.jump_to(edit self, mortar: Mortar, moment: Duration) {
   @conductor = Conductor()
-  @synth.follow(@conductor.score(bowl, @timeline, moment))
+  @synth.follow(@conductor.score(mortar, @timeline, moment))
 }
 
 fn Rehearsal.hear(edit self, time: Duration) -> List<F32> {
@@ -47,14 +47,14 @@ fn Rehearsal.hear_a_second_later(edit self) -> List<F32> {
   @hear(100ms)
 }
 
-fn with_loudness(take bowl: Mortar, id: Int, loudness: Loudness) -> Mortar {
-  bowl.set_loudness(id, loudness)
-  bowl
+fn with_loudness(take mortar: Mortar, id: Int, loudness: Loudness) -> Mortar {
+  mortar.set_loudness(id, loudness)
+  mortar
 }
 
-fn with_muted(take bowl: Mortar, id: Int) -> Mortar {
-  bowl.set_muted(id, true)
-  bowl
+fn with_muted(take mortar: Mortar, id: Int) -> Mortar {
+  mortar.set_muted(id, true)
+  mortar
 }
 
 fn height(samples: [F32]) -> F64 {
@@ -138,20 +138,20 @@ test "a tone repeats at its own frequency, from the lowest to the highest" {
 }
 
 test "a voice that's too slow, too high or muted makes no sound at all" {
-  var bowl = mortar_of(["once every 11 seconds", "20 kHz", "440 Hz"])
-  var page = Rehearsal.under_way(bowl)
-  bowl.set_muted(2, true)
-  page.jump_to(bowl, 50ms)
+  var mortar = mortar_of(["once every 11 seconds", "20 kHz", "440 Hz"])
+  var page = Rehearsal.under_way(mortar)
+  mortar.set_muted(2, true)
+  page.jump_to(mortar, 50ms)
   _ = page.hear(25ms)
   expect page.hear(100ms).all(it => it == 0.0)
 }
 
 test "cues that come a little early or late neither repeat a strike nor lose one" {
-  bowl = mortar_of(["4 Hz"])
-  var page = Rehearsal.under_way(bowl), samples = List<F32>()
+  mortar = mortar_of(["4 Hz"])
+  var page = Rehearsal.under_way(mortar), samples = List<F32>()
   for step in 0..200 {
     error = if step % 2 == 0 { 12ms } else { -12ms }
-    page.jump_to(bowl, 50ms + 10ms * step + error)
+    page.jump_to(mortar, 50ms + 10ms * step + error)
     samples.append(page.hear(10ms))
   }
 
@@ -177,11 +177,11 @@ type Hertz = Int where 1 <= it < 20_000
 type Chord = List<Hertz> where 1 <= it.size <= 8
 
 test "the sound is the average of what each voice makes alone" (chord: Chord) {
-  bowl = mortar_of(chord.map(hertz => "{hertz} Hz"))
-  var together = Rehearsal.under_way(bowl), total = List.filled(96, 0.0)
-  for voice in bowl.voices {
-    var solo = copy bowl
-    for other in bowl.voices { solo.set_muted(other.id, other.id != voice.id) }
+  mortar = mortar_of(chord.map(hertz => "{hertz} Hz"))
+  var together = Rehearsal.under_way(mortar), total = List.filled(96, 0.0)
+  for voice in mortar.voices {
+    var solo = copy mortar
+    for other in mortar.voices { solo.set_muted(other.id, other.id != voice.id) }
     var alone = Rehearsal.under_way(solo)
 
     // A lone voice has half the room.
@@ -195,9 +195,9 @@ test "the sound is the average of what each voice makes alone" (chord: Chord) {
 
 test "a lone tone or beat is half as high at 50%, and twice as high from 200%" {
   (loudness, factor) = each((50, 0.5), (200, 2.0), (400, 2.0))
-  bowl = mortar_of([each("440 Hz", "2 Hz")])
-  var usual = Rehearsal.under_way(bowl)
-  var changed = Rehearsal.under_way(with_loudness(bowl, 0, loudness))
+  mortar = mortar_of([each("440 Hz", "2 Hz")])
+  var usual = Rehearsal.under_way(mortar)
+  var changed = Rehearsal.under_way(with_loudness(mortar, 0, loudness))
   expected = usual.hear(600ms)
   expect height(expected) > 0.2
   for at, sample in changed.hear(600ms) {
@@ -213,36 +213,37 @@ fn balance(edit page: Rehearsal) -> F64 {
 
 test "a change of loudness sets a voice's strength next to another's within 73 ms" {
   (from, to) = (each(50, 100, 200, 400), each(50, 100, 200, 400))
-  bowl = mortar_of(["300 Hz", "470 Hz"])
-  var usual = Rehearsal.under_way(bowl), page = Rehearsal.under_way(with_loudness(bowl, 1, from))
-  page.jump_to(with_loudness(bowl, 1, to), 50ms)
+  mortar = mortar_of(["300 Hz", "470 Hz"])
+  var usual = Rehearsal.under_way(mortar)
+  var page = Rehearsal.under_way(with_loudness(mortar, 1, from))
+  page.jump_to(with_loudness(mortar, 1, to), 50ms)
   _ = page.hear(73ms)
   expect (balance(edit page) / balance(edit usual)).is_near(F64(to) / 100.0, 0.001)
 }
 
 test "a change of loudness doesn't click, wherever in the wave it comes" {
   (from, to) = each((50, 400), (400, 50), (100, 200))
-  bowl = mortar_of(["130 Hz"])
-  var page = Rehearsal.under_way(with_loudness(bowl, 0, from))
+  mortar = mortar_of(["130 Hz"])
+  var page = Rehearsal.under_way(with_loudness(mortar, 0, from))
   var samples = page.hear(1ms * each(1..=8))
-  page.change(with_loudness(bowl, 0, to), error: 60ms - page.now)
+  page.change(with_loudness(mortar, 0, to), error: 60ms - page.now)
   samples.append(page.hear(100ms))
-  var loudest = Rehearsal.under_way(with_loudness(bowl, 0, 400))
+  var loudest = Rehearsal.under_way(with_loudness(mortar, 0, 400))
   expect sharpest_bend(samples) < sharpest_bend(loudest.hear(100ms)) + 0.001
 }
 
 test "the loudness of a voice that isn't sounding makes no difference" {
-  var bowl = mortar_of(["7 Hz", "300 Hz", "one birthday a year", "20 kHz", "440 Hz"])
-  bowl.set_muted(4, true)
-  var usual = Rehearsal.under_way(bowl)
-  var changed = Rehearsal.under_way(with_loudness(bowl, each(2, 3, 4), 400))
+  var mortar = mortar_of(["7 Hz", "300 Hz", "one birthday a year", "20 kHz", "440 Hz"])
+  mortar.set_muted(4, true)
+  var usual = Rehearsal.under_way(mortar)
+  var changed = Rehearsal.under_way(with_loudness(mortar, each(2, 3, 4), 400))
   expect changed.hear(200ms) == usual.hear(200ms)
 }
 
 test "a voice at 400% is muted as quickly as any, and leaves nothing to the next in its color" {
-  bowl = mortar_of(["440 Hz"])
-  var usual = Rehearsal.under_way(bowl), loud = Rehearsal.under_way(with_loudness(bowl, 0, 400))
-  for (next, moment) in [(Mortar(), 50ms), (copy bowl, 1s)] {
+  mortar = mortar_of(["440 Hz"])
+  var usual = Rehearsal.under_way(mortar), loud = Rehearsal.under_way(with_loudness(mortar, 0, 400))
+  for (next, moment) in [(Mortar(), 50ms), (copy mortar, 1s)] {
     usual.jump_to(next, moment)
     loud.jump_to(next, moment)
     _ = (usual.hear(21ms), loud.hear(21ms))
@@ -253,16 +254,16 @@ test "a voice at 400% is muted as quickly as any, and leaves nothing to the next
 type Choir = List<(Hertz, Loudness)> where 1 <= it.size <= 8
 
 test "each voice is as high as its setting, and all give way together past 200%" (choir: Choir) {
-  var bowl = mortar_of(choir.map(((hertz, _)) => "{hertz} Hz")), total = List.filled(96, 0.0)
-  for id, (_, loudness) in choir { bowl.set_loudness(id, loudness) }
-  for voice in bowl.voices {
-    var solo = with_loudness(bowl, voice.id, 100)
-    for other in bowl.voices { solo.set_muted(other.id, other.id != voice.id) }
+  var mortar = mortar_of(choir.map(((hertz, _)) => "{hertz} Hz")), total = List.filled(96, 0.0)
+  for id, (_, loudness) in choir { mortar.set_loudness(id, loudness) }
+  for voice in mortar.voices {
+    var solo = with_loudness(mortar, voice.id, 100)
+    for other in mortar.voices { solo.set_muted(other.id, other.id != voice.id) }
     var alone = Rehearsal.under_way(solo)
     for at, sample in alone.hear(2ms) { total[at] += F64(voice.loudness) / 100.0 * F64(sample) }
   }
 
-  var together = Rehearsal.under_way(bowl)
+  var together = Rehearsal.under_way(mortar)
   fit = min(1.0, 200.0 / F64(choir.sum(it => Int(it.1))))
   for at, sample in together.hear(2ms) { expect F64(sample).is_near(fit * total[at], 1e-4) }
 }
@@ -317,22 +318,22 @@ test "a setup sounds as it does when the sound is turned on, however it was reac
 ) {
   set_time_limit(120s)
   (first, second, third, fourth) = pitches
-  var bowl = mortar_of(["{first} Hz", "{second} Hz", "{third} Hz", "{fourth} Hz"]), speed = 1
-  var page = Rehearsal(bowl)
+  var mortar = mortar_of(["{first} Hz", "{second} Hz", "{third} Hz", "{fourth} Hz"]), speed = 1
+  var page = Rehearsal(mortar)
   for (change, held, error) in changes {
     _ = page.hear(1ms * held)
     match change {
-      :rewrite(id, hertz) => bowl.rewrite(id, rate.parse("{hertz} Hz"))
-      :mute(id) => bowl.set_muted(id, true)
-      :unmute(id) => bowl.set_muted(id, false)
+      :rewrite(id, hertz) => mortar.rewrite(id, rate.parse("{hertz} Hz"))
+      :mute(id) => mortar.set_muted(id, true)
+      :unmute(id) => mortar.set_muted(id, false)
       :turn(to) => speed = to
       :nothing => {}
     }
 
-    page.change(bowl, speed: speed, error: 1ms * error)
+    page.change(mortar, speed: speed, error: 1ms * error)
   }
 
-  var afresh = Rehearsal(bowl, speed: speed)
+  var afresh = Rehearsal(mortar, speed: speed)
   _ = (page.hear(500ms), afresh.hear(500ms))
   expect is_same_loop(page.hear(200ms), afresh.hear(200ms))
 }
@@ -353,43 +354,43 @@ type Error = Int where -30 < it < 30
 test "voices that are playing aren't moved by cues that come a little early or late" (
   errors: (Error, Error, Error),
 ) {
-  bowl = mortar_of(["7 Hz", "31 Hz", "220 Hz", "331 Hz", "3,520 Hz"])
-  var page = Rehearsal(bowl), left_alone = Rehearsal(bowl)
+  mortar = mortar_of(["7 Hz", "31 Hz", "220 Hz", "331 Hz", "3,520 Hz"])
+  var page = Rehearsal(mortar), left_alone = Rehearsal(mortar)
   for error in [errors.0, errors.1, errors.2] {
     expect is_same_sound(page.hear(50ms), left_alone.hear(50ms))
-    page.change(bowl, error: 1ms * error)
+    page.change(mortar, error: 1ms * error)
   }
 
   expect is_same_sound(page.hear(150ms), left_alone.hear(150ms))
 }
 
 test "tones stay in step all through a glide, however late its cues are" {
-  (bowl, is_rising) = (mortar_of(["2 Hz", "3 Hz", "7 Hz"]), each(true, false))
+  (mortar, is_rising) = (mortar_of(["2 Hz", "3 Hz", "7 Hz"]), each(true, false))
   speeds = List.filled_by(40, frame => 20 + 37 * if is_rising { frame } else { 39 - frame })
-  var page = Rehearsal(bowl, speed: speeds[0]), on_time = Rehearsal(bowl, speed: speeds[0])
+  var page = Rehearsal(mortar, speed: speeds[0]), on_time = Rehearsal(mortar, speed: speeds[0])
   for frame, speed in speeds {
-    page.change(bowl, speed: speed, error: 200ms + 3ms * (frame % 5))
-    on_time.change(bowl, speed: speed)
+    page.change(mortar, speed: speed, error: 200ms + 3ms * (frame % 5))
+    on_time.change(mortar, speed: speed)
     expect is_same_sound(page.hear(16ms), on_time.hear(16ms))
   }
 }
 
 test "a beat that has drifted from its pestle goes back to it, with the tones in step" {
-  bowl = mortar_of(["3 Hz", "221 Hz"])
+  mortar = mortar_of(["3 Hz", "221 Hz"])
   drift = each(31ms, -31ms, 140ms)
-  var page = Rehearsal(bowl), drawn = Rehearsal(bowl)
+  var page = Rehearsal(mortar), drawn = Rehearsal(mortar)
   _ = page.hear(200ms)
-  page.change(bowl, error: drift)
+  page.change(mortar, error: drift)
   _ = (page.hear(800ms), drawn.hear(1s + drift))
   expect is_same_sound(page.hear(400ms), drawn.hear(400ms))
 }
 
 test "a tone doesn't click as it gets into step" {
-  bowl = mortar_of(["130 Hz"])
-  var page = Rehearsal.under_way(bowl)
+  mortar = mortar_of(["130 Hz"])
+  var page = Rehearsal.under_way(mortar)
   var samples = page.hear(20ms)
   usual_bend = sharpest_bend(samples)
-  page.jump_to(bowl, 1ms * each(1..=8))
+  page.jump_to(mortar, 1ms * each(1..=8))
   samples.append(page.hear(300ms))
 
   // For a while it's up to 2 Hz higher, which bends it 3% more.

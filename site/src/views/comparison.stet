@@ -80,7 +80,7 @@ pub fn describe_repeat(pair: Pair, cycle: Pattern) -> Text {
 
 view VoiceChoice(label: Str, chosen: VoiceId, on.choose: VoiceId) {
   <select class="voice-{chosen}" aria-label={label} value={chosen} on.change={on.choose(value)}>
-    for voice in session.bowl.voices { <option value="{voice.id}">{voice.name}</option> }
+    for voice in session.mortar.voices { <option value="{voice.id}">{voice.name}</option> }
   </select>
 }
 
@@ -113,12 +113,12 @@ view Speeds(slow: Voice, fast: Voice) {
         <SpeedCard title="{voice.name}, once a second" speed={voice.rate.per_second.inverse()}/>
       }
     }
-    if session.bowl.voices.size > 2 {
+    if session.mortar.voices.size > 2 {
       <label>
         <input
           type="checkbox"
           role="switch"
-          checked={session.bowl.is_pair_alone()}
+          checked={session.mortar.is_pair_alone()}
           on.change={session.set_pair_alone(checked)}
         />
         "Mute the other voices"
@@ -128,7 +128,7 @@ view Speeds(slow: Voice, fast: Voice) {
 }
 
 fn describe_bridge(slow: Voice, fast: Voice) -> Text {
-  for voice in session.bowl.voices {
+  for voice in session.mortar.voices {
     if comparing.is_bridge(slow.rate.per_second, voice.rate.per_second, fast.rate.per_second) {
       return "Compare each with {voice.name}, or hear them in turn."
     }

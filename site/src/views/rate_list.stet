@@ -16,7 +16,7 @@ pub view RateList() {
         "Clear"
       </button>
     </header>
-    if session.bowl.is_full() {
+    if session.mortar.is_full() {
       <p class="full">"The mortar holds {most_voices} pestles. Remove one to add another."</p>
     } else {
       <RateForm label="New rate" button="Add" on.rate={session.add(value)}/>

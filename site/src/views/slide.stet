@@ -8,7 +8,7 @@ import ../mortar { Pair }
 import ../pattern { Pattern }
 import ../presenter
 import ../session
-import ../show { Way }
+import ../show { Direction }
 import ../wording
 import ./comparison { Ratio, describe_repeat }
 import ./sound_controls
@@ -16,7 +16,7 @@ import ./stage { Bowl }
 import ./wheel { Wheel }
 
 // Clickers send either the arrows or the page keys.
-const commands: List<Command<Way>> = [
+const commands: List<Command<Direction>> = [
   Command { id: :on, label: "Next step", keys: "right" },
   Command { id: :on, label: "Next step", keys: "space" },
   Command { id: :on, label: "Next step", keys: "pagedown" },
@@ -52,7 +52,9 @@ pub view Slide() {
       class="slide"
       tabindex="-1"
       autofocus
-      on.keydown={if @listener.press(event, commands) is some(way) { presenter.go(way) }}
+      on.keydown={
+        if @listener.press(event, commands) is some(direction) { presenter.go(direction) }
+      }
     >
       // Only a link that's written by hand can put a line break in a caption.
       <h2 class={size_of(step.caption)} aria-live="polite">{step.caption.replace("\n", " ")}</h2>
@@ -67,7 +69,7 @@ pub view Slide() {
 }
 
 view Pounded() {
-  live heard = presenter.bowl.heard_at(presenter.speed)
+  live heard = presenter.mortar.heard_at(presenter.speed)
 
   <div class="pounded"><Bowl heard={@heard} is_projected/></div>
 }
@@ -93,8 +95,8 @@ view Controls() {
     if presenter.current is some(shown) {
       <p class="count">"{shown.place + 1} of {shown.steps.size}"</p>
       <div class="buttons">
-        <GoButton way={:back} label="Previous step" can_go={shown.can_go(:back)}/>
-        <GoButton way={:on} label="Next step" can_go={shown.can_go(:on)}/>
+        <GoButton direction={:back} label="Previous step" can_go={shown.can_go(:back)}/>
+        <GoButton direction={:on} label="Next step" can_go={shown.can_go(:on)}/>
         <button
           aria-label={sound_controls.button_label}
           title={sound_controls.button_label}
@@ -111,8 +113,13 @@ view Controls() {
 }
 
 // A button that was really disabled would lose the focus, and the clicker's keys with it.
-view GoButton(way: Way, label: Str, can_go: Bool) {
-  <button aria-label={label} title={label} aria-disabled={not can_go} on.click={presenter.go(way)}>
-    <Icon name={if way == :on { icons.chevron_right } else { icons.chevron_left }}/>
+view GoButton(direction: Direction, label: Str, can_go: Bool) {
+  <button
+    aria-label={label}
+    title={label}
+    aria-disabled={not can_go}
+    on.click={presenter.go(direction)}
+  >
+    <Icon name={if direction == :on { icons.chevron_right } else { icons.chevron_left }}/>
   </button>
 }

@@ -98,10 +98,10 @@ pub view TimeDial() {
     on.pointercancel={@grip = none}
   >
     <Rim/>
-    for ring, voice in session.bowl.voices {
+    for ring, voice in session.mortar.voices {
       <Arcs
         voice={voice}
-        radius={138.0 - F64(ring) * min(11.0, 58.0 / F64(session.bowl.voices.size))}
+        radius={138.0 - F64(ring) * min(11.0, 58.0 / F64(session.mortar.voices.size))}
       />
     }
     <g class="knob" transform="rotate({degrees_at(@position).round_to(1)})">
