@@ -1,6 +1,6 @@
 import icons { Icon }
 import widgets/toasts
-import ./address
+import ./links/sharing
 import ./presenter
 import ./scenes { Scene }
 import ./session
@@ -23,7 +23,7 @@ view Page() {
     </header>
     <div class="toolbar">
       <SceneButtons/>
-      <button class="ghost small" on.click={address.copy_link()}>
+      <button class="ghost small" on.click={sharing.copy_link()}>
         <Icon name={icons.link}/>"Copy link"
       </button>
     </div>

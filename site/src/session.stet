@@ -1,18 +1,17 @@
 // What the person has set up: the mortar, the speed of time, the talk, and what Undo takes back.
-import router
 import extra/undo
 import ./dial { Scale }
 import ./fraction { Fraction, whole }
+import ./links/address
 import ./mortar { Loudness, Mortar, VoiceId }
 import ./rate { Rate }
-import ./scenes { Scene }
 import ./setup { Setup }
 import ./talk { Caption, Picture }
 import ./work { Work }
 
 const sweep_decades_a_second = 0.3
 
-pub var current = linked_work() else usual_work()
+pub var current = address.read_work() else Work.usual()
 var history = undo.History<Work>.new(max_steps: 100)
 
 // Whether the dial is turning by itself.
@@ -29,26 +28,10 @@ pub live can_undo = @history.can_undo()
 // What a step saves, which has the speed that's shown and heard.
 pub live shown = Setup { mortar: @mortar, speed: @speed }
 
-fn usual_work() -> Work { Work { setup: Scene.life.setup() } }
-
-// The parts of the address that hold a talk, and a setup that has no talk.
-pub fn link() -> (Text?, Text?) {
-  (router.fragment().strip_prefix("talk=").map(it => "{it}"), router.query("mortar"))
-}
-
-// What the address opens. It's none if the link can't be read.
-pub fn linked_work() -> Work? {
-  match link() {
-    (some(text), _) => work.decode(text)
-    (none, some(text)) => Work { setup: try setup.decode(text) }
-    (none, none) => usual_work()
-  }
-}
-
 // This is for a link that the browser didn't load the page afresh for.
-pub fn open_link() {
+pub fn open_address() {
   @is_sweeping = false
-  opened = linked_work() else usual_work()
+  opened = address.read_work() else Work.usual()
   @history.change(edit @current, it => it = opened)
 }
 

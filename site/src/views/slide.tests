@@ -1,6 +1,7 @@
 import test_tabs { BrowserTab, css, open_tab, wait }
 import ../fraction { Fraction, whole }
 import ../helpers { setup_of }
+import ../links/talk_link
 import ../page_helpers {
   add_rate, add_step, are_apart, broken_link_notice, choose, four_steps, listed, names, open_with,
   open_with_four_steps, readout, type_speed,
@@ -209,7 +210,7 @@ test "a caption is shown as it was typed, and its field keeps the keys to itself
 fn link_to(steps: [(Setup, Caption, Picture)]) -> Text {
   var made = Work { setup: Scene.moons.setup() }
   for (saved, words, picture) in steps { made.talk.add(saved, words, picture) }
-  "/#talk={made.encode().percent_encode()}"
+  "/#talk={talk_link.encode(made).percent_encode()}"
 }
 
 test "a link that's pasted in while presenting opens on the ordinary page" {

@@ -1,39 +1,34 @@
-// Keeps the setup and the talk in the page's address, to be reloaded, bookmarked or sent.
+// Keeps the session and the address in step, so that a link can be reloaded, bookmarked or sent.
 import browser
 import router
 import widgets/toasts
-import ./presenter
-import ./session
+import ../presenter
+import ../session
+import ./address
 
 // What the address opens. A link that can't be read is left there until this is changed.
 var saved = session.current
 
-fn write_address() {
-  if session.steps.is_empty() {
-    router.replace("?mortar={session.current.setup.encode()}")
-  } else {
-    // A server is never sent what follows the "#", so no talk is too long for one.
-    router.replace("/#talk={session.current.encode()}")
-  }
-
+fn save_in_address() {
+  address.write_work(session.current)
   @saved = session.current
 }
 
 // A browser doesn't load the page again for a link that differs only after its "#".
-task follow_the_link {
-  restart on session.link()
+task follow_the_address {
+  restart on address.contents()
 
   match router.arrival {
     :pushed | :replaced => return
     :loaded => {}
     :back_forward => {
       presenter.leave()
-      session.open_link()
+      session.open_address()
       @saved = session.current
     }
   }
 
-  if session.linked_work() is none {
+  if address.read_work() is none {
     toasts.show("That link couldn’t be read, so here are the usual rates.", kind: :warning)
   }
 }
@@ -44,14 +39,14 @@ task follow_the_work {
   // Browsers limit how often an address may change, and a sweep changes the speed on every frame.
   loop {
     await sleep(400ms)
-    write_address()
+    save_in_address()
   }
 }
 
 pub action copy_link() {
   skip if running
 
-  write_address()
+  save_in_address()
   if await Clipboard.write(window.location.href) {
     copied = if session.steps.is_empty() { "these rates, at this speed" } else { "this talk" }
     toasts.show("Copied a link to {copied}.", kind: :success)

@@ -1,5 +1,5 @@
 import test_tabs { BrowserTab, css, open_tab, wait }
-import ./page_helpers {
+import ../page_helpers {
   add_rate, add_step, broken_link_notice, four_steps, listed, names, open_with,
   open_with_four_steps, readout, settings,
 }

@@ -1,3 +1,5 @@
+import ../fraction { Fraction }
+
 type Change =
   | add(u8)
   | remove(VoiceId)
@@ -17,7 +19,7 @@ test "a link brings back the rates, loudness, muting, pair and speed" (changes: 
     }
   }
 
-  opened = decode(Setup { mortar, speed: Fraction(22, 7) }.encode()) else panic("unreadable")
+  opened = decode(encode(Setup { mortar, speed: Fraction(22, 7) })) else panic("unreadable")
   expect opened.speed == Fraction(22, 7)
   expect opened.mortar.voices.map(it => (it.rate, it.loudness, it.is_muted()))
     == mortar.voices.map(it => (it.rate, it.loudness, it.is_muted()))
@@ -37,7 +39,7 @@ expect decode(`{"rates":["1 Hz"],"speed":"1"}`) is not none
 expect decode(`{"rates":["1 Hz"],"speed":"0"}`) is none
 expect decode(`{"rates":["often"],"speed":"1"}`) is none
 expect decode(`{"rates":["1 Hz"],"speed":"1","muted":[99]}`) is none
-expect decode(json.encode(Link { rates: [], speed: "1".repeat(1001) })) is none
+expect decode(json.encode(SetupForm { rates: [], speed: "1".repeat(1001) })) is none
 
 test "a link can't be read unless it has one of the four settings for each rate" {
   link = `{"rates":["1 Hz","2 Hz"],"speed":"1","loudness":#}`

@@ -1,7 +1,7 @@
-import ./fraction { Fraction }
-import ./mortar { Loudness, Mortar }
-import ./rate
-import ./scenes { Scene }
+import ../fraction { Fraction }
+import ../mortar { Loudness, Mortar }
+import ../rate
+import ../scenes { Scene }
 
 type Change =
   | add(u8)
@@ -39,7 +39,7 @@ test "a link brings back the page and each step just as they were" (changes: Lis
     }
   }
 
-  opened = decode(made.encode()) else panic("unreadable")
+  opened = decode(encode(made)) else panic("unreadable")
   expect described(opened.setup) == described(made.setup)
   expect opened.talk.steps.map(it => (it.caption, it.picture, described(it.setup))) == expected
 }
@@ -64,7 +64,7 @@ test "a link names each voice by its place, whatever its color" {
 
 test "with every voice at 100%, a talk's link is as it was before there was a choice" {
   link = talk_link([step_link()])
-  expect decode(link)?.encode() == link
+  expect decode(link).map(opened => encode(opened)) == link
 }
 
 test "a link with a step that can't be read can't be read at all" {
