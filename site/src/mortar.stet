@@ -6,7 +6,7 @@ import ./rate { Rate }
 
 part mortar/pair, mortar/switch
 
-// This many pestles fit in the bowl, each with a color of its own. The id picks the color.
+// This many pestles fit in the mortar, each with a color of its own. The id picks the color.
 pub const most_voices = 8
 pub type VoiceId = Int where 0 <= it < most_voices
 

@@ -62,7 +62,7 @@ test "a link names each voice by its place, whatever its color" {
   expect described(louder.talk.steps[0].setup)[..2] == ["4 1 Hz false 50%", "2 2 Hz true 400%"]
 }
 
-test "with every voice at 100%, a talk's link is as it was before there was a choice" {
+test "with every voice at 100%, a talk's link lists no loudness" {
   link = talk_link([step_link()])
   expect decode(link).map(opened => encode(opened)) == link
 }

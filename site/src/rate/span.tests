@@ -7,8 +7,7 @@ fn expect_same_as_with_per(counted: Str, unit: Unit) {
   }
 }
 
-// The drawn tests below take an ending's meaning from the table that they check, so it's given
-// here.
+// The generated tests take an ending's meaning from the table that they check, so it's given here.
 test "each one-word ending has its everyday meaning" {
   meanings: List<(Text, Text)> = [
     ("Hz", "a second"), ("hertz", "a second"), ("fps", "a second"), ("kHz", "a millisecond"),
@@ -209,14 +208,14 @@ test "a small count is read the same before “a year” as before “per year�
   }
 }
 
-test "a round number may still be in a span, or in a longer count" {
+test "a round number may be in a span, or in a longer count" {
   expect reading("impact: once in a million years") == "impact = 1/31557600000000"
   expect reading("flip: every half a million years") == "flip = 1/15778800000000"
   expect reading("a tale every thousand and a night") == "tale = 1/86486400"
   expect reading("flights: a hundred and twenty a day") == "flights = 1/720"
 }
 
-test "“half an hour” is still a span where it can't be the count" {
+test "“half an hour” is a span where it can't be the count" {
   expect reading("a bus every half an hour") == "bus = 1/1800"
   expect reading("3 buses a half an hour") == "buses = 1/600"
   expect parse("bus every one and a half an hour") fails RateError.unclear_count
